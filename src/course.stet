@@ -1,0 +1,121 @@
+// One row of the wall, and the rules for laying a brick in it.
+
+pub const max_width = 36
+pub const min_length = 2
+pub const max_length = 4
+
+// A distance from the wall's left end. A brick from 0 to 2 touches one that starts at 2.
+pub type Place = Int where 0 <= it <= max_width
+pub type Width = Int where max_length <= it <= max_width
+pub type Length = Int where min_length <= it <= max_length
+
+pub data Brick { start: Place, end: Place } where min_length <= end - start <= max_length
+
+// What a course is laid on. `below` has the bricks of the course beneath it.
+pub data Bed { width: Width, below: List<Brick> }
+
+pub type Refusal = past_the_end | overlap | above_joint(Place)
+
+pub spec fn are_apart(a: Brick, b: Brick) -> Bool { a.end <= b.start or b.end <= a.start }
+
+// A brick may end at either end of the wall, and anywhere else that no brick below it does.
+pub spec fn may_end_at(bed: Bed, place: Int) -> Bool {
+  place == 0
+    or place == bed.width
+    or every brick in bed.below { brick.start != place and brick.end != place }
+}
+
+pub spec fn suits_bed(bed: Bed, brick: Brick) -> Bool {
+  brick.end <= bed.width and may_end_at(bed, brick.start) and may_end_at(bed, brick.end)
+}
+
+pub spec fn can_lay(bed: Bed, bricks: [Brick], brick: Brick) -> Bool {
+  suits_bed(bed, brick) and every other in bricks { are_apart(brick, other) }
+}
+
+pub fn Brick.length(self) -> Length { @end - @start }
+
+pub fn Bed.has_joint(self, place: Int) -> Bool {
+  claim result == not may_end_at(self, place)
+
+  place != 0 and place != @width and @below.any(brick => brick.start == place or brick.end == place)
+}
+
+// `bricks` is in the order that they were laid.
+pub type Course { pub readonly bed: Bed, pub readonly bricks: List<Brick> }
+  // No brick sticks out of the wall, or ends above a joint.
+  claim every brick in @bricks { suits_bed(@bed, brick) }
+  // Bricks never overlap.
+  claim every i, a in @bricks {
+    every j, b in @bricks { i == j or are_apart(a, b) }
+  }
+
+pub fn Course.new(take bed: Bed) -> Course { Course { bed, bricks: [] } }
+
+// Returns why the brick can't be laid, or none if it can.
+pub fn Course.refusal(self, brick: Brick) -> Refusal? {
+  claim (result is none) == can_lay(@bed, @bricks, brick)
+
+  if brick.end > @bed.width { return :past_the_end }
+  if @bricks.any(other => brick.start < other.end and other.start < brick.end) { return :overlap }
+  if @bed.has_joint(brick.start) { return :above_joint(brick.start) }
+  if @bed.has_joint(brick.end) { return :above_joint(brick.end) }
+  none
+}
+
+pub fn Course.lay(edit self, brick: Brick) {
+  claim succeeds == can_lay(old @bed, old @bricks, brick)
+  claim @bed == old @bed
+  claim @bricks == if succeeds { old @bricks + [brick] } else { old @bricks }
+
+  if @refusal(brick) is some(reason) { fail reason }
+  @bricks.push(brick)
+}
+
+// Returns every brick that lies between two places, from left to right, and shortest first.
+pub fn bricks_between(start: Place, end: Place) -> List<Brick> {
+  claim every brick in result { start <= brick.start and brick.end <= end }
+  claim every brick: Brick {
+    if start <= brick.start and brick.end <= end { result.has(brick) }
+  }
+
+  var bricks = List<Brick>()
+  for left in start..end {
+    invariant every brick: Brick {
+      if start <= brick.start < left and brick.end <= end { bricks.has(brick) }
+    }
+
+    for right in left + min_length..min(left + max_length, end) + 1 {
+      invariant every brick: Brick {
+        if start <= brick.start and brick.end <= end {
+          if brick.start < left or (brick.start == left and brick.end < right) { bricks.has(brick) }
+        }
+      }
+
+      bricks.push(Brick { start: left, end: right })
+    }
+  }
+
+  bricks
+}
+
+// Returns every brick that could be laid next.
+pub fn Course.moves(self) -> List<Brick> {
+  claim every brick in result { can_lay(@bed, @bricks, brick) }
+  claim every brick: Brick {
+    if can_lay(@bed, @bricks, brick) { result.has(brick) }
+  }
+
+  bricks_between(0, @bed.width).filter(brick => @refusal(brick) is none)
+}
+
+pub fn Course.is_finished(self) -> Bool {
+  claim result == every brick: Brick { not can_lay(@bed, @bricks, brick) }
+
+  moves = @moves()
+  prove if moves.size > 0 { can_lay(@bed, @bricks, moves[0]) }
+  moves.is_empty()
+}
+
+// Returns the empty course that goes on top of this one.
+pub fn Course.above(self) -> Course { Course.new(Bed { width: @bed.width, below: @bricks }) }
