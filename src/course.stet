@@ -118,4 +118,15 @@ pub fn Course.is_finished(self) -> Bool {
 }
 
 // Returns the empty course that goes on top of this one.
-pub fn Course.above(self) -> Course { Course.new(Bed { width: @bed.width, below: @bricks }) }
+pub fn Course.above(self) -> Course {
+  claim result.bed.width == @bed.width and result.bed.below == @bricks and result.bricks.is_empty()
+  claim not result.is_finished()
+
+  next = Course.new(Bed { width: @bed.width, below: @bricks })
+
+  // Three joints in a row would need a brick of length 1, so one of these fits.
+  prove can_lay(next.bed, next.bricks, Brick { start: 0, end: 2 })
+    or can_lay(next.bed, next.bricks, Brick { start: 0, end: 3 })
+    or can_lay(next.bed, next.bricks, Brick { start: 0, end: 4 })
+  next
+}

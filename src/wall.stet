@@ -1,0 +1,96 @@
+// A match: whose turn it is, who won each course, and when the string rises.
+import random
+import ./course { Bed, Brick, Course, Width, can_lay }
+
+pub const courses_to_win = 3
+pub const max_courses = 2 * courses_to_win - 1
+
+pub type Player = red | blue
+
+pub fn Player.other(self) -> Player {
+  claim result != self
+
+  if self is :red { :blue } else { :red }
+}
+
+// A course, and who lays its first brick.
+pub data Round { course: Course, starter: Player }
+
+// Returns who lays the brick that has this many before it.
+pub fn Round.layer_of(self, index: Int) -> Player {
+  if index % 2 == 0 { @starter } else { @starter.other() }
+}
+
+pub fn Round.turn(self) -> Player { @layer_of(@course.bricks.size) }
+
+// Whoever is left without a move has lost.
+pub fn Round.winner(self) -> Player? {
+  if @course.is_finished() { @turn().other() } else { none }
+}
+
+// `rounds` goes from the bottom of the wall to the top, and play is in the last.
+pub type Wall { pub readonly rounds: List<Round> }
+  claim @rounds.size >= 1
+  // Each course takes its joints from the bricks that are really beneath it.
+  claim every i in 1..@rounds.size {
+    @rounds[i].course.bed.below == @rounds[i - 1].course.bricks
+      and @rounds[i].course.bed.width == @rounds[i - 1].course.bed.width
+  }
+
+pub fn Wall.new(footing: Course, starter: Player) -> Wall {
+  claim not result.top().course.is_finished()
+
+  Wall { rounds: [Round { course: footing.above(), starter }] }
+}
+
+// Returns a course to build a wall on. On bare ground, the starter could always win by laying a
+// brick in the middle and then mirroring the other player.
+pub fn random_footing(width: Width, edit rng: random.Rng) -> Course {
+  var footing = Course.new(Bed { width, below: [] })
+  while rng.choice(footing.moves()) is some(brick) {
+    footing.lay(brick) catch _ { panic("a listed move was refused") }
+  }
+
+  footing
+}
+
+pub fn Wall.top(self) -> read Round { @rounds[@rounds.size - 1] }
+
+pub fn Wall.score(self, player: Player) -> Int { @rounds.count(round => round.winner() == player) }
+
+pub fn Wall.winner(self) -> Player? {
+  Player.all.first_where(player => @score(player) >= courses_to_win)
+}
+
+// Lays a brick for the player whose turn it is.
+pub fn Wall.lay(edit self, brick: Brick) {
+  spec before = (old self).top()
+  claim succeeds == can_lay(before.course.bed, before.course.bricks, brick)
+  claim if fails { self == old self }
+  claim @rounds.size == (old @rounds).size
+  claim every i in 0..@rounds.size - 1 { @rounds[i] == (old @rounds)[i] }
+  claim if succeeds {
+    @top().course.bed == before.course.bed
+      and @top().course.bricks == before.course.bricks + [brick]
+  }
+
+  // The turn passes, and if this was the last brick that fits, the player who laid it has won.
+  claim if succeeds { @top().turn() != before.turn() }
+  claim if succeeds {
+    @top().winner() == if @top().course.is_finished() { some(before.turn()) } else { none }
+  }
+
+  @rounds[@rounds.size - 1].course.lay(brick)
+}
+
+pub fn Wall.can_raise(self) -> Bool { @top().course.is_finished() and @winner() is none }
+
+// Starts the next course. The player who lost this one goes first.
+pub fn Wall.raise(edit self) {
+  require @can_raise()
+  claim @rounds[..@rounds.size - 1] == old @rounds
+  claim @top().course.bricks.is_empty() and not @top().course.is_finished()
+  claim some(@top().turn().other()) == (old self).top().winner()
+
+  @rounds.push(Round { course: @top().course.above(), starter: @top().turn() })
+}
