@@ -11,6 +11,9 @@ pub type Length = Int where min_length <= it <= max_length
 
 pub data Brick { start: Place, end: Place } where min_length <= end - start <= max_length
 
+// A stretch of a course that has no brick in it.
+pub data Gap { start: Place, end: Place } where start <= end
+
 // What a course is laid on. `below` has the bricks of the course beneath it.
 pub data Bed { width: Width, below: List<Brick> }
 
@@ -115,6 +118,20 @@ pub fn Course.is_finished(self) -> Bool {
   moves = @moves()
   prove if moves.size > 0 { can_lay(@bed, @bricks, moves[0]) }
   moves.is_empty()
+}
+
+// Returns the gaps from left to right. There's one on each side of each brick, so some have size 0.
+pub fn Course.gaps(self) -> List<Gap> {
+  var gaps: List<Gap> = [Gap { start: 0, end: @bed.width }]
+  for brick in @bricks {
+    at = gaps.find_where(gap => gap.start <= brick.start and brick.end <= gap.end)
+      else panic("a brick was laid outside every gap")
+    gap = gaps[at]
+    gaps[at] = Gap { start: gap.start, end: brick.start }
+    gaps.insert(at + 1, Gap { start: brick.end, end: gap.end })
+  }
+
+  gaps
 }
 
 // Returns the empty course that goes on top of this one.

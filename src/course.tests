@@ -52,3 +52,8 @@ test "no cell is covered twice, and no joint is above another" (
     expect cell == 0 or not is_joint_in_both
   }
 }
+
+test "the gaps are in order, whatever order the bricks were laid in" {
+  gaps = course_of(12, [], [brick(7, 10), brick(0, 2), brick(4, 7)]).gaps()
+  expect gaps.map(gap => (gap.start, gap.end)) == [(0, 0), (2, 4), (7, 7), (10, 12)]
+}

@@ -1,14 +1,78 @@
-// A Session runs the view with no terminal.
+// These tests type at the whole interface, through a Session, which needs no terminal.
 
-// Returns the text on the screen after these keys are typed.
-fn screen_after(keys: Str) -> Text {
-  var app = App.new(), session = ui.Session.new((40, 10))
-  session.send_keys(keys)
-  frame = session.render((edit provider) => with ui.View = edit provider { show(edit app) })
+const left = "\x1b[D"
+const right = "\x1b[C"
+const up = "\x1b[A"
+const down = "\x1b[B"
+const shift_tab = "\x1b[Z"
+
+type Screen { app: App, session: ui.Session }
+
+fn Screen.new(seed: u64 = 1) -> Screen {
+  Screen { app: App.new(seed), session: ui.Session.new((page_columns, page_rows)) }
+}
+
+// Types the keys, and returns what's then on the screen.
+fn Screen.press(edit self, keys: Str) -> Text {
+  @session.send_keys(keys)
+  frame = @session.render((edit provider) => with ui.View = edit provider { show(edit @app) })
   frame.text()
 }
 
-test "Enter lays the held brick, if it fits" {
-  expect screen_after("3\x1b[C\r").contains("Laid 1-4")
-  expect not screen_after("3\r2\r").contains("0-3 0-2")
+// With seed 1, the footing has joints at 2, 3, 7, 8, 12, 14, 15, 18, 20 and 23.
+test "a brick is refused above a joint, and the screen says why" {
+  var screen = Screen.new()
+  expect screen.press("").contains("This brick fits, from 0 to 4.")
+  expect screen.press(down).contains("would end above the joint at 3.")
+  expect screen.press("\r").contains("Red's turn")
+    and screen.app.wall.top().course.bricks.is_empty()
+  expect screen.press(right + "\r").contains("Blue's turn")
+  expect screen.press("2" + left.repeat(30)).contains("would overlap another.")
+}
+
+test "the held brick stays within the wall" {
+  var screen = Screen.new()
+  expect screen.press("2" + right.repeat(30)).contains("from 22 to 24.")
+  expect screen.press(up.repeat(5)).contains("the joint at 20.") and screen.app.held.end == 24
+}
+
+test "Tab visits every brick that fits, and Shift-Tab goes back" {
+  var screen = Screen.new()
+  moves = screen.app.wall.top().course.moves()
+  for brick in moves {
+    expect screen.app.held == brick
+    _ = screen.press("\t")
+  }
+
+  for brick in moves.reversed() {
+    _ = screen.press(shift_tab)
+    expect screen.app.held == brick
+  }
+}
+
+test "a finished course gets rubble, and the string rises" {
+  var screen = Screen.new()
+  before = screen.press(right + right + "3\t\r\t\t\r").lines().map(line => "{line}")
+  expect before[10].starts_with("├───")
+  expect before[12].starts_with("│     ╎  ╎   █████ █████•█████ ░░░░░░░░   ╎  ╎        ╎     ╎")
+  while screen.app.is_players_turn() { _ = screen.press("\r") }
+  after = screen.press("")
+  expect after.contains("Blue laid the last brick, and won course 1.")
+    and after.contains("Blue ★··")
+  expect after.lines()[12].starts_with("│∴∴ ███★████ █████ ███████████ ")
+  expect screen.press("\r").lines()[8].starts_with("├───")
+  expect screen.press("").contains("Course 2: Red's turn")
+}
+
+test "a match can be played to its end" (seed: u8) {
+  var screen = Screen.new(seed)
+  expect screen.press("\r".repeat(70)).contains("won the wall, by 3 courses to")
+}
+
+test "a small window asks for more room, and takes no moves" {
+  var screen = Screen.new()
+  screen.session.resize((60, 20))
+  expect screen.press("\r").contains("Enlarge") and screen.app.wall.top().course.bricks.is_empty()
+  _ = screen.press("q")
+  expect screen.session.has_quit()
 }

@@ -28,19 +28,21 @@ pub fn Round.winner(self) -> Player? {
   if @course.is_finished() { @turn().other() } else { none }
 }
 
+spec fn rests_on(upper: Course, lower: Course) -> Bool {
+  upper.bed.below == lower.bricks and upper.bed.width == lower.bed.width
+}
+
 // `rounds` goes from the bottom of the wall to the top, and play is in the last.
-pub type Wall { pub readonly rounds: List<Round> }
+pub type Wall { pub readonly footing: Course, pub readonly rounds: List<Round> }
   claim @rounds.size >= 1
   // Each course takes its joints from the bricks that are really beneath it.
-  claim every i in 1..@rounds.size {
-    @rounds[i].course.bed.below == @rounds[i - 1].course.bricks
-      and @rounds[i].course.bed.width == @rounds[i - 1].course.bed.width
-  }
+  claim rests_on(@rounds[0].course, @footing)
+  claim every i in 1..@rounds.size { rests_on(@rounds[i].course, @rounds[i - 1].course) }
 
 pub fn Wall.new(footing: Course, starter: Player) -> Wall {
   claim not result.top().course.is_finished()
 
-  Wall { rounds: [Round { course: footing.above(), starter }] }
+  Wall { footing, rounds: [Round { course: footing.above(), starter }] }
 }
 
 // Returns a course to build a wall on. On bare ground, the starter could always win by laying a

@@ -1,0 +1,131 @@
+// Draws courses and the wall. A place is one column, where mortar goes, and a brick fills the
+// columns between its two ends.
+import extra/tui { Color, Frame, Style }
+import ./course { Bed, Brick, Course, Place, Width }
+import ./wall { Player, Round, Wall, max_courses }
+
+const wall_columns = 72
+
+// Each course takes two rows, as does the footing. The held brick, the string and the ruler take
+// one.
+pub const wall_rows = 2 * (max_courses + 1) + 3
+
+pub const faint = Style { color: :numbered(245) }
+pub const warning = Style { color: :numbered(214), bold: true }
+const stone = Style { color: :numbered(242) }
+const rubble = Style { color: :numbered(101) }
+const timber = Style { color: :numbered(137) }
+
+pub table color_of(player: Player) -> Color {
+  :red  => :numbered(167)
+  :blue => :numbered(68)
+}
+
+pub table color_name(player: Player) -> Str {
+  :red  => "Red"
+  :blue => "Blue"
+}
+
+// Where one course goes on a frame.
+pub data Strip { width: Width, row: Int }
+
+fn Strip.column(self, place: Place) -> Int { place * wall_columns / @width }
+
+// Fills the columns between two places.
+pub fn Strip.fill(self, edit frame: Frame, start: Place, end: Place, mark: Str, style: Style) {
+  for column in @column(start) + 1..@column(end) { frame.put(column, @row, mark, style) }
+}
+
+// Writes halfway between two places.
+pub fn Strip.label(self, edit frame: Frame, start: Place, end: Place, text: Str, style: Style) {
+  frame.put((@column(start) + @column(end) + 1 - text.char_count()) / 2, @row, text, style)
+}
+
+pub fn Strip.brick(self, edit frame: Frame, brick: Brick, style: Style, label: Str = "") {
+  @fill(edit frame, brick.start, brick.end, "█", style)
+  @label(edit frame, brick.start, brick.end, label, Style { ..style, reverse: true })
+}
+
+// Marks the places where a brick may not end.
+pub fn Strip.joints(self, edit frame: Frame, bed: Bed) {
+  for place in 0..=@width {
+    if bed.has_joint(place) { frame.put(@column(place), @row, "╎", faint) }
+  }
+}
+
+pub fn Strip.ruler(self, edit frame: Frame) {
+  // Two digits and a space need three columns.
+  is_crowded = @column(1) < 3
+  for place in 0..=@width {
+    if is_crowded and place % 2 == 1 { continue }
+    frame.put(@column(place), @row, "{place}", faint)
+  }
+}
+
+fn Strip.above(self, rows: Int = 1) -> Strip { Strip { ..self, row: @row - rows } }
+
+// A brick in the wall is a row and a half high, which leaves half a row of mortar.
+fn Strip.tall_brick(self, edit frame: Frame, brick: Brick, style: Style, label: Str = "") {
+  @above().fill(edit frame, brick.start, brick.end, "▄", style)
+  @brick(edit frame, brick, style, label)
+}
+
+fn Strip.rubble(self, edit frame: Frame, row: Course) {
+  for gap in row.gaps() {
+    @above().fill(edit frame, gap.start, gap.end, ".", rubble)
+    @fill(edit frame, gap.start, gap.end, "∴", rubble)
+  }
+}
+
+fn Strip.round(self, edit frame: Frame, round: Round) {
+  winner = round.winner()
+  if winner is some(player) {
+    @rubble(edit frame, round.course)
+    frame.put(wall_columns + 2, @row, color_name(player), Style { color: color_of(player) })
+  } else {
+    @joints(edit frame, round.course.bed)
+  }
+
+  for index, brick in round.course.bricks {
+    is_latest = index == round.course.bricks.size - 1
+    label = if not is_latest { "" } else if winner is none { "•" } else { "★" }
+    @tall_brick(edit frame, brick, Style { color: color_of(round.layer_of(index)) }, label)
+  }
+}
+
+// The held brick hangs above the string, and casts a shadow in the course if it fits there.
+fn Strip.held_brick(self, edit frame: Frame, round: Round, brick: Brick) {
+  style = Style { color: color_of(round.turn()) }
+  refusal = round.course.refusal(brick)
+  if refusal is none {
+    @above(3).brick(edit frame, brick, style, "{brick.length()}")
+    @fill(edit frame, brick.start, brick.end, "░", style)
+  } else {
+    @above(3).fill(edit frame, brick.start, brick.end, "▒", faint)
+    @above(3).label(edit frame, brick.start, brick.end, "×", warning)
+  }
+
+  if refusal is some(:above_joint(place)) {
+    for rows in 0..=3 { frame.put(@column(place), @row - rows, "╎", warning) }
+  }
+}
+
+pub fn draw_wall(edit frame: Frame, built: Wall, held: Brick?) {
+  footing = built.footing
+  ground = Strip { width: footing.bed.width, row: wall_rows - 1 }
+  ground.ruler(edit frame)
+  for row in 0..ground.row {
+    for column in [0, wall_columns] { frame.put(column, row, "│", timber) }
+  }
+
+  var strip = ground.above()
+  strip.rubble(edit frame, footing)
+  for brick in footing.bricks { strip.tall_brick(edit frame, brick, stone) }
+  for round in built.rounds {
+    strip = strip.above(2)
+    strip.round(edit frame, round)
+  }
+
+  frame.put(0, strip.row - 2, "├{"─".repeat(wall_columns - 1)}┤", timber)
+  if held is some(brick) { strip.held_brick(edit frame, built.top(), brick) }
+}
