@@ -38,6 +38,8 @@ pub spec fn can_lay(bed: Bed, bricks: [Brick], brick: Brick) -> Bool {
 
 pub fn Brick.length(self) -> Length { @end - @start }
 
+pub fn Gap.holds(self, brick: Brick) -> Bool { @start <= brick.start and brick.end <= @end }
+
 pub fn Bed.has_joint(self, place: Int) -> Bool {
   claim result == not may_end_at(self, place)
 
@@ -73,6 +75,15 @@ pub fn Course.lay(edit self, brick: Brick) {
 
   if @refusal(brick) is some(reason) { fail reason }
   @bricks.push(brick)
+}
+
+// Returns this course as it would be with one more brick.
+pub fn Course.after(take self, brick: Brick) -> Course {
+  proved require can_lay(@bed, @bricks, brick)
+  claim result.bed == old @bed and result.bricks == old @bricks + [brick]
+
+  @bricks.push(brick)
+  self
 }
 
 // Returns every brick that lies between two places, from left to right, and shortest first.
@@ -124,8 +135,7 @@ pub fn Course.is_finished(self) -> Bool {
 pub fn Course.gaps(self) -> List<Gap> {
   var gaps: List<Gap> = [Gap { start: 0, end: @bed.width }]
   for brick in @bricks {
-    at = gaps.find_where(gap => gap.start <= brick.start and brick.end <= gap.end)
-      else panic("a brick was laid outside every gap")
+    at = gaps.find_where(gap => gap.holds(brick)) else panic("a brick was laid outside every gap")
     gap = gaps[at]
     gaps[at] = Gap { start: gap.start, end: brick.start }
     gaps.insert(at + 1, Gap { start: brick.end, end: gap.end })

@@ -1,6 +1,9 @@
 // Builds courses for the tests of several modules.
 import ./course { Bed, Brick, Course, Place, Width }
 
+// A wall that's narrow enough to search by brute force many times over.
+pub type SmallWidth = Int where 4 <= it <= 16
+
 pub fn brick(start: Place, end: Place) -> Brick { Brick { start, end } }
 
 // Returns a course that has these bricks, on top of those.

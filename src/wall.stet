@@ -49,9 +49,7 @@ pub fn Wall.new(footing: Course, starter: Player) -> Wall {
 // brick in the middle and then mirroring the other player.
 pub fn random_footing(width: Width, edit rng: random.Rng) -> Course {
   var footing = Course.new(Bed { width, below: [] })
-  while rng.choice(footing.moves()) is some(brick) {
-    footing.lay(brick) catch _ { panic("a listed move was refused") }
-  }
+  while rng.choice(footing.moves()) is some(brick) { footing = footing.after(brick) }
 
   footing
 }

@@ -1,0 +1,58 @@
+import random
+import ./course { Width }
+import ./plain_game { PlainGame }
+import ./samples { SmallWidth, brick, course_of, lay_choices }
+import ./wall { random_footing }
+
+test "the values of short gaps on bare ground are those worked out by hand" {
+  analysis = Analysis.new(Bed { width: 8, below: [] })
+  values = List.filled_by(8, size => analysis.value(Gap { start: 0, end: size }))
+  expect values == [0, 0, 1, 1, 2, 2, 3, 3]
+}
+
+test "joints change a gap's value" {
+  analysis = Analysis.new(Bed { width: 10, below: [brick(0, 3), brick(3, 7), brick(7, 10)] })
+  expect analysis.value(Gap { start: 1, end: 3 }) == 0
+  expect analysis.value(Gap { start: 2, end: 4 }) == 1
+  expect analysis.value(Gap { start: 3, end: 7 }) == 1
+}
+
+test "two equal gaps lose for the player to move" {
+  row = course_of(10, [], [brick(4, 6)])
+  analysis = Analysis.new(row.bed)
+  expect not analysis.is_winnable(row) and analysis.winning_moves(row).is_empty()
+  expect analysis.winning_moves(course_of(10, [])).has(brick(4, 6))
+}
+
+fn expect_same_as_search(row: Course) {
+  analysis = Analysis.new(row.bed)
+  var plain = PlainGame.new(row.bed), winning = List<Brick>()
+  for next in row.moves() {
+    if not plain.mover_wins(row.bricks + [next]) { winning.push(next) }
+  }
+
+  expect analysis.winning_moves(row) == winning
+  expect analysis.is_winnable(row) == plain.mover_wins(row.bricks)
+}
+
+test "it agrees with trying every way to finish" (
+  width: SmallWidth,
+  below: List<u8>,
+  laid: List<u8>,
+) {
+  var lower = course_of(width, [])
+  lay_choices(edit lower, below)
+  var row = lower.above()
+  expect_same_as_search(row)
+  for choice in laid.first_items(width / 2) {
+    lay_choices(edit row, [choice])
+    expect_same_as_search(row)
+  }
+}
+
+test "it agrees with that on the widest wall" {
+  var rng = random.new(each(0..10))
+  var row = random_footing(max_width, edit rng).above()
+  lay_choices(edit row, rng.bytes(2))
+  expect_same_as_search(row)
+}
