@@ -3,22 +3,49 @@
 // A brick only changes the gap that it's laid in, and both players have the same moves. So each gap
 // has a value, its Sprague-Grundy number, and the player to move can force a win exactly when the
 // exclusive or of those values isn't 0. We call that the course's balance.
-import ./course { Bed, Brick, Course, Gap, max_width }
+part proofs/analysis
+
+import ./course { Bed, Brick, Course, Gap, can_lay, lies_in, max_width, suits_bed }
+
+// What it means for the player to move to be able to force a win: some brick leaves the other
+// player unable to. This is just the game's rules, and says nothing of gaps or their values.
+pub spec fn can_win(bed: Bed, bricks: [Brick]) -> Bool {
+  decreases free_cells(bricks, max_width)
+
+  proof every_brick_uses_up_cells(bed, bricks)
+
+  any brick: Brick {
+    can_lay(bed, bricks, brick) and not can_win(bed, bricks + [brick])
+  }
+}
 
 // `values[start][end]` is the value of the gap between those places.
 type Values = [[u8; max_width + 1]; max_width + 1]
 
 // The value of every gap that a course on this bed could come to have.
 pub type Analysis { pub readonly bed: Bed, values: Values }
+  claim are_right(@bed, @values)
 
 // A gap's value is the lowest number that isn't the balance of the two gaps which some brick would
 // split it into. `bricks` has every brick that suits the bed.
 fn work_out_value(values: Values, bricks: [Brick], gap: Gap) -> u8 {
+  claim every brick in bricks { not splits_to(values, gap, brick, result) }
+  claim every lower: u8 {
+    if lower < result {
+      any brick in bricks { splits_to(values, gap, brick, lower) }
+    }
+  }
+
   var value: u8 = 0
-  while bricks.any(
-    brick => gap.holds(brick)
-      and values[gap.start][brick.start] ^ values[brick.end][gap.end] == value
-  ) {
+  while bricks.any(brick => {
+    gap.holds(brick) and values[gap.start][brick.start] ^ values[brick.end][gap.end] == value
+  }) {
+    invariant every lower: u8 {
+      if lower < value {
+        any brick in bricks { splits_to(values, gap, brick, lower) }
+      }
+    }
+
     value += 1
   }
 
@@ -26,13 +53,22 @@ fn work_out_value(values: Values, bricks: [Brick], gap: Gap) -> u8 {
 }
 
 pub fn Analysis.new(bed: Bed) -> Analysis {
+  claim result.bed == bed
+
   bricks = Course.new(bed).moves()
   var values: Values = [[0; max_width + 1]; max_width + 1]
 
   // Shorter gaps come first, since longer ones split into them.
   for size in 0..bed.width + 1 {
+    invariant are_right_before(bed, values, size, 0)
+
     for start in 0..bed.width - size + 1 {
-      values[start][start + size] = work_out_value(values, bricks, Gap { start, end: start + size })
+      invariant are_right_before(bed, values, size, start)
+
+      gap = Gap { start, end: start + size }
+      spec before = values
+      values[gap.start][gap.end] = work_out_value(values, bricks, gap)
+      proof one_more_is_right(bed, bricks, before, values, gap)
     }
   }
 
@@ -42,15 +78,52 @@ pub fn Analysis.new(bed: Bed) -> Analysis {
 pub fn Analysis.value(self, gap: Gap) -> u8 { @values[gap.start][gap.end] }
 
 pub fn Analysis.balance(self, row: Course) -> u8 {
+  proved require row.bed == @bed
+  claim (result != 0) == can_win(row.bed, row.bricks)
+
+  gaps = row.gaps()
   var balance: u8 = 0
-  for gap in row.gaps() { balance ^= @value(gap) }
+  for at, gap in gaps {
+    invariant balance == balance_of(@values, gaps[..at])
+
+    balance ^= @value(gap)
+  }
+
+  proof balance_decides_the_winner(@bed, @values, row.bricks, gaps)
   balance
 }
 
 // Returns whether the player to move can make sure of laying the last brick.
-pub fn Analysis.is_winnable(self, row: Course) -> Bool { @balance(row) != 0 }
+pub fn Analysis.is_winnable(self, row: Course) -> Bool {
+  proved require row.bed == @bed
+  claim result == can_win(row.bed, row.bricks)
+
+  @balance(row) != 0
+}
 
 // Returns the bricks after which the other player can't force a win.
 pub fn Analysis.winning_moves(self, row: Course) -> List<Brick> {
-  row.moves().filter(brick => not @is_winnable(row.after(brick)))
+  proved require row.bed == @bed
+  claim every brick in result {
+    can_lay(row.bed, row.bricks, brick) and not can_win(row.bed, row.bricks + [brick])
+  }
+
+  claim result.is_empty() == not can_win(row.bed, row.bricks)
+
+  moves = row.moves()
+  var winning = List<Brick>()
+  for at, brick in moves {
+    invariant every found in winning {
+      can_lay(row.bed, row.bricks, found) and not can_win(row.bed, row.bricks + [found])
+    }
+
+    invariant if winning.is_empty() {
+      every tried in moves[..at] { can_win(row.bed, row.bricks + [tried]) }
+    }
+
+    if not @is_winnable((copy row).after(brick)) { winning.push(brick) }
+  }
+
+  prove if not winning.is_empty() { not can_win(row.bed, row.bricks + [winning[0]]) }
+  winning
 }

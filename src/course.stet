@@ -131,14 +131,77 @@ pub fn Course.is_finished(self) -> Bool {
   moves.is_empty()
 }
 
+pub spec fn lies_in(brick: Brick, gap: Gap) -> Bool {
+  gap.start <= brick.start and brick.end <= gap.end
+}
+
+pub spec fn has_room(width: Int, bricks: [Brick], brick: Brick) -> Bool {
+  brick.end <= width and every other in bricks { are_apart(brick, other) }
+}
+
+// The gaps are in order, and there's room for a brick exactly when it lies in one of them.
+pub spec fn are_gaps(width: Int, bricks: [Brick], gaps: [Gap]) -> Bool {
+  (every gap in gaps { gap.end <= width })
+    and (every j in 0..gaps.size {
+      every i in 0..j { gaps[i].end <= gaps[j].start }
+    })
+    and every brick: Brick {
+      has_room(width, bricks, brick) == any gap in gaps { lies_in(brick, gap) }
+    }
+}
+
+pub spec fn split(gaps: [Gap], at: Int, brick: Brick) -> [Gap] {
+  require 0 <= at < gaps.size and lies_in(brick, gaps[at])
+
+  left = Gap { start: gaps[at].start, end: brick.start }
+  right = Gap { start: brick.end, end: gaps[at].end }
+  gaps[..at] + [left, right] + gaps[at + 1..]
+}
+
+pub proof fn laying_splits_a_gap(width: Int, bricks: [Brick], gaps: [Gap], at: Int, brick: Brick) {
+  require are_gaps(width, bricks, gaps), 0 <= at < gaps.size, lies_in(brick, gaps[at])
+  claim are_gaps(width, bricks + [brick], split(gaps, at, brick))
+
+  spec next = split(gaps, at, brick)
+  prove every i in 0..at { next[i] == gaps[i] }
+  prove every i in at + 1..gaps.size { next[i + 1] == gaps[i] }
+  prove every other: Brick {
+    if has_room(width, bricks + [brick], other) {
+      any gap in next { lies_in(other, gap) }
+    }
+  } by {
+    prove has_room(width, bricks, other) and are_apart(other, brick)
+    if gaps.find_where(gap => lies_in(other, gap)) is some(i) {
+      prove lies_in(other, next[i]) or lies_in(other, next[i + 1])
+    }
+  }
+
+  prove every other: Brick {
+    every i in 0..next.size {
+      if lies_in(other, next[i]) { has_room(width, bricks + [brick], other) }
+    }
+  } by {
+    prove lies_in(other, gaps[if i <= at { i } else { i - 1 }])
+    prove has_room(width, bricks, other) and are_apart(other, brick)
+  }
+}
+
 // Returns the gaps from left to right. There's one on each side of each brick, so some have size 0.
 pub fn Course.gaps(self) -> List<Gap> {
+  claim are_gaps(@bed.width, @bricks, result)
+
   var gaps: List<Gap> = [Gap { start: 0, end: @bed.width }]
-  for brick in @bricks {
+  for laid, brick in @bricks {
+    invariant are_gaps(@bed.width, @bricks[..laid], gaps)
+
     at = gaps.find_where(gap => gap.holds(brick)) else panic("a brick was laid outside every gap")
+    spec before = gaps
+    proof laying_splits_a_gap(@bed.width, @bricks[..laid], gaps, at, brick)
     gap = gaps[at]
     gaps[at] = Gap { start: gap.start, end: brick.start }
     gaps.insert(at + 1, Gap { start: brick.end, end: gap.end })
+    prove gaps == split(before, at, brick)
+    prove @bricks[..laid + 1] == @bricks[..laid] + [brick]
   }
 
   gaps
