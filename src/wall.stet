@@ -40,7 +40,8 @@ pub type Wall { pub readonly footing: Course, pub readonly rounds: List<Round> }
   claim every i in 1..@rounds.size { rests_on(@rounds[i].course, @rounds[i - 1].course) }
 
 pub fn Wall.new(footing: Course, starter: Player) -> Wall {
-  claim not result.top().course.is_finished()
+  claim result.rounds.size == 1 and result.top().turn() == starter
+  claim result.top().course.bricks.is_empty() and not result.top().course.is_finished()
 
   Wall { footing, rounds: [Round { course: footing.above(), starter }] }
 }
@@ -67,7 +68,7 @@ pub fn Wall.lay(edit self, brick: Brick) {
   spec before = (old self).top()
   claim succeeds == can_lay(before.course.bed, before.course.bricks, brick)
   claim if fails { self == old self }
-  claim @rounds.size == (old @rounds).size
+  claim @rounds.size == (old @rounds).size and @top().starter == before.starter
   claim every i in 0..@rounds.size - 1 { @rounds[i] == (old @rounds)[i] }
   claim if succeeds {
     @top().course.bed == before.course.bed

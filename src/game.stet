@@ -1,0 +1,107 @@
+// A match and who plays it. A person is always Red, and Blue is a friend or the computer.
+import random
+import ./analysis { can_win }
+import ./course { Brick, Width, can_lay }
+import ./opponent { Strength, choose_brick }
+import ./wall { Player, Round, Wall, random_footing }
+
+// `computer` is none if two people play.
+pub data Settings { computer: Strength?, width: Width, starter: Player }
+
+// Whether Blue could force a win once this many bricks had been laid, whoever's turn that was.
+spec fn was_blue_ahead(round: Round, laid: Int) -> Bool {
+  require 0 <= laid <= round.course.bricks.size
+
+  can_win(round.course.bed, round.course.bricks[..laid]) == (round.layer_of(laid) is :blue)
+}
+
+spec fn blue_keeps_its_lead(round: Round) -> Bool {
+  every laid in 0..round.course.bricks.size {
+    if was_blue_ahead(round, laid) { was_blue_ahead(round, round.course.bricks.size) }
+  }
+}
+
+pub type Game { pub readonly computer: Strength?, pub readonly wall: Wall, rng: random.Rng }
+  claim if @computer == some(:master) {
+    every round in @wall.rounds { blue_keeps_its_lead(round) }
+  }
+
+// If the master could have forced a win at any point in a course, then Red doesn't win that course.
+pub proof fn master_never_lets_a_win_slip(game: Game, index: Int, laid: Int) {
+  require game.computer == some(:master), 0 <= index < game.wall.rounds.size
+  require 0 <= laid <= game.wall.rounds[index].course.bricks.size
+  require was_blue_ahead(game.wall.rounds[index], laid)
+  claim game.wall.rounds[index].winner() != some(:red)
+
+  spec round = game.wall.rounds[index]
+  prove was_blue_ahead(round, round.course.bricks.size)
+  prove round.course.bricks[..round.course.bricks.size] == round.course.bricks
+}
+
+proof fn lead_is_kept(before: Round, after: Round, brick: Brick) {
+  require after.starter == before.starter and after.course.bed == before.course.bed
+  require after.course.bricks == before.course.bricks + [brick]
+  require can_lay(before.course.bed, before.course.bricks, brick)
+  require blue_keeps_its_lead(before)
+  require if before.turn() is :blue and can_win(before.course.bed, before.course.bricks) {
+    not can_win(after.course.bed, after.course.bricks)
+  }
+
+  claim blue_keeps_its_lead(after)
+
+  spec size = before.course.bricks.size
+  prove before.course.bricks[..size] == before.course.bricks
+  prove after.course.bricks[..size + 1] == after.course.bricks
+  prove every laid in 0..size + 1 {
+    was_blue_ahead(after, laid) == was_blue_ahead(before, laid)
+  } by {
+    prove after.course.bricks[..laid] == before.course.bricks[..laid]
+  }
+
+  prove if was_blue_ahead(before, size) { was_blue_ahead(after, size + 1) }
+}
+
+pub fn Game.new(settings: Settings, seed: u64) -> Game {
+  claim result.computer == settings.computer
+
+  var rng = random.new(seed)
+  footing = random_footing(settings.width, edit rng)
+  Game { computer: settings.computer, wall: Wall.new(footing, settings.starter), rng }
+}
+
+pub fn Game.is_computer(self, player: Player) -> Bool { player is :blue and @computer is not none }
+
+pub fn Game.is_computers_turn(self) -> Bool {
+  not @wall.top().course.is_finished() and @is_computer(@wall.top().turn())
+}
+
+pub fn Game.is_persons_turn(self) -> Bool {
+  not @wall.top().course.is_finished() and not @is_computer(@wall.top().turn())
+}
+
+// Lays a brick for the person whose turn it is.
+pub fn Game.lay(edit self, brick: Brick) {
+  require @is_persons_turn()
+  spec before = (old self).wall.top()
+  claim succeeds == can_lay(before.course.bed, before.course.bricks, brick)
+
+  @wall.lay(brick)
+  proof if @computer == some(:master) { lead_is_kept(before, @wall.top(), brick) }
+}
+
+pub fn Game.let_computer_lay(edit self) {
+  require @is_computers_turn()
+  spec before = (old self).wall.top()
+  claim @wall.top().course.bricks.size == before.course.bricks.size + 1
+
+  strength = @computer else panic("it's the computer's turn, but two people are playing")
+  brick = choose_brick(strength, @wall.top().course, edit @rng)
+  @wall.lay(brick) catch _ { panic("the computer chose a brick that doesn't fit") }
+  proof if strength is :master { lead_is_kept(before, @wall.top(), brick) }
+}
+
+pub fn Game.raise(edit self) {
+  require @wall.can_raise()
+
+  @wall.raise()
+}
