@@ -81,7 +81,7 @@ fn Strip.round(self, edit frame: Frame, round: Round) {
   winner = round.winner()
   if winner is some(player) {
     @rubble(edit frame, round.course)
-    frame.put(wall_columns + 2, @row, color_name(player), Style { color: color_of(player) })
+    frame.put(wall_columns + 2, @row, "★", Style { color: color_of(player) })
   } else {
     @joints(edit frame, round.course.bed)
   }
@@ -128,4 +128,36 @@ pub fn draw_wall(edit frame: Frame, built: Wall, held: Brick?) {
 
   frame.put(0, strip.row - 2, "├{"─".repeat(wall_columns - 1)}┤", timber)
   if held is some(brick) { strip.held_brick(edit frame, built.top(), brick) }
+}
+
+pub const banner_rows = 6
+
+// Draws the game's name on a piece of wall.
+pub fn draw_banner(edit frame: Frame) {
+  // Each course is given by the ends of its bricks.
+  courses: List<List<Place>> = [
+    [3, 6, 10, 14, 17, 21],
+    [2, 4, 7, 9, 12, 15, 19, 22],
+    [0, 3, 6, 10, 14, 17, 20, 24],
+  ]
+
+  for level, ends in courses {
+    strip = Strip { width: 24, row: 2 * level + 1 }
+    for at in 1..ends.size {
+      strip.tall_brick(edit frame, Brick { start: ends[at - 1], end: ends[at] }, stone)
+    }
+  }
+
+  words: List<(Int, Place, Place, Str, Player)> = [
+    (1, 6, 10, "LAST", :red),
+    (1, 10, 14, "BRICK", :blue),
+    (3, 7, 9, "ON", :blue),
+    (3, 9, 12, "THE", :red),
+    (3, 12, 15, "COURSE", :red),
+  ]
+
+  for (row, start, end, word, player) in words {
+    style = Style { color: color_of(player) }
+    Strip { width: 24, row }.tall_brick(edit frame, Brick { start, end }, style, word)
+  }
 }

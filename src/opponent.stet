@@ -3,7 +3,11 @@ import random
 import ./analysis { Analysis, can_win }
 import ./course { Brick, Course, can_lay }
 
-pub type Strength = apprentice | journeyman | master
+pub table Strength | title: Str {
+  apprentice       | "Apprentice"
+  journeyman       | "Journeyman"
+  master           | "Master"
+}
 
 // A weaker bricklayer guesses until there are few enough ways left to lay a brick.
 table is_thinking(strength: Strength, ways: Int) -> Bool {

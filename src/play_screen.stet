@@ -1,82 +1,98 @@
 // The screen where the wall is built.
 import extra/term_ui as ui
-import extra/tui { Style }
 import ./app { App }
 import ./course { Length }
-import ./masonry { color_name, color_of }
+import ./game { Game }
+import ./masonry
+import ./play { Play }
 import ./wall { Player, courses_to_win }
-import ./widgets
+import ./widgets { name_of, style_of }
+
+// The computer needs far less, but a person has to see their own brick land first.
+const thinking_time = 700ms
 
 pub fn show(edit app: App) {
-  handle_keys(edit app)
-  show_score(app)
-  held = if app.is_players_turn() { some(app.held) } else { none }
+  if ui.is_pressed(:char('n')) { app.open_menu() }
+  edit current = app.play else panic("no match has started")
+  handle_events(edit current)
+
+  show_score(current.game)
+  held = if current.game.is_persons_turn() { some(current.held) } else { none }
   ui.canvas(height: :fixed(masonry.wall_rows), (edit frame) => {
-    masonry.draw_wall(edit frame, app.wall, held)
+    masonry.draw_wall(edit frame, current.game.wall, held)
   })
 
-  ui.column(height: :fill, padding: (0, 1), () => {
-    if app.wall.top().winner() is some(winner) { show_result(app, winner) } else { show_turn(app) }
+  ui.column(height: :fill, padding: (0, 1), () => match current.game.wall.top().winner() {
+    some(winner) => show_result(current.game, winner)
+    none => show_turn(current)
   })
 
-  show_keys(app)
+  show_keys(current.game)
 }
 
-fn handle_keys(edit app: App) {
-  if app.is_players_turn() {
-    if widgets.horizontal_step() is some(step) { app.slide(step) }
+fn handle_events(edit current: Play) {
+  if current.game.is_persons_turn() {
+    if widgets.horizontal_step() is some(step) { current.slide(step) }
     if widgets.vertical_step() is some(step)
-        and Length.of(app.held.length() + step) is some(length) {
-      app.resize(length)
+        and Length.of(current.held.length() + step) is some(length) {
+      current.resize(length)
     }
 
-    if ui.is_pressed(:char('2')) { app.resize(2) }
-    if ui.is_pressed(:char('3')) { app.resize(3) }
-    if ui.is_pressed(:char('4')) { app.resize(4) }
-    if ui.is_pressed(:tab) { app.jump(is_forward: true) }
-    if ui.is_pressed(:tab, mods: :shift) { app.jump(is_forward: false) }
-    if widgets.is_confirmed() { app.lay() }
-  } else if app.wall.can_raise() {
-    if widgets.is_confirmed() { app.raise() }
+    if ui.is_pressed(:char('2')) { current.resize(2) }
+    if ui.is_pressed(:char('3')) { current.resize(3) }
+    if ui.is_pressed(:char('4')) { current.resize(4) }
+    if ui.is_pressed(:tab) { current.jump(is_forward: true) }
+    if ui.is_pressed(:tab, mods: :shift) { current.jump(is_forward: false) }
+    if widgets.is_confirmed() { current.lay() }
+  } else if current.game.is_computers_turn() {
+    if ui.after("thinking", thinking_time) { current.let_computer_lay() }
+  } else if current.game.wall.can_raise() {
+    if widgets.is_confirmed() { current.raise() }
   }
 }
 
-fn show_keys(app: App) {
+fn show_keys(played: Game) {
   var keys = List<(Str, Str)>()
-  if app.is_players_turn() {
+  if played.is_persons_turn() {
     keys = [("←→", "slide"), ("↑↓", "length"), ("Tab", "next fit"), ("Enter", "lay")]
-  } else if app.wall.can_raise() {
+  } else if played.wall.can_raise() {
     keys = [("Enter", "raise the string")]
   }
 
-  keys.push(("q", "quit"))
+  keys.extend([("n", "new match"), ("q", "quit")])
   widgets.key_bar(keys)
 }
 
-fn style_of(player: Player) -> Style { Style { color: color_of(player), bold: true } }
-
-fn show_score(app: App) {
+fn show_score(played: Game) {
   ui.row(gap: 3, () => {
     ui.label("Last Brick on the Course", style: widgets.bold)
     ui.spacer()
     for player in Player.all {
-      score = app.wall.score(player)
+      score = played.wall.score(player)
       stars = "★".repeat(score) + "·".repeat(courses_to_win - score)
-      ui.label("{color_name(player)} {stars}", style: style_of(player))
+      ui.label("{name_of(played, player)} {stars}", style: style_of(player))
     }
   })
 }
 
-fn show_turn(app: App) {
-  round = app.wall.top()
+fn show_turn(current: Play) {
+  played = current.game
+  round = played.wall.top()
+  name = name_of(played, round.turn())
   ways = round.course.moves().size.with_noun("way", "ways")
+  whose = if played.is_computer(round.turn().other()) { "Your" } else { "{name}'s" }
   ui.label(
-    "Course {app.wall.rounds.size}: {color_name(round.turn())}'s turn, with {ways} to lay a brick.",
+    "Course {played.wall.rounds.size}: {whose} turn, with {ways} to lay a brick.",
     style: style_of(round.turn()),
   )
 
-  match round.course.refusal(app.held) {
-    none => ui.label("This brick fits, from {app.held.start} to {app.held.end}.")
+  if played.is_computers_turn() {
+    ui.label("{name} is sizing up the gaps…", style: masonry.faint)
+    return
+  }
+
+  match round.course.refusal(current.held) {
+    none => ui.label("This brick fits, from {current.held.start} to {current.held.end}.")
     some(:past_the_end) => ui.label("This brick would stick out.", style: masonry.warning)
     some(:overlap) => ui.label("This brick would overlap another.", style: masonry.warning)
     some(:above_joint(place)) => {
@@ -85,12 +101,13 @@ fn show_turn(app: App) {
   }
 }
 
-fn show_result(app: App, winner: Player) {
-  name = color_name(winner)
-  headline = if app.wall.winner() is none {
-    "{name} laid the last brick, and won course {app.wall.rounds.size}."
+fn show_result(played: Game, winner: Player) {
+  name = name_of(played, winner)
+  built = played.wall
+  headline = if built.winner() is none {
+    "{name} laid the last brick, and won course {built.rounds.size}."
   } else {
-    "{name} won the wall, by {app.wall.score(winner)} courses to {app.wall.score(winner.other())}!"
+    "{name} won the wall, by {built.score(winner)} courses to {built.score(winner.other())}!"
   }
 
   ui.label(headline, style: style_of(winner))

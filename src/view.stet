@@ -1,6 +1,7 @@
 // Chooses a screen, and has the keys that work on all of them.
 import extra/term_ui as ui
 import ./app { App }
+import ./menu_screen
 import ./play_screen
 
 const page_columns = 78
@@ -19,6 +20,9 @@ pub fn show(edit app: App) {
     }
 
     margins = ((columns - page_columns) / 2, (rows - page_rows) / 2)
-    ui.column(height: :fill, padding: margins, () => play_screen.show(edit app))
+    ui.column(height: :fill, padding: margins, () => match app.screen {
+      :menu => menu_screen.show(edit app)
+      :play => play_screen.show(edit app)
+    })
   })
 }

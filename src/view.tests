@@ -1,61 +1,72 @@
 // These tests type at the whole interface, through a Session, which needs no terminal.
+import ./play { Play }
 
 const left = "\x1b[D"
 const right = "\x1b[C"
 const up = "\x1b[A"
 const down = "\x1b[B"
+const escape = "\x1b"
 const shift_tab = "\x1b[Z"
 
-type Screen { app: App, session: ui.Session }
+type Driver { app: App, session: ui.Session }
 
-fn Screen.new(seed: u64 = 1) -> Screen {
-  Screen { app: App.new(seed), session: ui.Session.new((page_columns, page_rows)) }
+fn Driver.new(seed: u64 = 1) -> Driver {
+  Driver { app: App.new(seed), session: ui.Session.new((page_columns, page_rows)) }
 }
 
 // Types the keys, and returns what's then on the screen.
-fn Screen.press(edit self, keys: Str) -> Text {
+fn Driver.press(edit self, keys: Str) -> Text {
   @session.send_keys(keys)
   frame = @session.render((edit provider) => with ui.View = edit provider { show(edit @app) })
   frame.text()
 }
 
+fn Driver.play(self) -> Play { @app.play else panic("no match has started") }
+
+// Starts a match between two people, on a wall of 24.
+fn Driver.against_friend(seed: u64 = 1) -> Driver {
+  var screen = Driver.new(seed)
+  _ = screen.press(left + down + right + "\r")
+  screen
+}
+
 // With seed 1, the footing has joints at 2, 3, 7, 8, 12, 14, 15, 18, 20 and 23.
 test "a brick is refused above a joint, and the screen says why" {
-  var screen = Screen.new()
+  var screen = Driver.against_friend()
   expect screen.press("").contains("This brick fits, from 0 to 4.")
   expect screen.press(down).contains("would end above the joint at 3.")
   expect screen.press("\r").contains("Red's turn")
-    and screen.app.wall.top().course.bricks.is_empty()
+    and screen.play().game.wall.top().course.bricks.is_empty()
   expect screen.press(right + "\r").contains("Blue's turn")
   expect screen.press("2" + left.repeat(30)).contains("would overlap another.")
 }
 
 test "the held brick stays within the wall" {
-  var screen = Screen.new()
+  var screen = Driver.against_friend()
   expect screen.press("2" + right.repeat(30)).contains("from 22 to 24.")
-  expect screen.press(up.repeat(5)).contains("the joint at 20.") and screen.app.held.end == 24
+  expect screen.press(up.repeat(5)).contains("the joint at 20.") and screen.play().held.end == 24
 }
 
 test "Tab visits every brick that fits, and Shift-Tab goes back" {
-  var screen = Screen.new()
-  moves = screen.app.wall.top().course.moves()
+  var screen = Driver.against_friend()
+  moves = screen.play().game.wall.top().course.moves()
   for brick in moves {
-    expect screen.app.held == brick
+    expect screen.play().held == brick
     _ = screen.press("\t")
   }
 
   for brick in moves.reversed() {
     _ = screen.press(shift_tab)
-    expect screen.app.held == brick
+    expect screen.play().held == brick
   }
 }
 
 test "a finished course gets rubble, and the string rises" {
-  var screen = Screen.new()
+  var screen = Driver.against_friend()
   before = screen.press(right + right + "3\t\r\t\t\r").lines().map(line => "{line}")
   expect before[10].starts_with("├───")
   expect before[12].starts_with("│     ╎  ╎   █████ █████•█████ ░░░░░░░░   ╎  ╎        ╎     ╎")
-  while screen.app.is_players_turn() { _ = screen.press("\r") }
+  while screen.play().game.is_persons_turn() { _ = screen.press("\r") }
   after = screen.press("")
   expect after.contains("Blue laid the last brick, and won course 1.")
     and after.contains("Blue ★··")
@@ -65,14 +76,42 @@ test "a finished course gets rubble, and the string rises" {
 }
 
 test "a match can be played to its end" (seed: u8) {
-  var screen = Screen.new(seed)
+  var screen = Driver.against_friend(seed)
   expect screen.press("\r".repeat(70)).contains("won the wall, by 3 courses to")
 }
 
 test "a small window asks for more room, and takes no moves" {
-  var screen = Screen.new()
+  var screen = Driver.against_friend()
   screen.session.resize((60, 20))
-  expect screen.press("\r").contains("Enlarge") and screen.app.wall.top().course.bricks.is_empty()
+  expect screen.press("\r").contains("Enlarge")
+    and screen.play().game.wall.top().course.bricks.is_empty()
   _ = screen.press("q")
   expect screen.session.has_quit()
+}
+
+test "the menu sets up the match" {
+  var screen = Driver.new()
+  expect screen.press(right + right).contains("wins every course that can be won")
+  expect screen.press(down + left).contains("Each course is 36 long.")
+  expect screen.press(down + right + "\r").contains("Master's turn")
+  expect screen.play().game.computer == :master and screen.play().game.wall.footing.bed.width == 36
+}
+
+test "the computer answers after a moment, and nobody can lay its brick for it" {
+  var screen = Driver.new()
+  expect screen.press("\r").contains("Your turn")
+  expect screen.press("\r\r\t\r").contains("Apprentice is sizing up the gaps")
+  expect screen.play().game.wall.top().course.bricks.size == 1
+  screen.session.advance(1s)
+  expect screen.press("").contains("Your turn")
+  expect screen.play().game.wall.top().course.bricks.size == 2
+}
+
+test "a match waits behind the menu until another is started" {
+  var screen = Driver.against_friend()
+  before = screen.press("\r")
+  expect screen.press("n" + up + right).contains("back to your match")
+  expect screen.press(escape) == before
+  expect screen.press("n\r").contains("Your turn")
+  expect screen.play().game.wall.top().course.bricks.is_empty()
 }

@@ -1,9 +1,19 @@
 // Pieces that several screens share.
 import extra/term_ui as ui
 import extra/tui { Run, Style }
+import ./game { Game }
 import ./masonry
+import ./wall { Player }
 
 pub const bold = Style { bold: true }
+
+pub fn style_of(player: Player) -> Style { Style { color: masonry.color_of(player), bold: true } }
+
+// Returns what to call a player.
+pub fn name_of(played: Game, player: Player) -> Str {
+  strength = played.computer else return masonry.color_name(player)
+  if player is :red { "You" } else { strength.title }
+}
 
 // Shows each key beside what it does.
 pub fn key_bar(keys: [(Str, Str)]) {

@@ -29,9 +29,12 @@ fn main() {
   :started(child) = exec.start(program, options) else panic("it didn't start")
   terminal = Exec.stream(child, :input) else panic("it has no terminal")
   var screen = tui.Pane.new(80, 24, 0)
-  wait_for(terminal, edit screen, "Red's turn")
+  wait_for(terminal, edit screen, "Opponent")
   terminal.add("\r".bytes)
-  wait_for(terminal, edit screen, "Blue's turn")
+  wait_for(terminal, edit screen, "Your turn")
+  terminal.add("\r".bytes)
+  wait_for(terminal, edit screen, "Apprentice's turn")
+  wait_for(terminal, edit screen, "Your turn")
   terminal.add("q".bytes)
 
   // Read to the end, since it can't end while the terminal's buffer is full.
