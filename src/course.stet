@@ -38,6 +38,11 @@ pub spec fn can_lay(bed: Bed, bricks: [Brick], brick: Brick) -> Bool {
 
 pub fn Brick.length(self) -> Length { @end - @start }
 
+// Returns how far this brick's ends are from another's, in total.
+pub fn Brick.distance(self, other: Brick) -> Int {
+  (@start - other.start).abs() + (@end - other.end).abs()
+}
+
 pub fn Gap.holds(self, brick: Brick) -> Bool { @start <= brick.start and brick.end <= @end }
 
 pub fn Bed.has_joint(self, place: Int) -> Bool {
@@ -84,6 +89,14 @@ pub fn Course.after(take self, brick: Brick) -> Course {
 
   @bricks.push(brick)
   self
+}
+
+// Returns this course as it was when it had `count` bricks.
+pub fn Course.rewound(self, count: Size) -> Course {
+  require count <= @bricks.size
+  claim result.bed == @bed and result.bricks == @bricks[..count]
+
+  Course { bed: @bed, bricks: @bricks[..count] }
 }
 
 // Returns every brick that lies between two places, from left to right, and shortest first.

@@ -19,7 +19,7 @@ fn Play.hold(edit self, start: Int, length: Length) {
 
 fn Play.hold_nearest_fit(edit self) {
   moves = @game.wall.top().course.moves()
-  nearest = moves.min_by(brick => (brick.start - @held.start).abs() + (brick.end - @held.end).abs())
+  nearest = moves.min_by(brick => brick.distance(@held))
   if nearest is some(brick) { @held = brick }
 }
 

@@ -1,0 +1,69 @@
+// Judges each brick of a course, once it's over.
+import ./analysis { Analysis, can_win }
+import ./course { Bed, Brick, Course, can_lay }
+import ./wall { Player, Round }
+
+pub type Verdict =
+  | kept_the_win
+  | had_no_win
+  | slip(Brick)  // holds a brick that would have kept the win
+
+// A slip is a brick whose player could force a win, and after which the other player could.
+pub spec fn is_fair(verdict: Verdict, bed: Bed, before: [Brick], laid: Brick) -> Bool {
+  match verdict {
+    :kept_the_win => can_win(bed, before) and not can_win(bed, before + [laid])
+    :had_no_win => not can_win(bed, before)
+    :slip(better) => can_win(bed, before)
+      and can_win(bed, before + [laid])
+      and can_lay(bed, before, better)
+      and not can_win(bed, before + [better])
+  }
+}
+
+fn judge(analysis: Analysis, before: Course, laid: Brick) -> Verdict {
+  proved require before.bed == analysis.bed, can_lay(before.bed, before.bricks, laid)
+  claim is_fair(result, before.bed, before.bricks, laid)
+
+  // The nearest winning brick shows best how little had to change.
+  better =
+    analysis.winning_moves(before).min_by(brick => brick.distance(laid)) else return :had_no_win
+  if analysis.is_winnable((copy before).after(laid)) { :slip(better) } else { :kept_the_win }
+}
+
+// There's a verdict for each brick, in the order that they were laid.
+pub type Review {
+  pub readonly round: Round,
+  pub readonly analysis: Analysis,
+  pub readonly verdicts: List<Verdict>,
+}
+  claim @analysis.bed == @round.course.bed and @verdicts.size == @round.course.bricks.size
+  claim every at, verdict in @verdicts {
+    is_fair(verdict, @round.course.bed, @round.course.bricks[..at], @round.course.bricks[at])
+  }
+
+pub fn Review.new(round: Round) -> Review {
+  claim result.round == round
+
+  row = round.course
+  analysis = Analysis.new(row.bed)
+  var verdicts = List<Verdict>()
+  for at, laid in row.bricks {
+    invariant verdicts.size == at
+    invariant every done, verdict in verdicts {
+      is_fair(verdict, row.bed, row.bricks[..done], row.bricks[done])
+    }
+
+    verdicts.push(judge(analysis, row.rewound(at), laid))
+  }
+
+  Review { round, analysis, verdicts }
+}
+
+// Returns the positions of the bricks that gave the course away.
+pub fn Review.slips(self) -> List<Int> {
+  List.filled_by(@verdicts.size, at => at).filter(at => @verdicts[at] is :slip(_))
+}
+
+pub fn Review.slips_by(self, player: Player) -> List<Int> {
+  @slips().filter(at => @round.layer_of(at) == player)
+}
