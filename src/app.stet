@@ -2,14 +2,21 @@
 import ./game { Game }
 import ./menu { Menu }
 import ./play { Play }
+import ./replay { Replay }
 
-pub type Screen = menu | play
+pub type Screen = menu | play | review
 
-// `play` is none until the first match starts.
-pub type App { pub readonly screen: Screen, pub menu: Menu, pub play: Play?, next_seed: u64 }
+// `play` is none until the first match starts, and `replay` until the first review.
+pub type App {
+  pub readonly screen: Screen,
+  pub menu: Menu,
+  pub play: Play?,
+  pub replay: Replay?,
+  next_seed: u64,
+}
 
 pub fn App.new(seed: u64) -> App {
-  App { screen: :menu, menu: Menu {}, play: none, next_seed: seed }
+  App { screen: :menu, menu: Menu {}, play: none, replay: none, next_seed: seed }
 }
 
 pub fn App.start_match(edit self) {
@@ -19,5 +26,14 @@ pub fn App.start_match(edit self) {
 }
 
 pub fn App.open_menu(edit self) { @screen = :menu }
+
+// Reviews the latest course that's finished, if there is one. A course in play is never shown,
+// since its values would give the answer away.
+pub fn App.open_review(edit self) {
+  built = (@play else return).game.wall
+  if built.finished_count() == 0 { return }
+  @replay = Replay.new(built, built.finished_count() - 1)
+  @screen = :review
+}
 
 pub fn App.resume(edit self) { @screen = :play }

@@ -1,7 +1,7 @@
 // Draws courses and the wall. A place is one column, where mortar goes, and a brick fills the
 // columns between its two ends.
 import extra/tui { Color, Frame, Style }
-import ./course { Bed, Brick, Course, Place, Width }
+import ./course { Bed, Brick, Course, Gap, Place, Width }
 import ./wall { Player, Round, Wall, max_courses }
 
 const wall_columns = 72
@@ -51,6 +51,13 @@ pub fn Strip.joints(self, edit frame: Frame, bed: Bed) {
   for place in 0..=@width {
     if bed.has_joint(place) { frame.put(@column(place), @row, "╎", faint) }
   }
+}
+
+pub fn Strip.bracket(self, edit frame: Frame, gap: Gap, label: Str) {
+  @fill(edit frame, gap.start, gap.end, "─", faint)
+  frame.put(@column(gap.start) + 1, @row, "╰", faint)
+  frame.put(@column(gap.end) - 1, @row, "╯", faint)
+  @label(edit frame, gap.start, gap.end, label, Style { bold: true })
 }
 
 pub fn Strip.ruler(self, edit frame: Frame) {
@@ -128,6 +135,17 @@ pub fn draw_wall(edit frame: Frame, built: Wall, held: Brick?) {
 
   frame.put(0, strip.row - 2, "├{"─".repeat(wall_columns - 1)}┤", timber)
   if held is some(brick) { strip.held_brick(edit frame, built.top(), brick) }
+}
+
+// Draws a course in one row. If `latest` is given, the last brick is picked out in that style.
+pub fn draw_diagram(edit frame: Frame, row: Course, latest: Style?) {
+  strip = Strip { width: row.bed.width, row: 0 }
+  for column in [0, wall_columns] { frame.put(column, 0, "│", timber) }
+  strip.joints(edit frame, row.bed)
+  for brick in row.bricks { strip.brick(edit frame, brick, stone) }
+  if latest is some(style) and row.bricks.last() is some(brick) {
+    strip.brick(edit frame, brick, style, "•")
+  }
 }
 
 pub const banner_rows = 6

@@ -41,17 +41,23 @@ pub fn Play.jump(edit self, is_forward: Bool) {
 }
 
 pub fn Play.lay(edit self) {
+  require @game.is_persons_turn()
+
   // The screen is already saying why a refused brick doesn't fit.
   @game.lay(@held) catch _ { return }
   @hold_nearest_fit()
 }
 
 pub fn Play.let_computer_lay(edit self) {
+  require @game.is_computers_turn()
+
   @game.let_computer_lay()
   @hold_nearest_fit()
 }
 
 pub fn Play.raise(edit self) {
+  require @game.wall.can_raise()
+
   @game.raise()
   @hold_nearest_fit()
 }

@@ -5,6 +5,7 @@ import ./course { Length }
 import ./game { Game }
 import ./masonry
 import ./play { Play }
+import ./review { Review }
 import ./wall { Player, courses_to_win }
 import ./widgets { name_of, style_of }
 
@@ -13,6 +14,7 @@ const thinking_time = 700ms
 
 pub fn show(edit app: App) {
   if ui.is_pressed(:char('n')) { app.open_menu() }
+  if ui.is_pressed(:char('r')) { app.open_review() }
   edit current = app.play else panic("no match has started")
   handle_events(edit current)
 
@@ -59,7 +61,8 @@ fn show_keys(played: Game) {
     keys = [("Enter", "raise the string")]
   }
 
-  keys.extend([("n", "new match"), ("q", "quit")])
+  if played.wall.finished_count() > 0 { keys.push(("r", "review")) }
+  keys.extend([("n", "new"), ("q", "quit")])
   widgets.key_bar(keys)
 }
 
@@ -111,4 +114,10 @@ fn show_result(played: Game, winner: Player) {
   }
 
   ui.label(headline, style: style_of(winner))
+
+  loser = name_of(played, winner.other())
+  ui.label(match Review.new(built.top()).slips_by(winner.other()).last() {
+    some(at) => "{loser} let the win slip at brick {at + 1}. Press r to see why."
+    none => "{loser} never had a winning brick to lay. Press r to see why."
+  })
 }

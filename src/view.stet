@@ -3,6 +3,7 @@ import extra/term_ui as ui
 import ./app { App }
 import ./menu_screen
 import ./play_screen
+import ./review_screen
 
 const page_columns = 78
 const page_rows = 22
@@ -22,6 +23,7 @@ pub fn show(edit app: App) {
     margins = ((columns - page_columns) / 2, (rows - page_rows) / 2)
     ui.column(height: :fill, padding: margins, () => match app.screen {
       :menu => menu_screen.show(edit app)
+      :review => review_screen.show(edit app)
       :play => play_screen.show(edit app)
     })
   })

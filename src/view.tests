@@ -1,4 +1,6 @@
 // These tests type at the whole interface, through a Session, which needs no terminal.
+import ./analysis { Analysis }
+import ./menu { Menu, WallSize }
 import ./play { Play }
 
 const left = "\x1b[D"
@@ -114,4 +116,62 @@ test "a match waits behind the menu until another is started" {
   expect screen.press(escape) == before
   expect screen.press("n\r").contains("Your turn")
   expect screen.play().game.wall.top().course.bricks.is_empty()
+}
+
+test "the review explains the slip that lost the course" {
+  var screen = Driver.against_friend()
+  while screen.play().game.is_persons_turn() { _ = screen.press("\r") }
+  expect screen.press("").contains("Blue let the win slip at brick 6.")
+  shown = screen.press("r")
+  for part in [
+    "Bricks  1✗ 2✗ 3 4 5✗[6✗] 7 8 9",
+    "balance 2  Blue can win",
+    "balance 3  Red can win",
+    "╰──────────3──────────╯",
+    "1 ⊕ 1 = 0  Blue can win",
+    "✗ Blue let the win slip here. 1 of 9 bricks would have won.",
+    "The gap at 13–24 was worth 2, and the rest of the course was worth 0.",
+    "A brick at 17–21 cuts that gap to 1 ⊕ 1 = 0, which matches the rest.",
+  ] {
+    expect shown.contains(part)
+  }
+
+  expect screen.press(right).contains("✓ Red kept the win.")
+  expect screen.press(right).contains("Blue had no winning brick here")
+  expect screen.press(right.repeat(5)).contains("balance 0  Red won")
+  expect screen.press("\t").contains("[1✗]") and screen.press("\t").contains("[2✗]")
+}
+
+test "a course can't be reviewed until it's finished" {
+  var screen = Driver.against_friend()
+  expect not screen.press("\rr").contains("eview")
+  while screen.play().game.is_persons_turn() { _ = screen.press("\r") }
+  before = screen.press("\r\r")
+  expect before.contains("Course 2")
+  expect screen.press("r" + up).contains("Review of course 1.")
+  expect screen.press(escape) == before
+}
+
+test "the review marks just the real slips, and its text always fits" (seed: u8, size: WallSize) {
+  var screen = Driver.new(seed)
+  screen.app.menu = Menu { rival: :journeyman, size }
+  _ = screen.press("\r")
+  while screen.play().game.wall.top().winner() is none {
+    screen.session.advance(1s)
+    _ = screen.press(
+      if screen.play().game.is_persons_turn() { "\t".repeat(seed % 7) + "\r" } else { "" }
+    )
+  }
+
+  row = screen.play().game.wall.top().course
+  values = Analysis.new(row.bed)
+  _ = screen.press("r" + left.repeat(row.bricks.size))
+  for at in 0..row.bricks.size {
+    shown = screen.press(if at == 0 { "" } else { right })
+    is_slip = values.is_winnable(row.rewound(at)) and values.is_winnable(row.rewound(at + 1))
+    expect shown.contains("Before brick {at + 1} ") and not shown.contains("…")
+    for mark in ["[{at + 1}✗]", "let the win slip", "Better:"] {
+      expect shown.contains(mark) == is_slip
+    }
+  }
 }

@@ -57,6 +57,10 @@ pub fn random_footing(width: Width, edit rng: random.Rng) -> Course {
 
 pub fn Wall.top(self) -> read Round { @rounds[@rounds.size - 1] }
 
+pub fn Wall.finished_count(self) -> Int {
+  if @top().course.is_finished() { @rounds.size } else { @rounds.size - 1 }
+}
+
 pub fn Wall.score(self, player: Player) -> Int { @rounds.count(round => round.winner() == player) }
 
 pub fn Wall.winner(self) -> Player? {

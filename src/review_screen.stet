@@ -1,0 +1,153 @@
+// The teaching view, which goes through a finished course a brick at a time.
+import extra/term_ui as ui
+import extra/tui { Run, Style }
+import ./analysis { Analysis }
+import ./app { App }
+import ./course { Brick, Course, Gap }
+import ./game { Game }
+import ./masonry { Strip }
+import ./replay { Replay }
+import ./widgets { name_of, style_of }
+
+const good = Style { color: :numbered(71), bold: true }
+
+pub fn show(edit app: App) {
+  if ui.is_pressed(:escape) or ui.is_pressed(:char('r')) or widgets.is_confirmed() { app.resume() }
+  played = (app.play else panic("no match has started")).game
+  edit place = app.replay else panic("no review was opened")
+  if widgets.horizontal_step() is some(step) { place.step(step) }
+  if widgets.vertical_step() is some(step) { place.change_course(played.wall, step) }
+  if ui.is_pressed(:tab) { place.go_to_next_slip() }
+
+  show_heading(played, place)
+  show_positions(played, place)
+  ui.column(height: :fill, () => show_verdict(played, place))
+  widgets.key_bar([
+    ("←→", "brick"),
+    ("Tab", "next slip"),
+    ("↑↓", "course"),
+    ("Esc", "back"),
+    ("q", "quit"),
+  ])
+}
+
+fn show_heading(played: Game, place: Replay) {
+  round = place.review.round
+  winner = round.winner() else panic("the course under review isn't finished")
+  ui.label(
+    "Review of course {place.level + 1}. {name_of(played, winner)} won it.",
+    style: widgets.bold,
+  )
+
+  var runs: List<Run> = [Run { text: "Bricks ", style: masonry.faint }]
+  for at, verdict in place.review.verdicts {
+    is_here = at == place.at
+    mark = if verdict is :slip(_) { "✗" } else { "" }
+    text = if is_here { "[{at + 1}{mark}]" } else { " {at + 1}{mark}" }
+    runs.push(Run { text, style: Style { ..style_of(round.layer_of(at)), reverse: is_here } })
+  }
+
+  ui.styled_text(runs, wraps: false)
+}
+
+// Shows the course before the brick and after it, and then as it could have been.
+fn show_positions(played: Game, place: Replay) {
+  round = place.review.round
+  before = round.course.rewound(place.at)
+  ui.canvas(
+    height: :fixed(1),
+    (edit frame) => Strip { width: before.bed.width, row: 0 }.ruler(edit frame),
+  )
+  show_position(played, place, "Before brick {place.at + 1}", before, none)
+
+  laid = round.course.bricks[place.at]
+  after = round.course.rewound(place.at + 1)
+  show_position(played, place, "Laid at {span(laid)}", after, style_of(round.layer_of(place.at)))
+
+  if place.review.verdicts[place.at] is :slip(better) {
+    var instead = copy before
+    instead.lay(better) catch _ { panic("the better brick doesn't fit") }
+    show_position(played, place, "Better: {span(better)}", instead, good)
+  }
+}
+
+fn span(brick: Brick) -> Text { "{brick.start}–{brick.end}" }
+
+// `latest` is the style that picks out the last brick, if any should.
+fn show_position(played: Game, place: Replay, title: Str, row: Course, latest: Style?) {
+  values = place.review.analysis
+  mover = place.review.round.layer_of(row.bricks.size)
+  ahead = if values.is_winnable(row) { mover } else { mover.other() }
+  outlook = if row.is_finished() { "won" } else { "can win" }
+  ui.row(width: :fixed(73), gap: 2, () => {
+    ui.label(title, style: widgets.bold)
+    ui.spacer()
+    ui.label(sum_text(values, row))
+    ui.label("{name_of(played, ahead)} {outlook}", style: style_of(ahead))
+  })
+
+  ui.canvas(height: :fixed(3), (edit frame) => {
+    masonry.draw_diagram(edit frame, row, latest)
+    for gap in row.gaps().filter(gap => gap.end - gap.start >= course.min_length) {
+      Strip { width: row.bed.width, row: 1 }.bracket(edit frame, gap, "{values.value(gap)}")
+    }
+  })
+}
+
+// Returns how the gaps' values make the balance, as in "3 ⊕ 1 = 2".
+fn sum_text(values: Analysis, row: Course) -> Text {
+  terms = row.gaps().map(gap => values.value(gap)).filter(value => value != 0)
+  balance = "{values.balance(row)}"
+  if terms.size < 2 {
+    "balance {balance}"
+  } else {
+    terms.map(value => "{value}").join(" ⊕ ") + " = " + balance
+  }
+}
+
+fn show_verdict(played: Game, place: Replay) {
+  round = place.review.round
+  name = name_of(played, round.layer_of(place.at))
+  before = round.course.rewound(place.at)
+  ways = before.moves().size
+  winning = place.review.analysis.winning_moves(before).size
+  odds = if ways == 1 {
+    "No other brick fit."
+  } else if winning == ways {
+    "Any brick would have won."
+  } else {
+    "{winning} of {ways} bricks would have won."
+  }
+
+  match place.review.verdicts[place.at] {
+    :slip(better) => {
+      ui.label("✗ {name} let the win slip here. {odds}", style: masonry.warning)
+      ui.text(explain_slip(place.review.analysis, before, round.course.bricks[place.at], better))
+    }
+    :kept_the_win => {
+      ui.label("✓ {name} kept the win. {odds}", style: good)
+      ui.text("This brick left a balance of 0, and nobody can force a win from that.")
+    }
+    :had_no_win => {
+      ui.label(
+        "{name} had no winning brick here, so this one gave nothing away.",
+        style: widgets.bold,
+      )
+      ui.text("The balance was 0, and every brick upsets that. The only hope was a slip.")
+    }
+  }
+}
+
+fn explain_slip(values: Analysis, before: Course, laid: Brick, better: Brick) -> Text {
+  gap = before.gaps().first_where(each_gap => each_gap.holds(better))
+    else panic("the better brick isn't in a gap")
+  others = values.balance(before) ^ values.value(gap)
+  left = values.value(Gap { start: gap.start, end: better.start })
+  right = values.value(Gap { start: better.end, end: gap.end })
+  left_behind = values.balance((copy before).after(laid))
+  """
+    To win, leave a balance of 0. This brick left {left_behind}.
+    The gap at {gap.start}–{gap.end} was worth {values.value(gap)}, and the rest of the course was worth {others}.
+    A brick at {span(better)} cuts that gap to {left} ⊕ {right} = {left ^ right}, which matches the rest.
+    """
+}
