@@ -4,7 +4,7 @@ import ./menu { Menu }
 import ./play { Play }
 import ./replay { Replay }
 
-pub type Screen = menu | play | review
+pub type Screen = menu | play | review | lesson
 
 // `play` is none until the first match starts, and `replay` until the first review.
 pub type App {
@@ -35,5 +35,9 @@ pub fn App.open_review(edit self) {
   @replay = Replay.new(built, built.finished_count() - 1)
   @screen = :review
 }
+
+pub fn App.open_lesson(edit self) { @screen = :lesson }
+
+pub fn App.close_lesson(edit self) { @screen = :review }
 
 pub fn App.resume(edit self) { @screen = :play }

@@ -13,6 +13,7 @@ const good = Style { color: :numbered(71), bold: true }
 
 pub fn show(edit app: App) {
   if ui.is_pressed(:escape) or ui.is_pressed(:char('r')) or widgets.is_confirmed() { app.resume() }
+  if ui.is_pressed(:char('?')) { app.open_lesson() }
   played = (app.play else panic("no match has started")).game
   edit place = app.replay else panic("no review was opened")
   if widgets.horizontal_step() is some(step) { place.step(step) }
@@ -26,8 +27,8 @@ pub fn show(edit app: App) {
     ("←→", "brick"),
     ("Tab", "next slip"),
     ("↑↓", "course"),
+    ("?", "what the numbers mean"),
     ("Esc", "back"),
-    ("q", "quit"),
   ])
 }
 

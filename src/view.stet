@@ -1,6 +1,7 @@
 // Chooses a screen, and has the keys that work on all of them.
 import extra/term_ui as ui
 import ./app { App }
+import ./lesson_screen
 import ./menu_screen
 import ./play_screen
 import ./review_screen
@@ -23,6 +24,7 @@ pub fn show(edit app: App) {
     margins = ((columns - page_columns) / 2, (rows - page_rows) / 2)
     ui.column(height: :fill, padding: margins, () => match app.screen {
       :menu => menu_screen.show(edit app)
+      :lesson => lesson_screen.show(edit app)
       :review => review_screen.show(edit app)
       :play => play_screen.show(edit app)
     })

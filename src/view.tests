@@ -175,3 +175,13 @@ test "the review marks just the real slips, and its text always fits" (seed: u8,
     }
   }
 }
+
+test "the lesson fits on the screen, and goes back to the same place in the review" {
+  var screen = Driver.against_friend()
+  while screen.play().game.is_persons_turn() { _ = screen.press("\r") }
+  before = screen.press("r" + left)
+  expect before.contains("? what the numbers mean  Esc back")
+  lesson = screen.press("?")
+  expect lesson.contains("left 0, and didn't.") and not lesson.contains("…")
+  expect screen.press(escape) == before
+}
