@@ -1,4 +1,5 @@
 // These tests type at the whole interface, through a Session, which needs no terminal.
+import random
 import ./analysis { Analysis }
 import ./menu { Menu, WallSize }
 import ./play { Play }
@@ -184,4 +185,33 @@ test "the lesson fits on the screen, and goes back to the same place in the revi
   lesson = screen.press("?")
   expect lesson.contains("left 0, and didn't.") and not lesson.contains("…")
   expect screen.press(escape) == before
+}
+
+test "no keys or window size make it panic or cut its text short" (seed: u16) {
+  var screen = Driver.new(seed), rng = random.new(seed)
+  _ = screen.press("")
+  for _ in 0..150 {
+    events = screen.session.active_events()
+    screen.session.send_event(events[rng.below(events.size)])
+    screen.session.advance(400ms)
+
+    // Enter is what moves a match along, so it's pressed more often than the other keys.
+    shown = screen.press(if rng.chance(0.4) { "\r" } else { "" })
+    expect not shown.replace("the gaps…", "").contains("…")
+  }
+
+  screen.session.resize((rng.below(200), rng.below(60)))
+  _ = screen.press("\r")
+}
+
+test "the review can go back through every course of a match" {
+  var screen = Driver.against_friend()
+  expect screen.press("\r".repeat(70)).contains("won the wall")
+  courses = screen.play().game.wall.rounds.size
+  expect screen.press("r" + up).contains("Review of course {courses}.")
+  for level in reverse 1..courses {
+    expect screen.press(down).contains("Review of course {level}.")
+  }
+
+  expect screen.press(down).contains("Review of course 1.")
 }

@@ -1,18 +1,31 @@
-// Types into the built program, PROGRAM, on a terminal of its own, and checks what it draws.
-//
-// Keep this to starting, a key or two and quitting. Test whole screens with a ui.Session.
+// Plays a course against the built program, PROGRAM, on a terminal of its own, and opens the
+// review.
 import exec
 import net
 import settings
 import tasks
 import extra/tui
 
-// Plays the program's output on `screen`, which is a terminal emulator, until that shows `text`.
-fn wait_for(terminal: net.Conn, edit screen: tui.Pane, text: Str) {
-  while not screen.frame(0).text().contains(text) {
+// Plays the program's output on `screen`, which is a terminal emulator, until `is_ready` accepts
+// what that shows. Returns what it shows then.
+fn wait_for(terminal: net.Conn, edit screen: tui.Pane, is_ready: fn(Str) -> Bool) -> Text {
+  while not is_ready(screen.frame(0).text()) {
     output = tasks.limit_waits(10s, () => terminal.next()) catch _ { none }
-    _ = screen.push(output else panic("it didn't show {text}, but {screen.frame(0).text()}"))
+    _ = screen.push(output else panic("it stopped at {screen.frame(0).text()}"))
   }
+
+  screen.frame(0).text()
+}
+
+// Returns the line that asks for a brick or gives the course's result. It differs at each turn,
+// since it counts the ways that are left.
+fn prompt(shown: Str) -> Text? {
+  shown.lines()
+    .first_where(
+      line => (line.contains("Your turn") and line.contains("a brick."))
+        or line.contains("and won course 1.")
+    )
+    .map(line => "{line}")
 }
 
 fn main() {
@@ -25,16 +38,27 @@ fn main() {
     input_permit: exec.any_input(),
   }
 
-  // To pass arguments, write "{program} ARG" in place of `program`.
   :started(child) = exec.start(program, options) else panic("it didn't start")
   terminal = Exec.stream(child, :input) else panic("it has no terminal")
   var screen = tui.Pane.new(80, 24, 0)
-  wait_for(terminal, edit screen, "Opponent")
-  terminal.add("\r".bytes)
-  wait_for(terminal, edit screen, "Your turn")
-  terminal.add("\r".bytes)
-  wait_for(terminal, edit screen, "Apprentice's turn")
-  wait_for(terminal, edit screen, "Your turn")
+  _ = wait_for(terminal, edit screen, shown => shown.contains("Opponent"))
+
+  // Choose the master and the widest wall, and lay whichever brick is offered at each turn.
+  terminal.add("lljh\r".bytes)
+  var last: Text? = none
+  loop {
+    current = wait_for(terminal, edit screen, shown => prompt(shown) is some(line) and last != line)
+    if current.contains("and won course 1.") { break }
+    last = prompt(current)
+    terminal.add("\r".bytes)
+  }
+
+  terminal.add("r".bytes)
+  _ = wait_for(
+    terminal,
+    edit screen,
+    shown => shown.contains("Before brick") and shown.contains("34  36"),
+  )
   terminal.add("q".bytes)
 
   // Read to the end, since it can't end while the terminal's buffer is full.
