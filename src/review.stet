@@ -61,6 +61,13 @@ pub fn Review.new(round: Round) -> Review {
 
 // Returns the positions of the bricks that gave the course away.
 pub fn Review.slips(self) -> List<Int> {
+  spec row = @round.course
+  claim every at in result {
+    0 <= at < row.bricks.size
+      and can_win(row.bed, row.bricks[..at])
+      and can_win(row.bed, row.bricks[..at] + [row.bricks[at]])
+  }
+
   List.filled_by(@verdicts.size, at => at).filter(at => @verdicts[at] is :slip(_))
 }
 

@@ -3,7 +3,7 @@ import extra/term_ui as ui
 import extra/tui { Run, Style }
 import ./analysis { Analysis }
 import ./app { App }
-import ./course { Brick, Course, Gap }
+import ./course { Brick, Course, Gap, can_lay }
 import ./game { Game }
 import ./masonry { Strip }
 import ./replay { Replay }
@@ -66,9 +66,7 @@ fn show_positions(played: Game, place: Replay) {
   show_position(played, place, "Laid at {span(laid)}", after, style_of(round.layer_of(place.at)))
 
   if place.review.verdicts[place.at] is :slip(better) {
-    var instead = copy before
-    instead.lay(better) catch _ { panic("the better brick doesn't fit") }
-    show_position(played, place, "Better: {span(better)}", instead, good)
+    show_position(played, place, "Better: {span(better)}", before.after(better), good)
   }
 }
 
@@ -76,6 +74,8 @@ fn span(brick: Brick) -> Text { "{brick.start}–{brick.end}" }
 
 // `latest` is the style that picks out the last brick, if any should.
 fn show_position(played: Game, place: Replay, title: Str, row: Course, latest: Style?) {
+  proved require row.bed == place.review.analysis.bed
+
   values = place.review.analysis
   mover = place.review.round.layer_of(row.bricks.size)
   ahead = if values.is_winnable(row) { mover } else { mover.other() }
@@ -97,6 +97,8 @@ fn show_position(played: Game, place: Replay, title: Str, row: Course, latest: S
 
 // Returns how the gaps' values make the balance, as in "3 ⊕ 1 = 2".
 fn sum_text(values: Analysis, row: Course) -> Text {
+  proved require row.bed == values.bed
+
   terms = row.gaps().map(gap => values.value(gap)).filter(value => value != 0)
   balance = "{values.balance(row)}"
   if terms.size < 2 {
@@ -140,6 +142,8 @@ fn show_verdict(played: Game, place: Replay) {
 }
 
 fn explain_slip(values: Analysis, before: Course, laid: Brick, better: Brick) -> Text {
+  proved require before.bed == values.bed, can_lay(before.bed, before.bricks, laid)
+
   gap = before.gaps().first_where(each_gap => each_gap.holds(better))
     else panic("the better brick isn't in a gap")
   others = values.balance(before) ^ values.value(gap)
