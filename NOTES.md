@@ -11,3 +11,16 @@
 4. We take turns, and whoever lays the last brick wins the course.
 5. At full strength, the computer wins every course that can be won from its position.
 6. The review marks only moves that really gave away the course, and the brick that it shows me instead really would have won.
+
+## Other rules that a player would notice
+- A wall is 18, 24 or 36 long.
+- The first course is laid on a random footing, which has joints. On bare ground, the starter could always win by taking the middle and then mirroring.
+- The footing isn't chosen to favor anyone, so a course may be lost from the start against the Master.
+- The menu sets who starts the first course. After that, the loser of a course starts the next.
+- Against the computer, the person is red and the computer is blue.
+- The Apprentice plays at random until at most 3 bricks fit, and the Journeyman until at most 9 do. From there they play like the Master.
+- The Master picks at random among its winning bricks. If it has none, it leaves the lowest percentage of winning replies.
+- The computer waits 0.7 seconds before each brick.
+- At each turn, the held brick moves to the nearest one that fits. Enter does nothing while it doesn't fit, and the screen says why.
+- Only finished courses of the current match can be reviewed. The review marks both players' slips, opens at the last, and offers the winning brick that's nearest to the one laid.
+- A match waits while the menu or the review is open, or the window is too small. Starting another match or quitting ends it without asking.
