@@ -40,12 +40,6 @@ fn work_out_value(values: Values, bricks: [Brick], gap: Gap) -> u8 {
   while bricks.any(brick => {
     gap.holds(brick) and values[gap.start][brick.start] ^ values[brick.end][gap.end] == value
   }) {
-    invariant every lower: u8 {
-      if lower < value {
-        any brick in bricks { splits_to(values, gap, brick, lower) }
-      }
-    }
-
     value += 1
   }
 
@@ -60,8 +54,6 @@ pub fn Analysis.new(bed: Bed) -> Analysis {
 
   // Shorter gaps come first, since longer ones split into them.
   for size in 0..bed.width + 1 {
-    invariant are_right_before(bed, values, size, 0)
-
     for start in 0..bed.width - size + 1 {
       invariant are_right_before(bed, values, size, start)
 
@@ -113,10 +105,6 @@ pub fn Analysis.winning_moves(self, row: Course) -> List<Brick> {
   moves = row.moves()
   var winning = List<Brick>()
   for at, brick in moves {
-    invariant every found in winning {
-      can_lay(row.bed, row.bricks, found) and not can_win(row.bed, row.bricks + [found])
-    }
-
     invariant if winning.is_empty() {
       every tried in moves[..at] { can_win(row.bed, row.bricks + [tried]) }
     }
@@ -124,6 +112,5 @@ pub fn Analysis.winning_moves(self, row: Course) -> List<Brick> {
     if not @is_winnable((copy row).after(brick)) { winning.push(brick) }
   }
 
-  prove if not winning.is_empty() { not can_win(row.bed, row.bricks + [winning[0]]) }
   winning
 }

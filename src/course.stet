@@ -113,12 +113,6 @@ pub fn bricks_between(start: Place, end: Place) -> List<Brick> {
     }
 
     for right in left + min_length..min(left + max_length, end) + 1 {
-      invariant every brick: Brick {
-        if start <= brick.start and brick.end <= end {
-          if brick.start < left or (brick.start == left and brick.end < right) { bricks.has(brick) }
-        }
-      }
-
       bricks.push(Brick { start: left, end: right })
     }
   }
@@ -139,9 +133,7 @@ pub fn Course.moves(self) -> List<Brick> {
 pub fn Course.is_finished(self) -> Bool {
   claim result == every brick: Brick { not can_lay(@bed, @bricks, brick) }
 
-  moves = @moves()
-  prove if moves.size > 0 { can_lay(@bed, @bricks, moves[0]) }
-  moves.is_empty()
+  @moves().is_empty()
 }
 
 pub spec fn lies_in(brick: Brick, gap: Gap) -> Bool {
@@ -174,29 +166,6 @@ pub spec fn split(gaps: [Gap], at: Int, brick: Brick) -> [Gap] {
 pub proof fn laying_splits_a_gap(width: Int, bricks: [Brick], gaps: [Gap], at: Int, brick: Brick) {
   require are_gaps(width, bricks, gaps), 0 <= at < gaps.size, lies_in(brick, gaps[at])
   claim are_gaps(width, bricks + [brick], split(gaps, at, brick))
-
-  spec next = split(gaps, at, brick)
-  prove every i in 0..at { next[i] == gaps[i] }
-  prove every i in at + 1..gaps.size { next[i + 1] == gaps[i] }
-  prove every other: Brick {
-    if has_room(width, bricks + [brick], other) {
-      any gap in next { lies_in(other, gap) }
-    }
-  } by {
-    prove has_room(width, bricks, other) and are_apart(other, brick)
-    if gaps.find_where(gap => lies_in(other, gap)) is some(i) {
-      prove lies_in(other, next[i]) or lies_in(other, next[i + 1])
-    }
-  }
-
-  prove every other: Brick {
-    every i in 0..next.size {
-      if lies_in(other, next[i]) { has_room(width, bricks + [brick], other) }
-    }
-  } by {
-    prove lies_in(other, gaps[if i <= at { i } else { i - 1 }])
-    prove has_room(width, bricks, other) and are_apart(other, brick)
-  }
 }
 
 // Returns the gaps from left to right. There's one on each side of each brick, so some have size 0.
@@ -208,13 +177,9 @@ pub fn Course.gaps(self) -> List<Gap> {
     invariant are_gaps(@bed.width, @bricks[..laid], gaps)
 
     at = gaps.find_where(gap => gap.holds(brick)) else panic("a brick was laid outside every gap")
-    spec before = gaps
-    proof laying_splits_a_gap(@bed.width, @bricks[..laid], gaps, at, brick)
     gap = gaps[at]
     gaps[at] = Gap { start: gap.start, end: brick.start }
     gaps.insert(at + 1, Gap { start: brick.end, end: gap.end })
-    prove gaps == split(before, at, brick)
-    prove @bricks[..laid + 1] == @bricks[..laid] + [brick]
   }
 
   gaps

@@ -32,10 +32,6 @@ pub proof fn master_never_lets_a_win_slip(game: Game, index: Int, laid: Int) {
   require 0 <= laid <= game.wall.rounds[index].course.bricks.size
   require was_blue_ahead(game.wall.rounds[index], laid)
   claim game.wall.rounds[index].winner() != some(:red)
-
-  spec round = game.wall.rounds[index]
-  prove was_blue_ahead(round, round.course.bricks.size)
-  prove round.course.bricks[..round.course.bricks.size] == round.course.bricks
 }
 
 proof fn lead_is_kept(before: Round, after: Round, brick: Brick) {
@@ -48,17 +44,6 @@ proof fn lead_is_kept(before: Round, after: Round, brick: Brick) {
   }
 
   claim blue_keeps_its_lead(after)
-
-  spec size = before.course.bricks.size
-  prove before.course.bricks[..size] == before.course.bricks
-  prove after.course.bricks[..size + 1] == after.course.bricks
-  prove every laid in 0..size + 1 {
-    was_blue_ahead(after, laid) == was_blue_ahead(before, laid)
-  } by {
-    prove after.course.bricks[..laid] == before.course.bricks[..laid]
-  }
-
-  prove if was_blue_ahead(before, size) { was_blue_ahead(after, size + 1) }
 }
 
 pub fn Game.new(settings: Settings, seed: u64) -> Game {

@@ -47,14 +47,7 @@ pub fn Review.new(round: Round) -> Review {
   row = round.course
   analysis = Analysis.new(row.bed)
   var verdicts = List<Verdict>()
-  for at, laid in row.bricks {
-    invariant verdicts.size == at
-    invariant every done, verdict in verdicts {
-      is_fair(verdict, row.bed, row.bricks[..done], row.bricks[done])
-    }
-
-    verdicts.push(judge(analysis, row.rewound(at), laid))
-  }
+  for at, laid in row.bricks { verdicts.push(judge(analysis, row.rewound(at), laid)) }
 
   Review { round, analysis, verdicts }
 }

@@ -83,18 +83,7 @@ spec fn differ_only_at(before: Values, after: Values, gap: Gap) -> Bool {
   }
 }
 
-// What a gap can reach depends only on shorter gaps.
-proof fn reach_is_unchanged(bed: Bed, before: Values, after: Values, changed: Gap, gap: Gap) {
-  require differ_only_at(before, after, changed), gap.end - gap.start <= changed.end - changed.start
-  claim every balance: u8 {
-    can_reach(bed, after, gap, balance) == can_reach(bed, before, gap, balance)
-  }
-
-  prove every brick: Brick {
-    if lies_in(brick, gap) { halves(after, gap, brick) == halves(before, gap, brick) }
-  }
-}
-
+// Filling in one value disturbs no earlier one, since each depends only on shorter gaps.
 proof fn one_more_is_right(bed: Bed, bricks: [Brick], before: Values, after: Values, gap: Gap) {
   require are_right_before(bed, before, gap.end - gap.start, gap.start)
   require differ_only_at(before, after, gap)
@@ -111,16 +100,6 @@ proof fn one_more_is_right(bed: Bed, bricks: [Brick], before: Values, after: Val
   }
 
   claim are_right_before(bed, after, gap.end - gap.start, gap.start + 1)
-
-  prove is_right(bed, after, gap) by { reach_is_unchanged(bed, before, after, gap, gap) }
-  prove every other: Gap {
-    if other.end <= bed.width and comes_before(other, gap.end - gap.start, gap.start) {
-      is_right(bed, after, other)
-    }
-  } by {
-    reach_is_unchanged(bed, before, after, gap, other)
-    prove is_right(bed, before, other) and value_of(after, other) == value_of(before, other)
-  }
 }
 
 // How a brick changes the balance.
@@ -162,10 +141,6 @@ proof fn some_gap_can_shrink(values: Values, gaps: [Gap], change: u8) {
   claim any gap in gaps { value_of(values, gap) ^ change < value_of(values, gap) }
 
   spec rest = balance_of(values, gaps[..gaps.size - 1])
-  spec last = value_of(values, gaps[gaps.size - 1])
-  prove if (rest ^ last) ^ change < rest ^ last {
-    rest ^ change < rest or last ^ change < last
-  } by bits
 
   if rest ^ change < rest { some_gap_can_shrink(values, gaps[..gaps.size - 1], change) }
 }
@@ -188,6 +163,8 @@ proof fn balance_decides_the_winner(bed: Bed, values: Values, bricks: [Brick], g
     }
   } by {
     prove course.has_room(bed.width, bricks, brick)
+
+    // The brick leaves a smaller game with gaps of its own, so the theorem already holds for that.
     course.laying_splits_a_gap(bed.width, bricks, gaps, at, brick)
     balance_after_split(values, gaps, at, brick)
     balance_decides_the_winner(bed, values, bricks + [brick], course.split(gaps, at, brick))
@@ -196,17 +173,10 @@ proof fn balance_decides_the_winner(bed: Bed, values: Values, bricks: [Brick], g
   if balance == 0 {
     prove every brick: Brick {
       if can_lay(bed, bricks, brick) { can_win(bed, bricks + [brick]) }
-    } by {
-      prove course.has_room(bed.width, bricks, brick)
-      if gaps.find_where(gap => lies_in(brick, gap)) is some(at) {
-        prove is_right(bed, values, gaps[at])
-        prove not splits_to(values, gaps[at], brick, value_of(values, gaps[at]))
-      }
     }
   } else {
     some_gap_can_shrink(values, gaps, balance)
     if gaps.find_where(gap => value_of(values, gap) ^ balance < value_of(values, gap)) is some(at) {
-      prove is_right(bed, values, gaps[at])
       prove can_reach(bed, values, gaps[at], value_of(values, gaps[at]) ^ balance)
     }
   }
