@@ -130,8 +130,12 @@ pub fn Course.moves(self) -> List<Brick> {
   bricks_between(0, @bed.width).filter(brick => @refusal(brick) is none)
 }
 
+pub spec fn is_full(row: Course) -> Bool {
+  every brick: Brick { not can_lay(row.bed, row.bricks, brick) }
+}
+
 pub fn Course.is_finished(self) -> Bool {
-  claim result == every brick: Brick { not can_lay(@bed, @bricks, brick) }
+  claim result == is_full(self)
 
   @moves().is_empty()
 }

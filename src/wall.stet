@@ -1,6 +1,6 @@
 // A match: whose turn it is, who won each course, and when the string rises.
 import random
-import ./course { Bed, Brick, Course, Width, can_lay }
+import ./course { Bed, Brick, Course, Width, can_lay, is_full }
 
 pub const courses_to_win = 3
 pub const max_courses = 2 * courses_to_win - 1
@@ -18,13 +18,26 @@ pub data Round { course: Course, starter: Player }
 
 // Returns who lays the brick that has this many before it.
 pub fn Round.layer_of(self, index: Int) -> Player {
+  claim (result == @starter) == (index % 2 == 0)
+
   if index % 2 == 0 { @starter } else { @starter.other() }
 }
 
 pub fn Round.turn(self) -> Player { @layer_of(@course.bricks.size) }
 
+// No more bricks fit, and this player laid the last. The starter lays the 1st, the 3rd and so on.
+pub spec fn has_won(round: Round, player: Player) -> Bool {
+  is_full(round.course) and (player == round.starter) == (round.course.bricks.size % 2 == 1)
+}
+
+pub spec fn wins(rounds: [Round], player: Player) -> Int {
+  rounds.count(round => has_won(round, player))
+}
+
 // Whoever is left without a move has lost.
 pub fn Round.winner(self) -> Player? {
+  claim every player: Player { (result == some(player)) == has_won(self, player) }
+
   if @course.is_finished() { @turn().other() } else { none }
 }
 
@@ -38,6 +51,13 @@ pub type Wall { pub readonly footing: Course, pub readonly rounds: List<Round> }
   // Each course takes its joints from the bricks that are really beneath it.
   claim rests_on(@rounds[0].course, @footing)
   claim every i in 1..@rounds.size { rests_on(@rounds[i].course, @rounds[i - 1].course) }
+  // The string never rises while a brick still fits, and no course ends without a brick in it.
+  claim every i in 0..@rounds.size - 1 { is_full(@rounds[i].course) }
+  claim every round in @rounds {
+    if round.course.bricks.is_empty() { not is_full(round.course) }
+  }
+  // Play stops as soon as someone has won three courses.
+  claim wins(@rounds[..@rounds.size - 1], :red) < 3 and wins(@rounds[..@rounds.size - 1], :blue) < 3
 
 pub fn Wall.new(footing: Course, starter: Player) -> Wall {
   claim result.rounds.size == 1 and result.top().turn() == starter
@@ -58,12 +78,22 @@ pub fn random_footing(width: Width, edit rng: random.Rng) -> Course {
 pub fn Wall.top(self) -> read Round { @rounds[@rounds.size - 1] }
 
 pub fn Wall.finished_count(self) -> Int {
+  claim 0 <= result <= @rounds.size
+  claim every level, round in @rounds { (level < result) == is_full(round.course) }
+
   if @top().course.is_finished() { @rounds.size } else { @rounds.size - 1 }
 }
 
-pub fn Wall.score(self, player: Player) -> Int { @rounds.count(round => round.winner() == player) }
+pub fn Wall.score(self, player: Player) -> Int {
+  claim result == wins(@rounds, player)
+  claim 0 <= result <= 3
+
+  @rounds.count(round => round.winner() == player)
+}
 
 pub fn Wall.winner(self) -> Player? {
+  claim every player: Player { (result == some(player)) == (wins(@rounds, player) == 3) }
+
   Player.all.first_where(player => @score(player) >= courses_to_win)
 }
 
@@ -88,7 +118,11 @@ pub fn Wall.lay(edit self, brick: Brick) {
   @rounds[@rounds.size - 1].course.lay(brick)
 }
 
-pub fn Wall.can_raise(self) -> Bool { @top().course.is_finished() and @winner() is none }
+pub fn Wall.can_raise(self) -> Bool {
+  claim result == (is_full(@top().course) and wins(@rounds, :red) < 3 and wins(@rounds, :blue) < 3)
+
+  @top().course.is_finished() and @winner() is none
+}
 
 // Starts the next course. The player who lost this one goes first.
 pub fn Wall.raise(edit self) {
@@ -99,3 +133,6 @@ pub fn Wall.raise(edit self) {
 
   @rounds.push(Round { course: @top().course.above(), starter: @top().turn() })
 }
+
+// The screen has room for just this many.
+pub proof fn wall_has_at_most_five_courses(wall: Wall) { claim wall.rounds.size <= 5 }
