@@ -1,9 +1,9 @@
 // A match and who plays it. A person is always Red, and Blue is a friend or the computer.
 import random
 import ./analysis { can_win }
-import ./course { Brick, Width, can_lay }
+import ./course { Brick, Width, can_lay, is_full }
 import ./opponent { Strength, choose_brick }
-import ./wall { Player, Round, Wall, random_footing }
+import ./wall { Player, Round, Wall, gains_brick, has_won, random_footing }
 
 // `computer` is none if two people play.
 pub data Settings { computer: Strength?, width: Width, starter: Player }
@@ -26,12 +26,13 @@ pub type Game { pub readonly computer: Strength?, pub readonly wall: Wall, rng: 
     every round in @wall.rounds { blue_keeps_its_lead(round) }
   }
 
-// If the master could have forced a win at any point in a course, then Red doesn't win that course.
+// If the master could have forced a win at any point in a course, then the master wins that course.
 pub proof fn master_never_lets_a_win_slip(game: Game, index: Int, laid: Int) {
   require game.computer == some(:master), 0 <= index < game.wall.rounds.size
   require 0 <= laid <= game.wall.rounds[index].course.bricks.size
   require was_blue_ahead(game.wall.rounds[index], laid)
   claim game.wall.rounds[index].winner() != some(:red)
+  claim if is_full(game.wall.rounds[index].course) { has_won(game.wall.rounds[index], :blue) }
 }
 
 proof fn lead_is_kept(before: Round, after: Round, brick: Brick) {
@@ -48,6 +49,8 @@ proof fn lead_is_kept(before: Round, after: Round, brick: Brick) {
 
 pub fn Game.new(settings: Settings, seed: u64) -> Game {
   claim result.computer == settings.computer
+  claim result.wall.footing.bed.width == settings.width
+  claim result.wall.rounds.size == 1 and result.wall.top().turn() == settings.starter
 
   var rng = random.new(seed)
   footing = random_footing(settings.width, edit rng)
@@ -57,10 +60,16 @@ pub fn Game.new(settings: Settings, seed: u64) -> Game {
 pub fn Game.is_computer(self, player: Player) -> Bool { player is :blue and @computer is not none }
 
 pub fn Game.is_computers_turn(self) -> Bool {
+  claim result
+    == (not is_full(@wall.top().course) and @computer is not none and @wall.top().turn() is :blue)
+
   not @wall.top().course.is_finished() and @is_computer(@wall.top().turn())
 }
 
 pub fn Game.is_persons_turn(self) -> Bool {
+  claim result
+    == (not is_full(@wall.top().course) and (@computer is none or @wall.top().turn() is :red))
+
   not @wall.top().course.is_finished() and not @is_computer(@wall.top().turn())
 }
 
@@ -69,6 +78,8 @@ pub fn Game.lay(edit self, brick: Brick) {
   require @is_persons_turn()
   spec before = (old self).wall.top()
   claim succeeds == can_lay(before.course.bed, before.course.bricks, brick)
+  claim if fails { @wall == old @wall } else { gains_brick(old @wall, @wall, brick) }
+  claim @computer == old @computer
 
   @wall.lay(brick)
   proof if @computer == some(:master) { lead_is_kept(before, @wall.top(), brick) }
@@ -78,6 +89,8 @@ pub fn Game.let_computer_lay(edit self) {
   require @is_computers_turn()
   spec before = (old self).wall.top()
   claim @wall.top().course.bricks.size == before.course.bricks.size + 1
+  claim gains_brick(old @wall, @wall, @wall.top().course.bricks[before.course.bricks.size])
+  claim @computer == old @computer
 
   strength = @computer else panic("it's the computer's turn, but two people are playing")
   brick = choose_brick(strength, @wall.top().course, edit @rng)
@@ -87,6 +100,8 @@ pub fn Game.let_computer_lay(edit self) {
 
 pub fn Game.raise(edit self) {
   require @wall.can_raise()
+  claim @wall.rounds[..@wall.rounds.size - 1] == old @wall.rounds
+  claim @computer == old @computer
 
   @wall.raise()
 }

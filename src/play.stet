@@ -1,11 +1,20 @@
 // A match on the screen, with the brick that a person is about to lay.
-import ./course { Brick, Length }
+import ./course { Brick, Length, can_lay, is_full }
 import ./game { Game }
+import ./wall { gains_brick }
 
 // `held` may not fit where it is.
 pub type Play { pub readonly game: Game, pub readonly held: Brick }
 
+// The held brick fits, unless none does.
+spec fn is_ready(play: Play) -> Bool {
+  row = play.game.wall.top().course
+  is_full(row) or can_lay(row.bed, row.bricks, play.held)
+}
+
 pub fn Play.new(take started: Game) -> Play {
+  claim result.game == old started and is_ready(result)
+
   var play = Play { game: started, held: Brick { start: 0, end: 2 } }
   play.hold_nearest_fit()
   play
@@ -23,12 +32,28 @@ fn Play.hold_nearest_fit(edit self) {
   if nearest is some(brick) { @held = brick }
 }
 
-pub fn Play.slide(edit self, step: Int) { @hold(@held.start + step, @held.length()) }
+pub fn Play.slide(edit self, step: Int) {
+  spec width = (old @game).wall.top().course.bed.width
+  claim @game == old @game and @held.length() == (old @held).length() and @held.end <= width
+  claim if (old @held).start + step >= 0 and (old @held).end + step <= width {
+    @held.start == (old @held).start + step
+  }
 
-pub fn Play.resize(edit self, length: Length) { @hold(@held.start, length) }
+  @hold(@held.start + step, @held.length())
+}
+
+pub fn Play.resize(edit self, length: Length) {
+  spec width = (old @game).wall.top().course.bed.width
+  claim @game == old @game and @held.length() == length
+  claim @held.start == min((old @held).start, width - length)
+
+  @hold(@held.start, length)
+}
 
 // Holds the next brick that fits, or the one before, and wraps around at the wall's ends.
 pub fn Play.jump(edit self, is_forward: Bool) {
+  claim @game == old @game and is_ready(self)
+
   moves = @game.wall.top().course.moves()
   here = (@held.start, @held.end)
   found = if is_forward {
@@ -42,6 +67,12 @@ pub fn Play.jump(edit self, is_forward: Bool) {
 
 pub fn Play.lay(edit self) {
   require @game.is_persons_turn()
+  spec row = (old self).game.wall.top().course
+  claim if can_lay(row.bed, row.bricks, old @held) {
+    gains_brick(old @game.wall, @game.wall, old @held) and is_ready(self)
+  } else {
+    @game.wall == old @game.wall and @held == old @held
+  }
 
   // The screen is already saying why a refused brick doesn't fit.
   @game.lay(@held) catch _ { return }
@@ -50,6 +81,7 @@ pub fn Play.lay(edit self) {
 
 pub fn Play.let_computer_lay(edit self) {
   require @game.is_computers_turn()
+  claim is_ready(self)
 
   @game.let_computer_lay()
   @hold_nearest_fit()
@@ -57,6 +89,7 @@ pub fn Play.let_computer_lay(edit self) {
 
 pub fn Play.raise(edit self) {
   require @game.wall.can_raise()
+  claim is_ready(self)
 
   @game.raise()
   @hold_nearest_fit()

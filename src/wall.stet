@@ -60,7 +60,7 @@ pub type Wall { pub readonly footing: Course, pub readonly rounds: List<Round> }
   claim wins(@rounds[..@rounds.size - 1], :red) < 3 and wins(@rounds[..@rounds.size - 1], :blue) < 3
 
 pub fn Wall.new(footing: Course, starter: Player) -> Wall {
-  claim result.rounds.size == 1 and result.top().turn() == starter
+  claim result.footing == footing and result.rounds.size == 1 and result.top().turn() == starter
   claim result.top().course.bricks.is_empty() and not result.top().course.is_finished()
 
   Wall { footing, rounds: [Round { course: footing.above(), starter }] }
@@ -69,6 +69,8 @@ pub fn Wall.new(footing: Course, starter: Player) -> Wall {
 // Returns a course to build a wall on. On bare ground, the starter could always win by laying a
 // brick in the middle and then mirroring the other player.
 pub fn random_footing(width: Width, edit rng: random.Rng) -> Course {
+  claim result.bed.width == width and is_full(result)
+
   var footing = Course.new(Bed { width, below: [] })
   while rng.choice(footing.moves()) is some(brick) { footing = footing.after(brick) }
 
@@ -97,11 +99,19 @@ pub fn Wall.winner(self) -> Player? {
   Player.all.first_where(player => @score(player) >= courses_to_win)
 }
 
+// The top course has gained this brick, and the rest of the wall is as it was.
+pub spec fn gains_brick(before: Wall, after: Wall, brick: Brick) -> Bool {
+  after.footing == before.footing
+    and after.rounds[..after.rounds.size - 1] == before.rounds[..before.rounds.size - 1]
+    and after.top().starter == before.top().starter
+    and after.top().course.bricks == before.top().course.bricks + [brick]
+}
+
 // Lays a brick for the player whose turn it is.
 pub fn Wall.lay(edit self, brick: Brick) {
   spec before = (old self).top()
   claim succeeds == can_lay(before.course.bed, before.course.bricks, brick)
-  claim if fails { self == old self }
+  claim if fails { self == old self } else { gains_brick(old self, self, brick) }
   claim @rounds.size == (old @rounds).size and @top().starter == before.starter
   claim every i in 0..@rounds.size - 1 { @rounds[i] == (old @rounds)[i] }
   claim if succeeds {
