@@ -19,6 +19,10 @@ pub spec fn can_win(bed: Bed, bricks: [Brick]) -> Bool {
   }
 }
 
+pub spec fn is_winning_move(row: Course, brick: Brick) -> Bool {
+  can_lay(row.bed, row.bricks, brick) and not can_win(row.bed, row.bricks + [brick])
+}
+
 // `values[start][end]` is the value of the gap between those places.
 type Values = [[u8; max_width + 1]; max_width + 1]
 
@@ -96,8 +100,9 @@ pub fn Analysis.is_winnable(self, row: Course) -> Bool {
 // Returns the bricks after which the other player can't force a win.
 pub fn Analysis.winning_moves(self, row: Course) -> List<Brick> {
   proved require row.bed == @bed
-  claim every brick in result {
-    can_lay(row.bed, row.bricks, brick) and not can_win(row.bed, row.bricks + [brick])
+  claim every brick in result { is_winning_move(row, brick) }
+  claim every brick: Brick {
+    if is_winning_move(row, brick) { result.has(brick) }
   }
 
   claim result.is_empty() == not can_win(row.bed, row.bricks)
@@ -105,8 +110,8 @@ pub fn Analysis.winning_moves(self, row: Course) -> List<Brick> {
   moves = row.moves()
   var winning = List<Brick>()
   for at, brick in moves {
-    invariant if winning.is_empty() {
-      every tried in moves[..at] { can_win(row.bed, row.bricks + [tried]) }
+    invariant every tried in moves[..at] {
+      winning.has(tried) or can_win(row.bed, row.bricks + [tried])
     }
 
     if not @is_winnable((copy row).after(brick)) { winning.push(brick) }

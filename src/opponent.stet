@@ -1,6 +1,6 @@
 // How the computer chooses a brick.
 import random
-import ./analysis { Analysis, can_win }
+import ./analysis { Analysis, can_win, is_winning_move }
 import ./course { Brick, Course, can_lay }
 
 pub table Strength | title: Str {
@@ -17,19 +17,20 @@ table is_thinking(strength: Strength, ways: Int) -> Bool {
   _           | _     => false
 }
 
-// Returns the percentage of the moves from here that win.
-fn winning_share(analysis: Analysis, row: Course) -> Int {
+// Returns the share of the moves from here that win. A whole percentage couldn't tell 1 in 15 from
+// 1 in 16.
+fn winning_share(analysis: Analysis, row: Course) -> F64 {
   proved require row.bed == analysis.bed
 
   ways = row.moves().size
-  if ways == 0 { 0 } else { 100 * analysis.winning_moves(row).size / ways }
+  if ways == 0 { 0.0 } else { F64(analysis.winning_moves(row).size) / F64(ways) }
 }
 
 // If the course can't be won, the best hope is to leave the most room for a mistake.
 fn best_moves(row: Course) -> List<Brick> {
   claim every brick in result { can_lay(row.bed, row.bricks, brick) }
   claim if can_win(row.bed, row.bricks) {
-    every brick in result { not can_win(row.bed, row.bricks + [brick]) }
+    every brick: Brick { result.has(brick) == is_winning_move(row, brick) }
   }
 
   analysis = Analysis.new(row.bed)
@@ -40,6 +41,22 @@ fn best_moves(row: Course) -> List<Brick> {
   [hardest]
 }
 
+// Returns the bricks that the computer picks among at random.
+fn candidates(strength: Strength, row: Course) -> List<Brick> {
+  // These limits are written out from NOTES.md, so that they check the table above.
+  spec ways = row.moves().size
+  spec is_guessing =
+    (strength is :apprentice and ways > 3) or (strength is :journeyman and ways > 9)
+  claim every brick in result { can_lay(row.bed, row.bricks, brick) }
+  claim if is_guessing { result == row.moves() }
+  claim if not is_guessing and can_win(row.bed, row.bricks) {
+    every brick: Brick { result.has(brick) == is_winning_move(row, brick) }
+  }
+
+  moves = row.moves()
+  if is_thinking(strength, moves.size) { best_moves(row) } else { moves }
+}
+
 pub fn choose_brick(strength: Strength, row: Course, edit rng: random.Rng) -> Brick {
   require not row.is_finished()
   claim can_lay(row.bed, row.bricks, result)
@@ -47,7 +64,6 @@ pub fn choose_brick(strength: Strength, row: Course, edit rng: random.Rng) -> Br
     not can_win(row.bed, row.bricks + [result])
   }
 
-  moves = row.moves()
-  choices = if is_thinking(strength, moves.size) { best_moves(row) } else { moves }
+  choices = candidates(strength, row)
   choices[rng.below(choices.size)]
 }

@@ -32,6 +32,68 @@ test "in a lost course, the master doesn't make it easy" {
   expect choose_brick(:master, course_of(10, [], [brick(4, 6)]), edit rng) == brick(0, 2)
 }
 
+// Returns the first position from some random courses that's wanted.
+fn find_position(is_wanted: fn(Course) -> Bool) -> Course {
+  var rng = random.new(0)
+  for _ in 0..1000 {
+    var row = random_footing(18, edit rng).above()
+    while rng.choice(row.moves()) is some(next) {
+      if is_wanted(row) { return row }
+      row = row.after(next)
+    }
+  }
+
+  panic("no such position came up")
+}
+
+// Returns each brick that the computer lays in many tries, from left to right.
+fn bricks_chosen(strength: Strength, row: Course) -> List<Brick> {
+  var rng = random.new(0), chosen = List<Brick>()
+  for _ in 0..100 { chosen.push_unique(choose_brick(strength, row, edit rng)) }
+
+  chosen.sorted_by(laid => (laid.start, laid.end))
+}
+
+test "the apprentice guesses until 3 bricks fit, the journeyman until 9, and the master never" {
+  ways = each(3, 4, 9, 10)
+  row = find_position(tried => {
+    tried.moves().size == ways and 1 <= Analysis.new(tried.bed).winning_moves(tried).size < ways
+  })
+
+  var plain = PlainGame.new(row.bed)
+  winning = plain.winning_moves(row.bricks)
+  guesses = plain.moves(row.bricks)
+  expect bricks_chosen(:apprentice, row) == if ways == 3 { winning } else { guesses }
+  expect bricks_chosen(:journeyman, row) == if ways == 10 { guesses } else { winning }
+  expect bricks_chosen(:master, row) == winning
+}
+
+test "in a lost course, the master leaves the lowest share of winning replies" (seed: u16) {
+  var rng = random.new(seed)
+  var row = random_footing(18, edit rng).above(), plain = PlainGame.new(row.bed)
+  while rng.choice(row.moves()) is some(next) {
+    if not plain.mover_wins(row.bricks) { expect_hardest_brick(row, edit plain) }
+    row = row.after(next)
+  }
+}
+
+test "it prefers to leave 1 winning reply in 16 than 1 in 15" {
+  below = [brick(0, 4), brick(4, 6), brick(7, 9), brick(9, 13), brick(13, 16), brick(16, 18)]
+  var rng = random.new(0)
+  expect choose_brick(:master, course_of(18, below, [brick(5, 8)]), edit rng) == brick(3, 5)
+}
+
+fn expect_hardest_brick(row: Course, edit plain: PlainGame) {
+  var rng = random.new(0)
+  chosen = row.bricks + [choose_brick(:master, row, edit rng)]
+  wins = plain.winning_moves(chosen).size
+  ways = plain.moves(chosen).size
+  for next in plain.moves(row.bricks) {
+    other = row.bricks + [next]
+    expect wins * plain.moves(other).size <= plain.winning_moves(other).size * ways
+  }
+}
+
 // Returns how many of 100 courses the first strength wins. They take turns to start.
 fn wins_in_100(first: Strength, second: Strength) -> Int {
   var rng = random.new(7), wins = 0

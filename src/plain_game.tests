@@ -19,12 +19,17 @@ pub fn PlainGame.new(bed: Bed) -> PlainGame {
 
 fn cells(start: Int, end: Int) -> Int { (1 << end) - (1 << start) }
 
+fn cells_of(bricks: [Brick]) -> Int { bricks.sum(brick => cells(brick.start, brick.end)) }
+
+fn PlainGame.fits(self, covered: Int, start: Int, end: Int) -> Bool {
+  (covered & cells(start, end)) == 0 and (@joints & ((1 << start) | (1 << end))) == 0
+}
+
 fn PlainGame.search(edit self, covered: Int) -> Bool {
   if @known.get(covered) is some(answer) { return answer }
   for start in 0..@width {
     for end in start + 2..=min(start + 4, @width) {
-      fits = (covered & cells(start, end)) == 0 and (@joints & ((1 << start) | (1 << end))) == 0
-      if fits and not @search(covered | cells(start, end)) {
+      if @fits(covered, start, end) and not @search(covered | cells(start, end)) {
         @known[covered] = true
         return true
       }
@@ -36,6 +41,25 @@ fn PlainGame.search(edit self, covered: Int) -> Bool {
 }
 
 // Returns whether the player who moves after these bricks can force a win.
-pub fn PlainGame.mover_wins(edit self, bricks: [Brick]) -> Bool {
-  @search(bricks.sum(brick => cells(brick.start, brick.end)))
+pub fn PlainGame.mover_wins(edit self, bricks: [Brick]) -> Bool { @search(cells_of(bricks)) }
+
+// Returns each brick that fits after these, from left to right, and shortest first.
+pub fn PlainGame.moves(self, bricks: [Brick]) -> List<Brick> {
+  var found = List<Brick>()
+  for start in 0..@width {
+    for end in start + 2..=min(start + 4, @width) {
+      if @fits(cells_of(bricks), start, end) { found.push(Brick { start, end }) }
+    }
+  }
+
+  found
+}
+
+pub fn PlainGame.winning_moves(edit self, bricks: [Brick]) -> List<Brick> {
+  var found = List<Brick>()
+  for next in @moves(bricks) {
+    if not @mover_wins(bricks + [next]) { found.push(next) }
+  }
+
+  found
 }
