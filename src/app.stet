@@ -2,7 +2,7 @@
 import ./game { Game }
 import ./menu { Menu }
 import ./play { Play }
-import ./replay { Replay }
+import ./replay { Replay, is_of_wall }
 
 pub type Screen = menu | play | review | lesson
 
@@ -30,6 +30,16 @@ pub fn App.open_menu(edit self) { @screen = :menu }
 // Reviews the latest course that's finished, if there is one. A course in play is never shown,
 // since its values would give the answer away.
 pub fn App.open_review(edit self) {
+  claim @play == old @play
+  claim if @play is some(current) and current.game.wall.finished_count() > 0 {
+    @screen is :review
+      and @replay is some(place)
+      and place.level == current.game.wall.finished_count() - 1
+      and is_of_wall(place, current.game.wall)
+  } else {
+    @screen == old @screen
+  }
+
   built = (@play else return).game.wall
   if built.finished_count() == 0 { return }
   @replay = Replay.new(built, built.finished_count() - 1)

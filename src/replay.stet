@@ -1,28 +1,55 @@
 // A place in the review of a finished course.
-import ./review { Review }
+import ./course { is_full }
+import ./review { Review, is_slip }
 import ./wall { Wall }
 
 // `level` counts courses from the bottom, and `at` counts bricks in the order they were laid.
 pub type Replay { pub readonly level: Int, pub readonly review: Review, pub readonly at: Int }
+  // A course in play is never shown, since its values would give the answer away.
+  claim is_full(@review.round.course)
+  claim 0 <= @at < @review.round.course.bricks.size
+  claim 0 <= @level < 5
+
+// The course under review is the one that's at its level in this wall.
+pub spec fn is_of_wall(place: Replay, built: Wall) -> Bool {
+  place.level < built.rounds.size and place.review.round == built.rounds[place.level]
+}
 
 // Opens at the slip that settled the course, if there was one.
 pub fn Replay.new(built: Wall, level: Int) -> Replay {
   require 0 <= level < built.finished_count()
+  spec row = built.rounds[level].course
+  claim result.level == level and is_of_wall(result, built)
+  claim every at: Int {
+    if is_slip(row, at) { at <= result.at and is_slip(row, result.at) }
+  }
 
+  proof wall.wall_has_at_most_five_courses(built)
   reviewed = Review.new(built.rounds[level])
   at = reviewed.slips().last() else 0
   Replay { level, review: reviewed, at }
 }
 
 pub fn Replay.step(edit self, step: Int) {
+  claim @level == old @level and @review == old @review
+
   if 0 <= @at + step < @review.verdicts.size { @at += step }
 }
 
 pub fn Replay.go_to_next_slip(edit self) {
+  claim @level == old @level and @review == old @review
+  claim @at == old @at or is_slip(@review.round.course, @at)
+
   slips = @review.slips()
   if (slips.first_where(at => at > @at) else slips.first()) is some(at) { @at = at }
 }
 
 pub fn Replay.change_course(edit self, built: Wall, step: Int) {
+  claim if 0 <= old @level + step < built.finished_count() {
+    @level == old @level + step and is_of_wall(self, built)
+  } else {
+    self == old self
+  }
+
   if 0 <= @level + step < built.finished_count() { self = Replay.new(built, @level + step) }
 }

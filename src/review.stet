@@ -1,5 +1,5 @@
 // Judges each brick of a course, once it's over.
-import ./analysis { Analysis, can_win }
+import ./analysis { Analysis, can_win, is_winning_move }
 import ./course { Bed, Brick, Course, can_lay }
 import ./wall { Player, Round }
 
@@ -23,6 +23,11 @@ pub spec fn is_fair(verdict: Verdict, bed: Bed, before: [Brick], laid: Brick) ->
 fn judge(analysis: Analysis, before: Course, laid: Brick) -> Verdict {
   proved require before.bed == analysis.bed, can_lay(before.bed, before.bricks, laid)
   claim is_fair(result, before.bed, before.bricks, laid)
+  claim if result is :slip(better) {
+    every other: Brick {
+      if is_winning_move(before, other) { better.distance(laid) <= other.distance(laid) }
+    }
+  }
 
   // The nearest winning brick shows best how little had to change.
   better =
@@ -52,18 +57,25 @@ pub fn Review.new(round: Round) -> Review {
   Review { round, analysis, verdicts }
 }
 
+// The course has a brick at this position, and it gave the course away.
+pub spec fn is_slip(row: Course, at: Int) -> Bool {
+  0 <= at < row.bricks.size
+    and can_win(row.bed, row.bricks[..at])
+    and can_win(row.bed, row.bricks[..at] + [row.bricks[at]])
+}
+
 // Returns the positions of the bricks that gave the course away.
 pub fn Review.slips(self) -> List<Int> {
-  spec row = @round.course
-  claim every at in result {
-    0 <= at < row.bricks.size
-      and can_win(row.bed, row.bricks[..at])
-      and can_win(row.bed, row.bricks[..at] + [row.bricks[at]])
-  }
+  claim every at: Int { result.has(at) == is_slip(@round.course, at) }
+  claim result.is_sorted()
 
   List.filled_by(@verdicts.size, at => at).filter(at => @verdicts[at] is :slip(_))
 }
 
 pub fn Review.slips_by(self, player: Player) -> List<Int> {
+  claim every at: Int {
+    result.has(at) == (is_slip(@round.course, at) and @round.layer_of(at) == player)
+  }
+
   @slips().filter(at => @round.layer_of(at) == player)
 }
