@@ -76,6 +76,7 @@ pub fn Analysis.value(self, gap: Gap) -> u8 { @values[gap.start][gap.end] }
 pub fn Analysis.balance(self, row: Course) -> u8 {
   proved require row.bed == @bed
   claim (result != 0) == can_win(row.bed, row.bricks)
+  claim result == balance_of(@values, row.gaps())
 
   gaps = row.gaps()
   var balance: u8 = 0
@@ -118,4 +119,35 @@ pub fn Analysis.winning_moves(self, row: Course) -> List<Brick> {
   }
 
   winning
+}
+
+// Why a brick wins. It cuts `gap`, which was worth `whole`, into pieces worth `left` and `right`.
+// `rest` is the balance of all the other gaps.
+pub data Cut { gap: Gap, whole: u8, left: u8, right: u8, rest: u8 }
+
+pub fn Analysis.explain(self, row: Course, brick: Brick) -> Cut {
+  proved require row.bed == @bed, is_winning_move(row, brick)
+  spec gaps = row.gaps()
+  claim lies_in(brick, result.gap) and result.whole == value_of(@values, result.gap)
+  claim result.left == @values[result.gap.start][brick.start]
+  claim result.right == @values[brick.end][result.gap.end]
+  claim any at in 0..gaps.size {
+    gaps[at] == result.gap and result.rest == balance_of(@values, gaps[..at] + gaps[at + 1..])
+  }
+
+  // The review tells the player that the pieces match the rest.
+  claim result.left ^ result.right == result.rest
+
+  all_gaps = row.gaps()
+  at = all_gaps.find_where(gap => gap.holds(brick)) else panic("the brick isn't in a gap")
+  gap = all_gaps[at]
+  proof balance_without(@values, gaps, at)
+  proof winning_brick_leaves_zero(@bed, @values, row.bricks, gaps, at, brick)
+  Cut {
+    gap,
+    whole: @value(gap),
+    left: @value(Gap { start: gap.start, end: brick.start }),
+    right: @value(Gap { start: brick.end, end: gap.end }),
+    rest: @balance(row) ^ @value(gap),
+  }
 }

@@ -24,14 +24,18 @@ test "two equal gaps lose for the player to move" {
   expect analysis.winning_moves(course_of(10, [])).has(brick(4, 6))
 }
 
+test "a winning brick cuts its gap to match the rest of the course" {
+  // These gaps are worth 3 and 2. The balance is 1, which is less than either.
+  row = course_of(12, [], [brick(6, 8)])
+  expect Analysis.new(row.bed).explain(row, brick(0, 2))
+    == Cut { gap: Gap { start: 0, end: 6 }, whole: 3, left: 0, right: 2, rest: 2 }
+}
+
 fn expect_same_as_search(row: Course) {
   analysis = Analysis.new(row.bed)
-  var plain = PlainGame.new(row.bed), winning = List<Brick>()
-  for next in row.moves() {
-    if not plain.mover_wins(row.bricks + [next]) { winning.push(next) }
-  }
-
-  expect analysis.winning_moves(row) == winning
+  var plain = PlainGame.new(row.bed)
+  expect row.moves() == plain.moves(row.bricks)
+  expect analysis.winning_moves(row) == plain.winning_moves(row.bricks)
   expect analysis.is_winnable(row) == plain.mover_wins(row.bricks)
 }
 

@@ -1,9 +1,9 @@
 // The teaching view, which goes through a finished course a brick at a time.
 import extra/term_ui as ui
 import extra/tui { Run, Style }
-import ./analysis { Analysis }
+import ./analysis { Analysis, Cut, is_winning_move }
 import ./app { App }
-import ./course { Brick, Course, Gap, can_lay }
+import ./course { Brick, Course, can_lay }
 import ./game { Game }
 import ./masonry { Strip }
 import ./replay { Replay }
@@ -143,16 +143,13 @@ fn show_verdict(played: Game, place: Replay) {
 
 fn explain_slip(values: Analysis, before: Course, laid: Brick, better: Brick) -> Text {
   proved require before.bed == values.bed, can_lay(before.bed, before.bricks, laid)
+  proved require is_winning_move(before, better)
 
-  gap = before.gaps().first_where(each_gap => each_gap.holds(better))
-    else panic("the better brick isn't in a gap")
-  others = values.balance(before) ^ values.value(gap)
-  left = values.value(Gap { start: gap.start, end: better.start })
-  right = values.value(Gap { start: better.end, end: gap.end })
+  Cut { gap, whole, left, right, rest } = values.explain(before, better)
   left_behind = values.balance((copy before).after(laid))
   """
     To win, leave a balance of 0. This brick left {left_behind}.
-    The gap at {gap.start}–{gap.end} was worth {values.value(gap)}, and the rest of the course was worth {others}.
+    The gap at {gap.start}–{gap.end} was worth {whole}, and the rest of the course was worth {rest}.
     A brick at {span(better)} cuts that gap to {left} ⊕ {right} = {left ^ right}, which matches the rest.
     """
 }

@@ -181,3 +181,35 @@ proof fn balance_decides_the_winner(bed: Bed, values: Values, bricks: [Brick], g
     }
   }
 }
+
+// What the explanation of a winning brick rests on.
+
+proof fn balance_without(values: Values, gaps: [Gap], at: Int) {
+  require 0 <= at < gaps.size
+  claim balance_of(values, gaps[..at] + gaps[at + 1..])
+    == balance_of(values, gaps) ^ value_of(values, gaps[at])
+
+  prove gaps == gaps[..at] + [gaps[at]] + gaps[at + 1..]
+
+  balances_join(values, gaps[..at], [gaps[at]])
+  balances_join(values, gaps[..at] + [gaps[at]], gaps[at + 1..])
+  balances_join(values, gaps[..at], gaps[at + 1..])
+  prove balance_of(values, [gaps[at]]) == value_of(values, gaps[at])
+}
+
+proof fn winning_brick_leaves_zero(
+  bed: Bed,
+  values: Values,
+  bricks: [Brick],
+  gaps: [Gap],
+  at: Int,
+  brick: Brick,
+) {
+  require are_right(bed, values), course.are_gaps(bed.width, bricks, gaps)
+  require 0 <= at < gaps.size, lies_in(brick, gaps[at]), not can_win(bed, bricks + [brick])
+  claim halves(values, gaps[at], brick) == balance_of(values, gaps) ^ value_of(values, gaps[at])
+
+  course.laying_splits_a_gap(bed.width, bricks, gaps, at, brick)
+  balance_after_split(values, gaps, at, brick)
+  balance_decides_the_winner(bed, values, bricks + [brick], course.split(gaps, at, brick))
+}
