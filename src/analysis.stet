@@ -33,6 +33,7 @@ pub type Analysis { pub readonly bed: Bed, values: Values }
 // A gap's value is the lowest number that isn't the balance of the two gaps which some brick would
 // split it into. `bricks` has every brick that suits the bed.
 fn work_out_value(values: Values, bricks: [Brick], gap: Gap) -> u8 {
+  proved require bricks.size < 255
   claim every brick in bricks { not splits_to(values, gap, brick, result) }
   claim every lower: u8 {
     if lower < result {
@@ -44,6 +45,7 @@ fn work_out_value(values: Values, bricks: [Brick], gap: Gap) -> u8 {
   while bricks.any(brick => {
     gap.holds(brick) and values[gap.start][brick.start] ^ values[brick.end][gap.end] == value
   }) {
+    proof value_is_at_most_the_count(values, bricks, gap, value)
     value += 1
   }
 

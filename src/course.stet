@@ -101,6 +101,7 @@ pub fn Course.rewound(self, count: Size) -> Course {
 
 // Returns every brick that lies between two places, from left to right, and shortest first.
 pub fn bricks_between(start: Place, end: Place) -> List<Brick> {
+  claim result.size <= 3 * max_width
   claim every brick in result { start <= brick.start and brick.end <= end }
   claim every brick: Brick {
     if start <= brick.start and brick.end <= end { result.has(brick) }
@@ -108,6 +109,7 @@ pub fn bricks_between(start: Place, end: Place) -> List<Brick> {
 
   var bricks = List<Brick>()
   for left in start..end {
+    invariant bricks.size <= 3 * (left - start)
     invariant every brick: Brick {
       if start <= brick.start < left and brick.end <= end { bricks.has(brick) }
     }

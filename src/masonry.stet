@@ -69,15 +69,23 @@ pub fn Strip.ruler(self, edit frame: Frame) {
   }
 }
 
-fn Strip.above(self, rows: Int = 1) -> Strip { Strip { ..self, row: @row - rows } }
+fn Strip.above(self, rows: Size = 1) -> Strip {
+  require rows <= @row
+
+  Strip { ..self, row: @row - rows }
+}
 
 // A brick in the wall is a row and a half high, which leaves half a row of mortar.
 fn Strip.tall_brick(self, edit frame: Frame, brick: Brick, style: Style, label: Str = "") {
+  require @row >= 1
+
   @above().fill(edit frame, brick.start, brick.end, "▄", style)
   @brick(edit frame, brick, style, label)
 }
 
 fn Strip.rubble(self, edit frame: Frame, row: Course) {
+  require @row >= 1
+
   for gap in row.gaps() {
     @above().fill(edit frame, gap.start, gap.end, ".", rubble)
     @fill(edit frame, gap.start, gap.end, "∴", rubble)
@@ -85,6 +93,8 @@ fn Strip.rubble(self, edit frame: Frame, row: Course) {
 }
 
 fn Strip.round(self, edit frame: Frame, round: Round) {
+  require @row >= 1
+
   winner = round.winner()
   if winner is some(player) {
     @rubble(edit frame, round.course)
@@ -102,6 +112,8 @@ fn Strip.round(self, edit frame: Frame, round: Round) {
 
 // The held brick hangs above the string, and casts a shadow in the course if it fits there.
 fn Strip.held_brick(self, edit frame: Frame, round: Round, brick: Brick) {
+  require @row >= 3
+
   style = Style { color: color_of(round.turn()) }
   refusal = round.course.refusal(brick)
   if refusal is none {
@@ -128,7 +140,10 @@ pub fn draw_wall(edit frame: Frame, built: Wall, held: Brick?) {
   var strip = ground.above()
   strip.rubble(edit frame, footing)
   for brick in footing.bricks { strip.tall_brick(edit frame, brick, stone) }
-  for round in built.rounds {
+  proof wall.wall_has_at_most_five_courses(built)
+  for level, round in built.rounds {
+    invariant strip.row == wall_rows - 2 - 2 * level
+
     strip = strip.above(2)
     strip.round(edit frame, round)
   }

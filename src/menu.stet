@@ -2,6 +2,7 @@
 import ./course { Width }
 import ./game { Settings }
 import ./opponent { Strength }
+import ./step { Step }
 import ./wall { Player }
 
 pub table Rival | strength: Strength? | about: Str {
@@ -35,13 +36,15 @@ pub data Menu {
 }
 
 // Returns the choice that's `step` along from the one at `at`, and wraps around.
-fn cycled<T: Copy>(choices: [T], at: Int, step: Int) -> T {
+fn cycled<T: Copy>(choices: [T], at: Int, step: Step) -> T {
+  require 0 <= at < choices.size
+
   choices[(at + step).floor_mod(choices.size)]
 }
 
-pub fn Menu.change_line(edit self, step: Int) { @line = cycled(Line.all, Int(@line), step) }
+pub fn Menu.change_line(edit self, step: Step) { @line = cycled(Line.all, Int(@line), step) }
 
-pub fn Menu.change_choice(edit self, step: Int) {
+pub fn Menu.change_choice(edit self, step: Step) {
   match @line {
     :rival => @rival = cycled(Rival.all, Int(@rival), step)
     :size => @size = cycled(WallSize.all, Int(@size), step)

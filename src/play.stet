@@ -1,6 +1,7 @@
 // A match on the screen, with the brick that a person is about to lay.
 import ./course { Brick, Length, can_lay, is_full }
 import ./game { Game }
+import ./step { Step }
 import ./wall { gains_brick }
 
 // `held` may not fit where it is.
@@ -32,7 +33,7 @@ fn Play.hold_nearest_fit(edit self) {
   if nearest is some(brick) { @held = brick }
 }
 
-pub fn Play.slide(edit self, step: Int) {
+pub fn Play.slide(edit self, step: Step) {
   spec width = (old @game).wall.top().course.bed.width
   claim @game == old @game and @held.length() == (old @held).length() and @held.end <= width
   claim if (old @held).start + step >= 0 and (old @held).end + step <= width {

@@ -1,6 +1,7 @@
 // A place in the review of a finished course.
 import ./course { is_full }
 import ./review { Review, is_slip }
+import ./step { Step }
 import ./wall { Wall }
 
 // `level` counts courses from the bottom, and `at` counts bricks in the order they were laid.
@@ -30,7 +31,7 @@ pub fn Replay.new(built: Wall, level: Int) -> Replay {
   Replay { level, review: reviewed, at }
 }
 
-pub fn Replay.step(edit self, step: Int) {
+pub fn Replay.step(edit self, step: Step) {
   claim @level == old @level and @review == old @review
 
   if 0 <= @at + step < @review.verdicts.size { @at += step }
@@ -44,7 +45,7 @@ pub fn Replay.go_to_next_slip(edit self) {
   if (slips.first_where(at => at > @at) else slips.first()) is some(at) { @at = at }
 }
 
-pub fn Replay.change_course(edit self, built: Wall, step: Int) {
+pub fn Replay.change_course(edit self, built: Wall, step: Step) {
   claim if 0 <= old @level + step < built.finished_count() {
     @level == old @level + step and is_of_wall(self, built)
   } else {

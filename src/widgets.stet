@@ -3,6 +3,7 @@ import extra/term_ui as ui
 import extra/tui { Run, Style }
 import ./game { Game }
 import ./masonry
+import ./step { Step }
 import ./wall { Player }
 
 pub const bold = Style { bold: true }
@@ -29,14 +30,14 @@ pub fn key_bar(keys: [(Str, Str)]) {
 pub fn is_confirmed() -> Bool { ui.is_pressed(:enter) or ui.is_pressed(:char(' ')) }
 
 // Returns -1 for a key that means left, and 1 for one that means right.
-pub fn horizontal_step() -> Int? {
+pub fn horizontal_step() -> Step? {
   if ui.is_pressed(:left) or ui.is_pressed(:char('h')) { return -1 }
   if ui.is_pressed(:right) or ui.is_pressed(:char('l')) { return 1 }
   none
 }
 
 // Returns 1 for a key that means up, and -1 for one that means down.
-pub fn vertical_step() -> Int? {
+pub fn vertical_step() -> Step? {
   if ui.is_pressed(:up) or ui.is_pressed(:char('k')) { return 1 }
   if ui.is_pressed(:down) or ui.is_pressed(:char('j')) { return -1 }
   none

@@ -63,6 +63,24 @@ spec fn are_right(bed: Bed, values: Values) -> Bool {
   }
 }
 
+// A value fits in a byte, since each lower number takes a brick of its own to reach.
+proof fn value_is_at_most_the_count(values: Values, bricks: [Brick], gap: Gap, value: u8) {
+  require every lower: u8 {
+    if lower < value {
+      any brick in bricks { splits_to(values, gap, brick, lower) }
+    }
+  }
+
+  claim value <= bricks.size
+
+  spec reached = bricks.map(brick => Int(halves(values, gap, brick)))
+  prove every lower in 0..Int(value) { reached.has(lower) } by {
+    prove any brick in bricks { splits_to(values, gap, brick, u8(lower)) }
+  }
+
+  pigeonhole(range_list(0, Int(value)), lower => lower, reached)
+}
+
 // The table is filled in by size, and then from left to right.
 
 spec fn comes_before(gap: Gap, size: Int, start: Int) -> Bool {
