@@ -5,7 +5,10 @@
 // exclusive or of those values isn't 0. We call that the course's balance.
 part proofs/analysis
 
-import ./course { Bed, Brick, Course, Gap, can_lay, lies_in, max_width, suits_bed }
+import ./course {
+  Bed, Brick, Course, Gap, can_lay, every_brick_uses_up_cells, free_cells, lies_in, max_width,
+  suits_bed,
+}
 
 // What it means for the player to move to be able to force a win: some brick leaves the other
 // player unable to. This is just the game's rules, and says nothing of gaps or their values.
@@ -130,6 +133,8 @@ pub data Cut { gap: Gap, whole: u8, left: u8, right: u8, rest: u8 }
 pub fn Analysis.explain(self, row: Course, brick: Brick) -> Cut {
   proved require row.bed == @bed, is_winning_move(row, brick)
   spec gaps = row.gaps()
+  claim never panics
+  claim terminates
   claim lies_in(brick, result.gap) and result.whole == value_of(@values, result.gap)
   claim result.left == @values[result.gap.start][brick.start]
   claim result.right == @values[brick.end][result.gap.end]

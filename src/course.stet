@@ -1,4 +1,5 @@
 // One row of the wall, and the rules for laying a brick in it.
+part proofs/course
 
 pub const max_width = 36
 pub const min_length = 2

@@ -48,6 +48,8 @@ proof fn lead_is_kept(before: Round, after: Round, brick: Brick) {
 }
 
 pub fn Game.new(settings: Settings, seed: u64) -> Game {
+  claim never panics
+  claim terminates
   claim result.computer == settings.computer
   claim result.wall.footing.bed.width == settings.width
   claim result.wall.rounds.size == 1 and result.wall.top().turn() == settings.starter
@@ -77,6 +79,8 @@ pub fn Game.is_persons_turn(self) -> Bool {
 pub fn Game.lay(edit self, brick: Brick) {
   require @is_persons_turn()
   spec before = (old self).wall.top()
+  claim never panics
+  claim terminates
   claim succeeds == can_lay(before.course.bed, before.course.bricks, brick)
   claim if fails { @wall == old @wall } else { gains_brick(old @wall, @wall, brick) }
   claim @computer == old @computer
@@ -88,6 +92,8 @@ pub fn Game.lay(edit self, brick: Brick) {
 pub fn Game.let_computer_lay(edit self) {
   require @is_computers_turn()
   spec before = (old self).wall.top()
+  claim never panics
+  claim terminates
   claim @wall.top().course.bricks.size == before.course.bricks.size + 1
   claim gains_brick(old @wall, @wall, @wall.top().course.bricks[before.course.bricks.size])
   claim @computer == old @computer
@@ -100,6 +106,8 @@ pub fn Game.let_computer_lay(edit self) {
 
 pub fn Game.raise(edit self) {
   require @wall.can_raise()
+  claim never panics
+  claim terminates
   claim @wall.rounds[..@wall.rounds.size - 1] == old @wall.rounds
   claim @computer == old @computer
 

@@ -47,6 +47,8 @@ pub type Review {
   }
 
 pub fn Review.new(round: Round) -> Review {
+  claim never panics
+  claim terminates
   claim result.round == round
 
   row = round.course

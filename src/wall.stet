@@ -72,7 +72,12 @@ pub fn random_footing(width: Width, edit rng: random.Rng) -> Course {
   claim result.bed.width == width and is_full(result)
 
   var footing = Course.new(Bed { width, below: [] })
-  while rng.choice(footing.moves()) is some(brick) { footing = footing.after(brick) }
+  while rng.choice(footing.moves()) is some(brick) {
+    decreases course.free_cells(footing.bricks, course.max_width)
+
+    proof course.every_brick_uses_up_cells(footing.bed, footing.bricks)
+    footing = footing.after(brick)
+  }
 
   footing
 }
