@@ -1,37 +1,8 @@
-// These tests type at the whole interface, through a Session, which needs no terminal.
+// These tests type at the whole interface.
 import random
 import ./analysis { Analysis }
+import ./driver { Driver, down, escape, left, right, shift_tab, up }
 import ./menu { Menu, WallSize }
-import ./play { Play }
-
-const left = "\x1b[D"
-const right = "\x1b[C"
-const up = "\x1b[A"
-const down = "\x1b[B"
-const escape = "\x1b"
-const shift_tab = "\x1b[Z"
-
-type Driver { app: App, session: ui.Session }
-
-fn Driver.new(seed: u64 = 1) -> Driver {
-  Driver { app: App.new(seed), session: ui.Session.new((page_columns, page_rows)) }
-}
-
-// Types the keys, and returns what's then on the screen.
-fn Driver.press(edit self, keys: Str) -> Text {
-  @session.send_keys(keys)
-  frame = @session.render((edit provider) => with ui.View = edit provider { show(edit @app) })
-  frame.text()
-}
-
-fn Driver.play(self) -> Play { @app.play else panic("no match has started") }
-
-// Starts a match between two people, on a wall of 24.
-fn Driver.against_friend(seed: u64 = 1) -> Driver {
-  var screen = Driver.new(seed)
-  _ = screen.press(left + down + right + "\r")
-  screen
-}
 
 // With seed 1, the footing has joints at 2, 3, 7, 8, 12, 14, 15, 18, 20 and 23.
 test "a brick is refused above a joint, and the screen says why" {

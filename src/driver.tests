@@ -1,0 +1,115 @@
+// Types at the whole interface and reads its screen, through a Session, which needs no terminal.
+import extra/term_ui as ui
+import extra/tui { Color, Frame, Style }
+import ./app { App }
+import ./course { Brick }
+import ./menu { Menu }
+import ./play { Play }
+import ./view
+import ./wall { Player }
+
+pub const left = "\x1b[D"
+pub const right = "\x1b[C"
+pub const up = "\x1b[A"
+pub const down = "\x1b[B"
+pub const escape = "\x1b"
+pub const shift_tab = "\x1b[Z"
+
+pub data Driver { app: App, session: ui.Session }
+
+// The window is the smallest that README.md allows.
+pub fn Driver.new(seed: u64 = 1) -> Driver {
+  Driver { app: App.new(seed), session: ui.Session.new((78, 22)) }
+}
+
+// Starts a match between two people, on a wall of 24.
+pub fn Driver.against_friend(seed: u64 = 1) -> Driver {
+  var screen = Driver.new(seed)
+  _ = screen.press(left + down + right + "\r")
+  screen
+}
+
+pub fn Driver.start(choices: Menu, seed: u64 = 1) -> Driver {
+  var screen = Driver.new(seed)
+  screen.app.menu = choices
+  _ = screen.press("\r")
+  screen
+}
+
+fn Driver.frame_after(edit self, keys: Str) -> Frame {
+  @session.send_keys(keys)
+  @session.render((edit provider) => with ui.View = edit provider { view.show(edit @app) })
+}
+
+// Types the keys, and returns what's then on the screen.
+pub fn Driver.press(edit self, keys: Str) -> Text { @frame_after(keys).text() }
+
+// The same, with its colors.
+pub fn Driver.look(edit self, keys: Str = "") -> Page { Page.new(@frame_after(keys)) }
+
+pub fn Driver.play(self) -> Play { @app.play else panic("no match has started") }
+
+// Returns the keys that turn the held brick into this one.
+pub fn Driver.keys_to_hold(self, brick: Brick) -> Text {
+  distance = brick.start - @play().held.start
+  "2" + (if distance < 0 { left } else { right }).repeat(distance.abs()) + "{brick.length()}"
+}
+
+data Cell { mark: Char, style: Style }
+
+pub type Page { rows: List<List<Cell>> }
+
+pub fn Page.new(frame: Frame) -> Page {
+  rows = frame.runs().map(runs => {
+    runs.flat_map(run => run.text.char_list().map(mark => Cell { mark, style: run.style }))
+  })
+
+  Page { rows }
+}
+
+table initial_of_color(color: Color) -> Char {
+  :numbered(167) => 'R'  // red
+  :numbered(68)  => 'B'  // blue
+  :numbered(71)  => 'G'  // green
+  :numbered(242) => 'S'  // stone
+  else           => '?'
+}
+
+pub table initial_of(player: Player) -> Char {
+  :red  => 'R'
+  :blue => 'B'
+}
+
+// Returns a row's text, in which each part of a brick is the initial of its color. A shadow's is in
+// lower case.
+pub fn Page.line(self, row: Int) -> Text {
+  sketch(@rows[row].size, column => {
+    cell = @rows[row][column]
+    match cell.mark {
+      '█' | '▄' => initial_of_color(cell.style.color)
+      '░' => initial_of_color(cell.style.color).lower_ascii()
+      else => cell.mark
+    }
+  })
+}
+
+// Returns a row's text, with single spaces between its words.
+pub fn Page.words(self, row: Int) -> Text { @line(row).words().list().join(" ") }
+
+pub fn Page.color_at(self, row: Int, column: Int) -> Char {
+  initial_of_color(@rows[row][column].style.color)
+}
+
+// Returns the initial of the color in which these words start.
+pub fn Page.color_of(self, row: Int, words: Str) -> Char {
+  (before, some(_)) = @line(row).cut_text(words) else panic("row {row} doesn't say {words}")
+  @color_at(row, before.char_count())
+}
+
+// Returns a line that has the given mark in each column.
+pub fn sketch(columns: Int, mark_at: fn(Int) -> Char) -> Text {
+  var line = ""
+  for column in 0..columns { line.push_char(mark_at(column)) }
+
+  line.trim_end()
+}

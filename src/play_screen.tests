@@ -1,0 +1,169 @@
+// These tests play whole matches with the keys, keep their own record of who laid what, and compare
+// the screen with that after every brick.
+import random
+import ./course { Bed, Brick }
+import ./driver { Driver, Page, initial_of, sketch }
+import ./menu { Menu, WallSize }
+import ./plain_game { PlainGame }
+import ./plain_picture { column_of, covers, is_an_end, middle_of }
+
+// `layers` has who laid each brick.
+data Record {
+  bed: Bed,
+  bricks: List<Brick> = [],
+  layers: List<Player> = [],
+  winner: Player? = none,
+}
+
+const footing_row = 14
+const message_row = 17
+
+fn row_of(level: Int) -> Int { footing_row - 2 * (level + 1) }
+
+table title_of(player: Player) -> Str {
+  :red  => "Red"
+  :blue => "Blue"
+}
+
+// `held` is the brick that someone is holding over this course, which fits.
+fn expected_course(laid: Record, held: (Brick, Player)?) -> Text {
+  bed = laid.bed
+  sketch(75, column => {
+    if column == 0 or column == 72 { return '│' }
+    if column > 72 {
+      return if column == 74 and laid.winner is not none { '★' } else { ' ' }
+    }
+
+    if laid.bricks.last() is some(last) and column == middle_of(bed, last.start, last.end) {
+      return if laid.winner is none { '•' } else { '★' }
+    }
+
+    if laid.bricks.find_where(brick => covers(bed, brick, column)) is some(at) {
+      return initial_of(laid.layers[at])
+    }
+
+    if held is some((brick, holder)) and covers(bed, brick, column) {
+      return initial_of(holder).lower_ascii()
+    }
+
+    if is_an_end(bed, laid.bricks, column) { return ' ' }
+    if laid.winner is not none {
+      '∴'
+    } else if is_an_end(bed, bed.below, column) {
+      '╎'
+    } else {
+      ' '
+    }
+  })
+}
+
+fn expect_wall(page: Page, courses: [Record], held: (Brick, Player)?) {
+  top = courses.size - 1
+  for level, laid in courses {
+    row = row_of(level)
+    expect page.line(row) == expected_course(laid, if level == top { held } else { none })
+    upper_half = page.line(row - 1).char_list()
+    for at, brick in laid.bricks {
+      expect upper_half[column_of(laid.bed, brick.start) + 1] == initial_of(laid.layers[at])
+    }
+
+    if laid.winner is some(winner) { expect page.color_at(row, 74) == initial_of(winner) }
+  }
+
+  expect page.line(row_of(top) - 2) == "├{"─".repeat(71)}┤"
+  expect page.line(row_of(top) - 3) == expected_hand(courses[top].bed, held)
+  expect page.words(0).ends_with("Red {stars(courses, :red)} Blue {stars(courses, :blue)}")
+  expect page.color_of(0, "Red") == 'R' and page.color_of(0, "Blue") == 'B'
+}
+
+// The held brick hangs above the string, with its length on it.
+fn expected_hand(bed: Bed, held: (Brick, Player)?) -> Text {
+  sketch(73, column => {
+    if held is some((brick, holder)) and covers(bed, brick, column) {
+      is_middle = column == middle_of(bed, brick.start, brick.end)
+      return if is_middle { "{brick.end - brick.start}".char_list()[0] } else { initial_of(holder) }
+    }
+
+    if column == 0 or column == 72 { '│' } else { ' ' }
+  })
+}
+
+fn score_of(courses: [Record], player: Player) -> Int {
+  courses.count(laid => laid.winner == player)
+}
+
+fn stars(courses: [Record], player: Player) -> Str {
+  ["···", "★··", "★★·", "★★★"][score_of(courses, player)]
+}
+
+fn expect_result(page: Page, courses: [Record], winner: Player) {
+  name = title_of(winner)
+  expect page.color_of(message_row, name) == initial_of(winner)
+  expect page.line(message_row)
+    == if score_of(courses, winner) == 3 {
+      "{name} won the wall, by 3 courses to {courses.size - 3}!"
+    } else {
+      "{name} laid the last brick, and won course {courses.size}."
+    }
+
+  laid = courses[courses.size - 1]
+  loser = title_of(winner.other())
+  var plain = PlainGame.new(laid.bed), advice = "{loser} never had a winning brick to lay."
+  for at, layer in laid.layers {
+    if layer != winner
+        and plain.mover_wins(laid.bricks[..at])
+        and plain.mover_wins(laid.bricks[..at + 1]) {
+      advice = "{loser} let the win slip at brick {at + 1}."
+    }
+  }
+
+  expect page.line(message_row + 1) == "{advice} Press r to see why."
+}
+
+test "the wall shows each brick where it was laid, in the color of whoever laid it" {
+  size = each(WallSize.all)
+  var turn = each(Player.all), rng = random.new(each(0..3))
+  var screen = Driver.start(Menu { rival: :friend, size, starter: turn }, rng.next())
+  var courses = List<Record>(), below = copy screen.play().game.wall.footing.bricks
+  while Player.all.all(player => score_of(courses, player) < 3) {
+    bed = Bed { width: size.width, below }
+    plain = PlainGame.new(bed)
+    courses.push(Record { bed })
+    top = courses.size - 1
+    while rng.choice(plain.moves(courses[top].bricks)) is some(brick) {
+      page = screen.look(screen.keys_to_hold(brick))
+      expect_wall(page, courses, (brick, turn))
+      ways = plain.moves(courses[top].bricks).size.with_noun("way", "ways")
+      expect page.line(message_row)
+        == "Course {top + 1}: {title_of(turn)}'s turn, with {ways} to lay a brick."
+      expect page.color_of(message_row, "Course") == initial_of(turn)
+      expect page.line(message_row + 1) == "This brick fits, from {brick.start} to {brick.end}."
+
+      _ = screen.press("\r")
+      courses[top].bricks.push(brick)
+      courses[top].layers.push(turn)
+      turn = turn.other()
+    }
+
+    courses[top].winner = turn.other()
+    finished = screen.look()
+    expect_wall(finished, courses, none)
+    expect_result(finished, courses, turn.other())
+    below = courses[top].bricks
+    _ = screen.press("\r")
+  }
+}
+
+test "the footing and the ruler line up with the wall" {
+  size = each(WallSize.all)
+  var screen = Driver.start(Menu { size })
+  page = screen.look()
+  footing = screen.play().game.wall.footing
+  expect page.line(footing_row) == sketch(73, column => {
+    if column == 0 or column == 72 { return '│' }
+    if footing.bricks.any(brick => covers(footing.bed, brick, column)) { return 'S' }
+    if is_an_end(footing.bed, footing.bricks, column) { ' ' } else { '∴' }
+  })
+
+  expect page.line(footing_row + 1) == plain_picture.ruler(footing.bed)
+}
