@@ -1,10 +1,10 @@
 // A slow version of the game, written from the spec's words for tests to compare with. It tries
-// every way of finishing a course, and knows nothing of gaps or their values.
-import ./course { Bed, Brick }
+// every way of finishing a course, and doesn't use gaps or their values to tell who can win.
+import ./course { Bed, Brick, Gap }
 
 // A set bit in `joints` is a place with a joint below it. `known` has the answers so far, by which
-// cells are covered.
-pub type PlainGame { width: Int, joints: Int, known: Map<Int, Bool> }
+// cells are covered, and `values` has those for gaps, by their ends.
+pub type PlainGame { width: Int, joints: Int, known: Map<Int, Bool>, values: Map<(Int, Int), Int> }
 
 pub fn PlainGame.new(bed: Bed) -> PlainGame {
   var joints = 0
@@ -14,7 +14,7 @@ pub fn PlainGame.new(bed: Bed) -> PlainGame {
     }
   }
 
-  PlainGame { width: bed.width, joints, known: Map() }
+  PlainGame { width: bed.width, joints, known: Map(), values: Map() }
 }
 
 fn cells(start: Int, end: Int) -> Int { (1 << end) - (1 << start) }
@@ -62,4 +62,41 @@ pub fn PlainGame.winning_moves(edit self, bricks: [Brick]) -> List<Brick> {
   }
 
   found
+}
+
+// Returns each run of cells that no brick covers.
+pub fn PlainGame.gaps(self, bricks: [Brick]) -> List<Gap> {
+  var found = List<Gap>(), start = 0
+  for cell in 0..=@width {
+    if cell == @width or bricks.any(brick => brick.start <= cell < brick.end) {
+      if start < cell { found.push(Gap { start, end: cell }) }
+      start = cell + 1
+    }
+  }
+
+  found
+}
+
+// Works out a gap's value in the way that the lesson tells a player to.
+pub fn PlainGame.value(edit self, start: Int, end: Int) -> Int {
+  if @values.get((start, end)) is some(answer) { return answer }
+  var noted = Set<Int>()
+  for brick in @moves([]) {
+    if start <= brick.start and brick.end <= end {
+      noted.add(@value(start, brick.start) ^ @value(brick.end, end))
+    }
+  }
+
+  var lowest = 0
+  while noted.has(lowest) { lowest += 1 }
+
+  @values[(start, end)] = lowest
+  lowest
+}
+
+pub fn PlainGame.balance(edit self, bricks: [Brick]) -> Int {
+  var balance = 0
+  for gap in @gaps(bricks) { balance ^= @value(gap.start, gap.end) }
+
+  balance
 }

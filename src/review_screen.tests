@@ -1,0 +1,221 @@
+// These tests review every brick of whole matches, and compare each line on the screen with what
+// the plain game says about that course.
+import random
+import ./course { Bed }
+import ./driver { Driver, Page, down, initial_of, left, right, sketch }
+import ./menu { Menu, WallSize }
+import ./plain_game { PlainGame }
+import ./plain_picture { column_of, covers, is_an_end, middle_of }
+import ./wall { Player }
+
+// A finished course, as the test saw it being played. `layers` has who laid each brick.
+data Record { level: Int, bed: Bed, bricks: List<Brick>, layers: List<Player>, plain: PlainGame }
+
+table title_of(player: Player) -> Str {
+  :red  => "Red"
+  :blue => "Blue"
+}
+
+fn Record.is_slip(edit self, at: Int) -> Bool {
+  @plain.mover_wins(@bricks[..at]) and @plain.mover_wins(@bricks[..at + 1])
+}
+
+fn Record.slips(edit self) -> List<Int> {
+  var found = List<Int>()
+  for at in 0..@bricks.size {
+    if @is_slip(at) { found.push(at) }
+  }
+
+  found
+}
+
+// Plays a match at random, and returns its courses.
+fn play_match(edit screen: Driver, edit rng: random.Rng) -> List<Record> {
+  var courses = List<Record>()
+  while screen.play().game.wall.winner() is none {
+    bed = copy screen.play().game.wall.top().course.bed
+    var laid = Record {
+      level: courses.size,
+      bed,
+      bricks: [],
+      layers: [],
+      plain: PlainGame.new(bed),
+    }
+
+    while rng.choice(laid.plain.moves(laid.bricks)) is some(brick) {
+      laid.bricks.push(brick)
+      laid.layers.push(screen.play().game.wall.top().turn())
+      _ = screen.press(screen.keys_to_hold(brick) + "\r")
+    }
+
+    courses.push(laid)
+    _ = screen.press("\r")
+  }
+
+  courses
+}
+
+fn expect_heading(page: Page, edit laid: Record, here: Int) {
+  winner = laid.layers[laid.layers.size - 1]
+  expect page.line(0) == "Review of course {laid.level + 1}. {title_of(winner)} won it."
+
+  var list = "Bricks "
+  for at in 0..laid.bricks.size {
+    expect page.color_at(1, list.char_count() + 1) == initial_of(laid.layers[at])
+    number = if laid.is_slip(at) { "{at + 1}✗" } else { "{at + 1}" }
+    list += if at == here { "[{number}]" } else { " {number}" }
+  }
+
+  expect page.line(1) == list
+  expect page.line(2) == plain_picture.ruler(laid.bed)
+}
+
+// `latest` is the color that should pick out the last brick, if any should.
+fn expected_diagram(bed: Bed, bricks: [Brick], latest: Char?) -> Text {
+  sketch(73, column => {
+    if column == 0 or column == 72 { return '│' }
+    if latest is some(color) and bricks.last() is some(last) and covers(bed, last, column) {
+      return if column == middle_of(bed, last.start, last.end) { '•' } else { color }
+    }
+
+    if bricks.any(brick => covers(bed, brick, column)) { return 'S' }
+    if is_an_end(bed, bed.below, column) { '╎' } else { ' ' }
+  })
+}
+
+// Each gap that's long enough for a brick has a bracket beneath it, with its value in the middle.
+fn expected_brackets(edit laid: Record, bricks: [Brick]) -> Text {
+  var line = ""
+  for gap in laid.plain.gaps(bricks).filter(gap => gap.end - gap.start >= 2) {
+    value = "{laid.plain.value(gap.start, gap.end)}"
+    room = column_of(laid.bed, gap.end - gap.start) - 3 - value.size
+    line = line.pad_end(column_of(laid.bed, gap.start) + 1)
+    line += "╰{"─".repeat(room / 2)}{value}{"─".repeat(room - room / 2)}╯"
+  }
+
+  line
+}
+
+// A position takes a row for its title, one for its diagram and one for its gaps' values.
+fn expect_position(
+  page: Page,
+  row: Int,
+  title: Str,
+  edit laid: Record,
+  bricks: [Brick],
+  latest: Char?,
+) {
+  var terms = List<Text>()
+  for gap in laid.plain.gaps(bricks) {
+    value = laid.plain.value(gap.start, gap.end)
+    if value != 0 { terms.push("{value}") }
+  }
+
+  lead_in = if terms.size < 2 { "balance" } else { "{terms.join(" ⊕ ")} =" }
+  mover = if bricks.size % 2 == 0 { laid.layers[0] } else { laid.layers[0].other() }
+  ahead = if laid.plain.mover_wins(bricks) { mover } else { mover.other() }
+  outlook = if laid.plain.moves(bricks).is_empty() { "won" } else { "can win" }
+  expect page.words(row)
+    == "{title} {lead_in} {laid.plain.balance(bricks)} {title_of(ahead)} {outlook}"
+  expect page.color_of(row, title_of(ahead)) == initial_of(ahead)
+  expect page.line(row + 1) == expected_diagram(laid.bed, bricks, latest)
+  expect page.line(row + 2) == expected_brackets(edit laid, bricks)
+}
+
+fn expected_odds(winning: Int, ways: Int) -> Text {
+  if ways == 1 { return "No other brick fit." }
+  if winning == ways {
+    "Any brick would have won."
+  } else {
+    "{winning} of {ways} bricks would have won."
+  }
+}
+
+fn expected_explanation(edit laid: Record, at: Int, better: Brick) -> List<Text> {
+  var cut = "", pieces = "", rest = 0
+  for gap in laid.plain.gaps(laid.bricks[..at]) {
+    value = laid.plain.value(gap.start, gap.end)
+    if gap.start <= better.start < gap.end {
+      cut = "The gap at {gap.start}–{gap.end} was worth {value}"
+      pieces =
+        "{laid.plain.value(gap.start, better.start)} ⊕ {laid.plain.value(better.end, gap.end)}"
+    } else {
+      rest ^= value
+    }
+  }
+
+  [
+    "To win, leave a balance of 0. This brick left {laid.plain.balance(laid.bricks[..at + 1])}.",
+    "{cut}, and the rest of the course was worth {rest}.",
+    "A brick at {better.start}–{better.end} cuts that gap to {pieces} = {rest}, which matches the rest.",
+  ]
+}
+
+fn expect_page(page: Page, edit laid: Record, at: Int) {
+  before = copy laid.bricks[..at]
+  brick = laid.bricks[at]
+  layer = laid.layers[at]
+  expect_heading(page, edit laid, at)
+  expect_position(page, 3, "Before brick {at + 1}", edit laid, before, none)
+  expect_position(
+    page,
+    7,
+    "Laid at {brick.start}–{brick.end}",
+    edit laid,
+    before + [brick],
+    initial_of(layer),
+  )
+
+  name = title_of(layer)
+  winning = laid.plain.winning_moves(before)
+  odds = expected_odds(winning.size, laid.plain.moves(before).size)
+  nearest =
+    winning.min_by(other => (other.start - brick.start).abs() + (other.end - brick.end).abs())
+  better = nearest else {
+    expect page.line(11) == "{name} had no winning brick here, so this one gave nothing away."
+    return
+  }
+
+  if winning.has(brick) {
+    expect page.line(11) == "✓ {name} kept the win. {odds}"
+    return
+  }
+
+  expect_position(
+    page,
+    11,
+    "Better: {better.start}–{better.end}",
+    edit laid,
+    before + [better],
+    'G',
+  )
+  expect page.line(15) == "✗ {name} let the win slip here. {odds}"
+  expect [16, 17, 18].map(row => page.line(row)) == expected_explanation(edit laid, at, better)
+}
+
+test "every page of a match's review is true of the course that it names" {
+  set_time_limit(120s)
+  var rng = random.new(each(0..3))
+  var screen = Driver.start(Menu { rival: :friend, size: each(WallSize.all) }, rng.next())
+  var courses = play_match(edit screen, edit rng)
+  _ = screen.press("r")
+  for level in reverse 0..courses.size {
+    edit laid = courses[level]
+    slips = laid.slips()
+    expect_page(screen.look(), edit laid, slips.last() else 0)
+
+    // The arrows stop at each end.
+    _ = screen.press(left.repeat(laid.bricks.size))
+    for at in 0..laid.bricks.size {
+      expect_page(screen.look(), edit laid, at)
+      _ = screen.press(right)
+    }
+
+    expect_heading(screen.look(), edit laid, laid.bricks.size - 1)
+
+    // Tab wraps around to the first slip, and goes on from there.
+    for at in slips + slips.first_items(1) { expect_heading(screen.look("\t"), edit laid, at) }
+
+    _ = screen.press(down)
+  }
+}
