@@ -80,10 +80,12 @@ fn show_position(played: Game, place: Replay, title: Str, row: Course, latest: S
   mover = place.review.round.layer_of(row.bricks.size)
   ahead = if values.is_winnable(row) { mover } else { mover.other() }
   outlook = if row.is_finished() { "won" } else { "can win" }
-  ui.row(width: :fixed(73), gap: 2, () => {
+
+  // With nine gaps to add up, this row has no column to spare.
+  ui.row(width: :fixed(73), () => {
     ui.label(title, style: widgets.bold)
     ui.spacer()
-    ui.label(sum_text(values, row))
+    ui.label(" {sum_text(values, row)}  ")
     ui.label("{name_of(played, ahead)} {outlook}", style: style_of(ahead))
   })
 

@@ -6,7 +6,8 @@ import ./driver { Driver, Page, down, initial_of, left, right, sketch }
 import ./menu { Menu, WallSize }
 import ./plain_game { PlainGame }
 import ./plain_picture { column_of, covers, is_an_end, middle_of }
-import ./wall { Player }
+import ./samples { course_of }
+import ./wall { Player, Wall }
 
 // A finished course, as the test saw it being played. `layers` has who laid each brick.
 data Record { level: Int, bed: Bed, bricks: List<Brick>, layers: List<Player>, plain: PlainGame }
@@ -218,4 +219,26 @@ test "every page of a match's review is true of the course that it names" {
 
     _ = screen.press(down)
   }
+}
+
+test "a position's title is whole even with nine gaps to add up, and the longest name" {
+  // The joints are all at odd places, and the first nine bricks leave nine gaps of 2.
+  footing = course_of(36, [], List.filled_by(17, at => samples.brick(2 * at + 1, 2 * at + 3)))
+  var built = Wall.new(footing, :red)
+  for at in 0..9 { built.lay(samples.brick(4 * at, 4 * at + 2)) }
+
+  while built.top().course.moves().first() is some(next) { built.lay(next) }
+
+  var place = Replay.new(built, 0), session = ui.Session.new((78, 22))
+  while place.at > 9 { place.step(-1) }
+
+  while place.at < 9 { place.step(1) }
+
+  played = Game.new(game.Settings { computer: :journeyman, width: 36, starter: :red }, 0)
+  frame = session.render((edit provider) => with ui.View = edit provider {
+    show_positions(played, place)
+  })
+
+  expect Page.new(frame).words(1)
+    == "Before brick 10 1 ⊕ 1 ⊕ 1 ⊕ 1 ⊕ 1 ⊕ 1 ⊕ 1 ⊕ 1 ⊕ 1 = 1 Journeyman can win"
 }
