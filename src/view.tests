@@ -3,6 +3,9 @@ import random
 import ./analysis { Analysis }
 import ./driver { Driver, down, escape, left, right, shift_tab, up }
 import ./menu { Menu, WallSize }
+import ./opponent { Strength }
+import ./plain_game { PlainGame }
+import ./wall { Player }
 
 // With seed 1, the footing has joints at 2, 3, 7, 8, 12, 14, 15, 18, 20 and 23.
 test "a brick is refused above a joint, and the screen says why" {
@@ -185,4 +188,160 @@ test "the review can go back through every course of a match" {
   }
 
   expect screen.press(down).contains("Review of course 1.")
+}
+
+test "each choice in the menu is the match that starts" {
+  rivals: List<(Str, Strength?)> = [
+    ("Apprentice", :apprentice),
+    ("Journeyman", :journeyman),
+    ("Master", :master),
+    ("A friend", none),
+  ]
+
+  sizes: List<(Str, Int)> = [("Garden", 18), ("House", 24), ("Castle", 36)]
+  (rival, size, starter) = (each(0..4), each(0..3), each(0..2))
+  (rival_title, strength) = rivals[rival]
+  (size_title, width) = sizes[size]
+  starters = if strength is none { ["Red", "Blue"] } else { ["You", "Computer"] }
+
+  var screen = Driver.new()
+  shown =
+    screen.press(right.repeat(rival) + down + right.repeat(size) + down + right.repeat(starter))
+  for title in [rival_title, size_title, starters[starter]] { expect shown.contains("[{title}]") }
+
+  score = screen.look("\r").words(0)
+  expect score.ends_with(
+    if strength is none { "Red ··· Blue ···" } else { "You ··· {rival_title} ···" }
+  )
+  started = screen.play().game
+  expect started.computer == strength and started.wall.top().course.bed.width == width
+  expect started.wall.top().turn() == [Player.red, :blue][starter]
+}
+
+test "each match has a footing of its own, with joints" {
+  var screen = Driver.against_friend()
+  first = screen.play().game.wall.footing
+  _ = screen.press("n\r")
+  second = screen.play().game.wall.footing
+  expect first.bricks != second.bricks and first.bricks.size > 1 and second.bricks.size > 1
+}
+
+fn bricks_laid(screen: Driver) -> Int { screen.play().game.wall.top().course.bricks.size }
+
+test "the computer waits 0.7 seconds before each brick" {
+  var screen = Driver.start(Menu { size: :castle, starter: :blue })
+  for laid in [0, 2] {
+    screen.session.advance(699ms)
+    _ = screen.press("")
+    expect bricks_laid(screen) == laid
+    screen.session.advance(1ms)
+    _ = screen.press("")
+    expect bricks_laid(screen) == laid + 1
+    _ = screen.press("\r")
+  }
+}
+
+// Plays until the first course is finished, and the computer has the turn in the second.
+fn computer_to_move() -> Driver {
+  var screen = Driver.start(Menu { rival: :master })
+  while screen.play().game.wall.rounds.size < 2 or not screen.play().game.is_computers_turn() {
+    screen.session.advance(1s)
+    _ = screen.press("")
+    _ = screen.press("\r")
+  }
+
+  screen
+}
+
+test "the computer waits while the menu, the review or the lesson is open" {
+  var screen = computer_to_move()
+  before = screen.play()
+  (open, close) = each(("n", escape), ("r", "r"), ("r?", "?r"))
+  _ = screen.press(open)
+  screen.session.advance(1h)
+  _ = screen.press("")
+  expect screen.press(close).contains("sizing up") and screen.play().game.wall == before.game.wall
+  screen.session.advance(1s)
+  expect screen.press("").contains("Your turn")
+}
+
+test "the computer waits while the window is a column or a row too small" {
+  var screen = Driver.start(Menu { starter: :blue })
+  screen.session.resize(each((77, 22), (78, 21)))
+  _ = screen.press("")
+  screen.session.advance(1h)
+  expect screen.press("").contains("needs 78 columns and 22 rows") and bricks_laid(screen) == 0
+}
+
+test "a new match doesn't review the last one's courses" {
+  var screen = Driver.against_friend()
+  expect screen.press("\r".repeat(70) + "r").contains("Review of course")
+  expect not screen.press("rn\rr").contains("eview")
+  while screen.play().game.is_persons_turn() { _ = screen.press("\r") }
+
+  expect screen.press("r").contains("Review of course 1.")
+  expect screen.app.replay?.review.round == screen.play().game.wall.top()
+}
+
+test "at each turn, the held brick moves to the nearest that fits" {
+  var screen = Driver.against_friend(u64(each(0..5)))
+  while screen.play().game.wall.winner() is none {
+    before = screen.play().held
+    _ = screen.press("\r")
+    row = screen.play().game.wall.top().course
+    held = screen.play().held
+    for other in PlainGame.new(row.bed).moves(row.bricks) {
+      expect (held.start - before.start).abs() + (held.end - before.end).abs()
+        <= (other.start - before.start).abs() + (other.end - before.end).abs()
+    }
+  }
+}
+
+test "a refused brick casts no shadow, and the joint in its way is drawn up to it" {
+  var screen = Driver.against_friend()
+  page = screen.look("3")
+  expect page.line(9).starts_with("│▒▒▒×▒▒▒▒╎ ") and page.line(12).starts_with("│     ╎  ╎ ")
+  expect page.line(10).starts_with("├────────╎─") and page.line(11).starts_with("│        ╎ ")
+}
+
+test "the keys at the bottom are those that work now" {
+  var screen = Driver.against_friend()
+  expect screen.look().words(21) == "←→ slide ↑↓ length Tab next fit Enter lay n new q quit"
+  while screen.play().game.is_persons_turn() { _ = screen.press("\r") }
+
+  expect screen.look().words(21) == "Enter raise the string r review n new q quit"
+  expect screen.look("\r".repeat(70)).words(21) == "r review n new q quit"
+}
+
+test "the letters and Space do what the arrows and Enter do" (seed: u8) {
+  pairs: List<(Str, Str)> = [(left, "h"), (right, "l"), (up, "k"), (down, "j"), ("\r", " ")]
+  var first = Driver.new(seed), second = Driver.new(seed), rng = random.new(seed)
+  for _ in 0..20 {
+    (key, other_key) = pairs[rng.below(pairs.size)]
+    expect first.press(key) == second.press(other_key)
+  }
+}
+
+test "up and down change the held brick's length by one" {
+  var screen = Driver.against_friend()
+  var lengths = List<Int>()
+  for key in [down, down, down, up, up, up] {
+    _ = screen.press(key)
+    lengths.push(screen.play().held.length())
+  }
+
+  expect lengths == [3, 2, 2, 3, 4, 4]
+}
+
+test "Enter, Space, r and Esc each go back from the review" {
+  var screen = Driver.against_friend()
+  while screen.play().game.is_persons_turn() { _ = screen.press("\r") }
+
+  before = screen.press("")
+  expect screen.press("r") != before and screen.press(each("\r", " ", "r", escape)) == before
+}
+
+test "Esc does nothing before the first match" {
+  var screen = Driver.new()
+  expect screen.press("") == screen.press(escape)
 }
