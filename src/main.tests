@@ -36,3 +36,17 @@ test "it says so if there's no terminal" {
   Terminal.attached = false
   expect main() == 1 and Log.lines.any(line => line.contains("can't use the terminal"))
 }
+
+// Starts a match, and returns all that the program drew.
+fn first_wall() -> List<u8> {
+  start = Stdout.out.size
+  Stdin.after(1s, "\r")
+  Stdin.after(2s, "q")
+  expect main() == 0
+  copy Stdout.out[start..]
+}
+
+test "each run starts on a different footing" {
+  run_as_written()
+  expect first_wall() != first_wall()
+}

@@ -67,6 +67,10 @@ fn expect_wall(page: Page, courses: [Record], held: (Brick, Player)?) {
       expect upper_half[column_of(laid.bed, brick.start) + 1] == initial_of(laid.layers[at])
     }
 
+    for column, mark in page.line(row).char_list() {
+      if mark == '∴' { expect upper_half[column] == '.' }
+    }
+
     if laid.winner is some(winner) { expect page.color_at(row, 74) == initial_of(winner) }
   }
 
@@ -166,4 +170,12 @@ test "the footing and the ruler line up with the wall" {
   })
 
   expect page.line(footing_row + 1) == plain_picture.ruler(footing.bed)
+}
+
+test "no brick is held while the computer thinks" {
+  var screen = Driver.start(Menu { starter: :blue })
+  bed = screen.play().game.wall.top().course.bed
+  page = screen.look()
+  expect page.line(row_of(0)) == expected_course(Record { bed }, none)
+  expect page.line(row_of(0) - 3) == expected_hand(bed, none)
 }

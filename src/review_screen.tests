@@ -2,7 +2,7 @@
 // the plain game says about that course.
 import random
 import ./course { Bed }
-import ./driver { Driver, Page, down, initial_of, left, right, sketch }
+import ./driver { Driver, Page, down, initial_of, left, right, sketch, up }
 import ./menu { Menu, WallSize }
 import ./plain_game { PlainGame }
 import ./plain_picture { column_of, covers, is_an_end, middle_of }
@@ -174,11 +174,13 @@ fn expect_page(page: Page, edit laid: Record, at: Int) {
     winning.min_by(other => (other.start - brick.start).abs() + (other.end - brick.end).abs())
   better = nearest else {
     expect page.line(11) == "{name} had no winning brick here, so this one gave nothing away."
+    expect page.line(12).starts_with("The balance was 0, and every brick upsets that.")
     return
   }
 
   if winning.has(brick) {
     expect page.line(11) == "✓ {name} kept the win. {odds}"
+    expect page.line(12) == "This brick left a balance of 0, and nobody can force a win from that."
     return
   }
 
@@ -218,6 +220,11 @@ test "every page of a match's review is true of the course that it names" {
     for at in slips + slips.first_items(1) { expect_heading(screen.look("\t"), edit laid, at) }
 
     _ = screen.press(down)
+  }
+
+  for level in 1..courses.size {
+    last_slip = courses[level].slips().last() else 0
+    expect_page(screen.look(up), edit courses[level], last_slip)
   }
 }
 
