@@ -102,7 +102,7 @@ pub fn Course.rewound(self, count: Size) -> Course {
 
 // Returns every brick that lies between two places, from left to right, and shortest first.
 pub fn bricks_between(start: Place, end: Place) -> List<Brick> {
-  claim result.size <= 3 * max_width
+  claim result.size <= 3 * max_width and result.all_distinct(brick => brick)
   claim every brick in result { start <= brick.start and brick.end <= end }
   claim every brick: Brick {
     if start <= brick.start and brick.end <= end { result.has(brick) }
@@ -110,12 +110,18 @@ pub fn bricks_between(start: Place, end: Place) -> List<Brick> {
 
   var bricks = List<Brick>()
   for left in start..end {
-    invariant bricks.size <= 3 * (left - start)
+    invariant bricks.size <= 3 * (left - start) and bricks.all_distinct(brick => brick)
+    invariant every brick in bricks { brick.start < left }
     invariant every brick: Brick {
       if start <= brick.start < left and brick.end <= end { bricks.has(brick) }
     }
 
     for right in left + min_length..min(left + max_length, end) + 1 {
+      invariant bricks.all_distinct(brick => brick)
+      invariant every brick in bricks {
+        brick.start < left or (brick.start == left and brick.end < right)
+      }
+
       bricks.push(Brick { start: left, end: right })
     }
   }
@@ -125,6 +131,7 @@ pub fn bricks_between(start: Place, end: Place) -> List<Brick> {
 
 // Returns every brick that could be laid next.
 pub fn Course.moves(self) -> List<Brick> {
+  claim result.all_distinct(brick => brick)
   claim every brick in result { can_lay(@bed, @bricks, brick) }
   claim every brick: Brick {
     if can_lay(@bed, @bricks, brick) { result.has(brick) }
