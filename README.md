@@ -24,12 +24,37 @@ It needs a UTF-8 terminal of at least 78 columns and 22 rows, and saves nothing.
 | q | quit | quit |
 
 ## What's proved
+The rules:
 - Bricks never overlap, stick out of the wall, or end above a joint of the course beneath, except at the wall's ends.
-- A course accepts every brick that fits, and is finished exactly when none does. A new course always has room for one.
-- The turn passes with each brick. Whoever lays the last one wins the course, and the other player starts the next.
+- On a person's turn, the held brick is laid exactly when it fits, and nothing else in the wall changes. At the start of a turn, it fits.
+- A course is finished exactly when no brick fits, and the string can't rise before then. A new course always has room for a brick.
+- The turn passes with each brick. Whoever lays the last one wins the course, and the other player starts the next. Against the computer, it's the computer's turn exactly when it's Blue's.
+- The score counts the courses that each player has won. The match ends when one of them has three, so it has at most five.
+
+The computer:
 - The gaps' values tell exactly who can force a win. "Can force a win" is defined from the rules alone, by `can_win` in src/analysis.stet.
-- If the Master could have forced a win at any point in a course, it doesn't lose that course, whatever you play.
-- The review judges a brick to be a slip exactly when its player could force a win before it, and the other player could after it. The brick that it offers instead fits, and keeps the win.
+- If the Master could have forced a win at any point in a course, it wins that course, whatever you play.
+- While more than 3 bricks fit, the Apprentice has all of them to pick from, as does the Journeyman while more than 9 do. Otherwise, if the course can be won, each strength has just the winning bricks to pick from. How it picks among them is only tested, except that the Master's pick is proved to win.
+
+The review:
+- It judges a brick to be a slip exactly when its player could force a win before it, and the other player could after it. Its list of slips has all of those and no others. The brick that it offers instead fits, and keeps the win.
+- It only ever holds a finished course. When it opens or changes course, it takes the one with that number from the wall that it's given, and starts at the last slip, if there's one.
+- In working out a slip's explanation, the gap is the one that the better brick lies in, "the rest" is the balance of all the other gaps, and the two pieces match it.
+
+Crashes and hangs:
+- Starting a match, laying a brick, the computer's move, raising the string and judging a course always finish, and never panic.
+- No index or sum in the program's own code can fail, including the code that draws.
+
+## Where the proofs stop
+They stop at the screen and the keyboard. They don't say that a key calls the right rule, that the menu's choice is the match that starts, or that the right numbers and colors are drawn. They don't cover the terminal libraries, running out of memory, or how long anything takes.
+
+Two things are checked at run time, with a panic: that a match has started before its screen is shown, and that a review was opened before its screen is.
 
 ## What's only tested
-The proofs don't say that the program never crashes or hangs, so that's tested, with random keys and whole matches. So are the keys, the menu, all that's drawn and worded on the screen (including the review's marks and counts), the match's score, and how well the weaker opponents play. The analysis, the Master and the review are also compared with a search that tries every way to finish a course. A script plays one course on the built program.
+- **The wall on the screen.** Whole matches are played by the keys on all three walls. After each brick, the bricks, their colors, the joints, the rubble, the score and the messages are compared with the test's own record.
+- **The review on the screen.** Every page of whole matches is compared with a plain version of the game, in src/plain_game.tests. That covers the marks, the diagrams and their joints, the gaps' values, the counts and the explanations.
+- **The computer's other choices:** that it picks at random, what it lays in a lost course, and that each strength usually beats the one below it. The analysis and the Master are also compared with a search that tries every way to finish a course.
+- **The keys, the menu and the computer's wait,** that each match has a new footing, and that the held brick and the review's better brick are the nearest ones.
+- **That the interface never crashes, hangs or cuts its text short,** with random keys and window sizes. A script plays one course on the built program.
+
+The banner isn't tested, and nor is most of the wording of the menu and the lesson.
