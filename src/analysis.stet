@@ -64,6 +64,7 @@ pub fn Analysis.new(bed: Bed) -> Analysis {
   // Shorter gaps come first, since longer ones split into them.
   for size in 0..bed.width + 1 {
     for start in 0..bed.width - size + 1 {
+      // Each shorter gap has its value by now, as does each one of this size that's further left.
       invariant are_right_before(bed, values, size, start)
 
       gap = Gap { start, end: start + size }

@@ -117,11 +117,6 @@ pub fn bricks_between(start: Place, end: Place) -> List<Brick> {
     }
 
     for right in left + min_length..min(left + max_length, end) + 1 {
-      invariant bricks.all_distinct(brick => brick)
-      invariant every brick in bricks {
-        brick.start < left or (brick.start == left and brick.end < right)
-      }
-
       bricks.push(Brick { start: left, end: right })
     }
   }

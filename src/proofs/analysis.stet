@@ -43,9 +43,6 @@ proof fn value_is_at_most_the_count(values: Values, bricks: [Brick], gap: Gap, v
   claim value <= bricks.size
 
   spec reached = bricks.map(brick => Int(halves(values, gap, brick)))
-  prove every lower in 0..Int(value) { reached.has(lower) } by {
-    prove any brick in bricks { splits_to(values, gap, brick, u8(lower)) }
-  }
 
   pigeonhole(range_list(0, Int(value)), lower => lower, reached)
 }
@@ -149,8 +146,6 @@ proof fn balance_decides_the_winner(bed: Bed, values: Values, bricks: [Brick], g
       }
     }
   } by {
-    prove course.has_room(bed.width, bricks, brick)
-
     // The brick leaves a smaller game with gaps of its own, so the theorem already holds for that.
     course.laying_splits_a_gap(bed.width, bricks, gaps, at, brick)
     balance_after_split(values, gaps, at, brick)
@@ -196,6 +191,7 @@ proof fn winning_brick_leaves_zero(
   require 0 <= at < gaps.size, lies_in(brick, gaps[at]), not can_win(bed, bricks + [brick])
   claim halves(values, gaps[at], brick) == balance_of(values, gaps) ^ value_of(values, gaps[at])
 
+  // The other player can't win from the gaps that the brick leaves, so their balance is 0.
   course.laying_splits_a_gap(bed.width, bricks, gaps, at, brick)
   balance_after_split(values, gaps, at, brick)
   balance_decides_the_winner(bed, values, bricks + [brick], course.split(gaps, at, brick))
