@@ -38,7 +38,7 @@ The computer:
 
 The review:
 - It judges a brick to be a slip exactly when its player could force a win before it, and the other player could after it. Its list of slips has all of those and no others. The brick that it offers instead fits, and keeps the win.
-- It only ever holds a finished course. When it opens or changes course, it takes the one with that number from the wall that it's given, and starts at the last slip, if there's one.
+- It only ever holds a finished course. When it opens or changes course, it takes the one with that number from the wall that it's given.
 - In working out a slip's explanation, the gap is the one that the better brick lies in, "the rest" is the balance of all the other gaps, and the two pieces match it.
 
 Crashes and hangs:
@@ -52,7 +52,7 @@ Two things are checked at run time, with a panic: that a match has started befor
 
 ## What's only tested
 - **The wall on the screen.** Whole matches are played by the keys on all three walls. After each brick, the bricks, their colors, the joints, the rubble, the score and the messages are compared with the test's own record.
-- **The review on the screen.** Every page of whole matches is compared with a plain version of the game, in src/plain_game.tests. That covers the marks, the diagrams and their joints, the gaps' values, the counts and the explanations.
+- **The review on the screen.** Every page of whole matches is compared with a plain version of the game, in src/plain_game.tests. That covers the marks, the diagrams and their joints, the gaps' values, the counts, the explanations and which brick it opens at.
 - **The computer's other choices:** that it picks at random, what it lays in a lost course, and that each strength usually beats the one below it. The analysis and the Master are also compared with a search that tries every way to finish a course.
 - **The keys, the menu and the computer's wait,** that each match has a new footing, and that the held brick and the review's better brick are the nearest ones.
 - **That the interface never crashes, hangs or cuts its text short,** with random keys and window sizes. A script plays one course on the built program.
