@@ -90,6 +90,7 @@ pub fn Play.let_computer_lay(edit self) {
 
 pub fn Play.raise(edit self) {
   require @game.wall.can_raise()
+  claim @game.wall.rounds[..@game.wall.rounds.size - 1] == old @game.wall.rounds
   claim is_ready(self)
 
   @game.raise()

@@ -33,13 +33,21 @@ pub fn Replay.new(built: Wall, level: Int) -> Replay {
 
 pub fn Replay.step(edit self, step: Step) {
   claim @level == old @level and @review == old @review
+  claim @at == (old @at + step).clamp(0, @review.round.course.bricks.size - 1)
 
   if 0 <= @at + step < @review.verdicts.size { @at += step }
 }
 
 pub fn Replay.go_to_next_slip(edit self) {
   claim @level == old @level and @review == old @review
-  claim @at == old @at or is_slip(@review.round.course, @at)
+  claim every at: Int {
+    if is_slip(@review.round.course, at) { is_slip(@review.round.course, @at) }
+  }
+
+  // It skips none.
+  claim every at: Int {
+    if is_slip(@review.round.course, at) and at > old @at { old @at < @at <= at }
+  }
 
   slips = @review.slips()
   if (slips.first_where(at => at > @at) else slips.first()) is some(at) { @at = at }
