@@ -249,3 +249,12 @@ test "a position's title is whole even with nine gaps to add up, and the longest
   expect Page.new(frame).words(1)
     == "Before brick 10 1 ⊕ 1 ⊕ 1 ⊕ 1 ⊕ 1 ⊕ 1 ⊕ 1 ⊕ 1 ⊕ 1 = 1 Journeyman can win"
 }
+
+test "a better brick that would have ended the course doesn't make its player the winner" {
+  var screen = Driver.start(Menu { rival: :friend }, 2)
+  while screen.play().game.is_persons_turn() { _ = screen.press("\r") }
+
+  page = screen.look("r")
+  expect page.words(0) == "Review of course 1. Red won it."
+  expect page.words(11) == "Better: 13–17 balance 0 Blue would have won"
+}
