@@ -115,7 +115,14 @@ fn expect_position(
   lead_in = if terms.size < 2 { "balance" } else { "{terms.join(" ⊕ ")} =" }
   mover = if bricks.size % 2 == 0 { laid.layers[0] } else { laid.layers[0].other() }
   ahead = if laid.plain.mover_wins(bricks) { mover } else { mover.other() }
-  outlook = if laid.plain.moves(bricks).is_empty() { "won" } else { "can win" }
+
+  // Whoever is said to have won really did lay the course's last brick.
+  if page.words(row).ends_with("{title_of(ahead)} won") {
+    expect ahead == laid.layers[laid.layers.size - 1]
+  }
+
+  ending = if bricks == laid.bricks { "won" } else { "would have won" }
+  outlook = if laid.plain.moves(bricks).is_empty() { ending } else { "can win" }
   expect page.words(row)
     == "{title} {lead_in} {laid.plain.balance(bricks)} {title_of(ahead)} {outlook}"
   expect page.color_of(row, title_of(ahead)) == initial_of(ahead)
