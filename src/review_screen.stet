@@ -79,7 +79,8 @@ fn show_position(played: Game, place: Replay, title: Str, row: Course, latest: S
   values = place.review.analysis
   mover = place.review.round.layer_of(row.bricks.size)
   ahead = if values.is_winnable(row) { mover } else { mover.other() }
-  outlook = if row.is_finished() { "won" } else { "can win" }
+  ending = if row == place.review.round.course { "won" } else { "would have won" }
+  outlook = if row.is_finished() { ending } else { "can win" }
 
   // With nine gaps to add up, this row has no column to spare.
   ui.row(width: :fixed(73), () => {
