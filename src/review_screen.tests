@@ -265,3 +265,12 @@ test "a better brick that would have ended the course doesn't make its player th
   expect page.words(0) == "Review of course 1. Red won it."
   expect page.words(11) == "Better: 13–17 balance 0 Blue would have won"
 }
+
+test "a page that says who can win doesn't also say that nobody can" {
+  var screen = Driver.against_friend()
+  while screen.play().game.is_persons_turn() { _ = screen.press("\r") }
+
+  page = screen.look("r" + right)
+  expect page.words(7) == "Laid at 16–19 balance 0 Red can win"
+  expect page.line(12) == "Blue had no winning reply, since this brick left a balance of 0."
+}
