@@ -187,7 +187,13 @@ fn expect_page(page: Page, edit laid: Record, at: Int) {
 
   if winning.has(brick) {
     expect page.line(11) == "✓ {name} kept the win. {odds}"
-    expect page.line(12) == "This brick left a balance of 0, and nobody can force a win from that."
+
+    // The page names the one player who can't win from here.
+    after = before + [brick]
+    loser = if laid.plain.mover_wins(after) { layer } else { layer.other() }
+    balance = laid.plain.balance(after)
+    expect page.line(12)
+      == "{title_of(loser)} had no winning reply, since this brick left a balance of {balance}."
     return
   }
 
