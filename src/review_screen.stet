@@ -132,7 +132,8 @@ fn show_verdict(played: Game, place: Replay) {
     }
     :kept_the_win => {
       ui.label("✓ {name} kept the win. {odds}", style: good)
-      ui.text("This brick left a balance of 0, and nobody can force a win from that.")
+      rival = name_of(played, round.layer_of(place.at).other())
+      ui.text("{rival} had no winning reply, since this brick left a balance of 0.")
     }
     :had_no_win => {
       ui.label(
