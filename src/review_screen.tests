@@ -3,18 +3,26 @@
 import random
 import ./course { Bed }
 import ./driver { Driver, Page, down, initial_of, left, right, sketch, up }
-import ./menu { Menu, WallSize }
+import ./menu { Menu, Rival, WallSize }
 import ./plain_game { PlainGame }
 import ./plain_picture { column_of, covers, is_an_end, middle_of }
 import ./samples { course_of }
 import ./wall { Player, Wall }
 
-// A finished course, as the test saw it being played. `layers` has who laid each brick.
-data Record { level: Int, bed: Bed, bricks: List<Brick>, layers: List<Player>, plain: PlainGame }
+data Titles { red: Text, blue: Text }
 
-table title_of(player: Player) -> Str {
-  :red  => "Red"
-  :blue => "Blue"
+// A finished course, as the test saw it being played. `layers` has who laid each brick.
+data Record {
+  titles: Titles,
+  level: Int,
+  bed: Bed,
+  bricks: List<Brick>,
+  layers: List<Player>,
+  plain: PlainGame,
+}
+
+fn Record.title_of(self, player: Player) -> Text {
+  if player is :red { @titles.red } else { @titles.blue }
 }
 
 fn Record.is_slip(edit self, at: Int) -> Bool {
@@ -30,12 +38,13 @@ fn Record.slips(edit self) -> List<Int> {
   found
 }
 
-// Plays a match at random, and returns its courses.
-fn play_match(edit screen: Driver, edit rng: random.Rng) -> List<Record> {
+// Plays a match, in which people lay their bricks at random, and returns its courses.
+fn play_match(edit screen: Driver, titles: Titles, edit rng: random.Rng) -> List<Record> {
   var courses = List<Record>()
   while screen.play().game.wall.winner() is none {
     bed = copy screen.play().game.wall.top().course.bed
     var laid = Record {
+      titles,
       level: courses.size,
       bed,
       bricks: [],
@@ -44,9 +53,15 @@ fn play_match(edit screen: Driver, edit rng: random.Rng) -> List<Record> {
     }
 
     while rng.choice(laid.plain.moves(laid.bricks)) is some(brick) {
-      laid.bricks.push(brick)
       laid.layers.push(screen.play().game.wall.top().turn())
-      _ = screen.press(screen.keys_to_hold(brick) + "\r")
+      if screen.play().game.is_computers_turn() {
+        screen.session.advance(1s)
+        _ = screen.press("")
+        laid.bricks.push(screen.play().game.wall.top().course.bricks[laid.bricks.size])
+      } else {
+        _ = screen.press(screen.keys_to_hold(brick) + "\r")
+        laid.bricks.push(brick)
+      }
     }
 
     courses.push(laid)
@@ -58,7 +73,7 @@ fn play_match(edit screen: Driver, edit rng: random.Rng) -> List<Record> {
 
 fn expect_heading(page: Page, edit laid: Record, here: Int) {
   winner = laid.layers[laid.layers.size - 1]
-  expect page.line(0) == "Review of course {laid.level + 1}. {title_of(winner)} won it."
+  expect page.line(0) == "Review of course {laid.level + 1}. {laid.title_of(winner)} won it."
 
   var list = "Bricks "
   for at in 0..laid.bricks.size {
@@ -117,15 +132,15 @@ fn expect_position(
   ahead = if laid.plain.mover_wins(bricks) { mover } else { mover.other() }
 
   // Whoever is said to have won really did lay the course's last brick.
-  if page.words(row).ends_with("{title_of(ahead)} won") {
+  if page.words(row).ends_with("{laid.title_of(ahead)} won") {
     expect ahead == laid.layers[laid.layers.size - 1]
   }
 
   ending = if bricks == laid.bricks { "won" } else { "would have won" }
   outlook = if laid.plain.moves(bricks).is_empty() { ending } else { "can win" }
   expect page.words(row)
-    == "{title} {lead_in} {laid.plain.balance(bricks)} {title_of(ahead)} {outlook}"
-  expect page.color_of(row, title_of(ahead)) == initial_of(ahead)
+    == "{title} {lead_in} {laid.plain.balance(bricks)} {laid.title_of(ahead)} {outlook}"
+  expect page.color_of(row, laid.title_of(ahead)) == initial_of(ahead)
   expect page.line(row + 1) == expected_diagram(laid.bed, bricks, latest)
   expect page.line(row + 2) == expected_brackets(edit laid, bricks)
 }
@@ -174,7 +189,7 @@ fn expect_page(page: Page, edit laid: Record, at: Int) {
     initial_of(layer),
   )
 
-  name = title_of(layer)
+  name = laid.title_of(layer)
   winning = laid.plain.winning_moves(before)
   odds = expected_odds(winning.size, laid.plain.moves(before).size)
   nearest =
@@ -193,7 +208,7 @@ fn expect_page(page: Page, edit laid: Record, at: Int) {
     loser = if laid.plain.mover_wins(after) { layer } else { layer.other() }
     balance = laid.plain.balance(after)
     expect page.line(12)
-      == "{title_of(loser)} had no winning reply, since this brick left a balance of {balance}."
+      == "{laid.title_of(loser)} had no winning reply, since this brick left a balance of {balance}."
     return
   }
 
@@ -209,11 +224,11 @@ fn expect_page(page: Page, edit laid: Record, at: Int) {
   expect [16, 17, 18].map(row => page.line(row)) == expected_explanation(edit laid, at, better)
 }
 
-test "every page of a match's review is true of the course that it names" {
-  set_time_limit(120s)
-  var rng = random.new(each(0..3))
-  var screen = Driver.start(Menu { rival: :friend, size: each(WallSize.all) }, rng.next())
-  var courses = play_match(edit screen, edit rng)
+// Plays a match, and goes through every page of its review.
+fn expect_true_review(choices: Menu, titles: Titles, seed: u64) {
+  var rng = random.new(seed)
+  var screen = Driver.start(choices, rng.next())
+  var courses = play_match(edit screen, titles, edit rng)
   _ = screen.press("r")
   for level in reverse 0..courses.size {
     edit laid = courses[level]
@@ -239,6 +254,25 @@ test "every page of a match's review is true of the course that it names" {
     last_slip = courses[level].slips().last() else 0
     expect_page(screen.look(up), edit courses[level], last_slip)
   }
+}
+
+test "every page of a match's review is true of the course that it names" {
+  set_time_limit(120s)
+  choices = Menu { rival: :friend, size: each(WallSize.all) }
+  expect_true_review(choices, Titles { red: "Red", blue: "Blue" }, u64(each(0..3)))
+}
+
+test "against the computer, every page puts each brick down to whoever laid it" {
+  set_time_limit(120s)
+  rivals: List<(Rival, Text)> = [
+    (:apprentice, "Apprentice"),
+    (:journeyman, "Journeyman"),
+    (:master, "Master"),
+  ]
+
+  (rival, title) = rivals[each(0..3)]
+  choices = Menu { rival, starter: each(Player.all) }
+  expect_true_review(choices, Titles { red: "You", blue: title }, 0)
 }
 
 test "a position's title is whole even with nine gaps to add up, and the longest name" {
