@@ -2,7 +2,7 @@
 import random
 import ./analysis { can_win }
 import ./course { Brick, Width, can_lay, is_full }
-import ./opponent { Strength, choose_brick }
+import ./opponent { Strength, choose_brick, is_guessing }
 import ./wall { Player, Round, Wall, gains_brick, has_won, random_footing }
 
 // `computer` is none if two people play.
@@ -97,6 +97,14 @@ pub fn Game.let_computer_lay(edit self) {
   claim @wall.top().course.bricks.size == before.course.bricks.size + 1
   claim gains_brick(old @wall, @wall, @wall.top().course.bricks[before.course.bricks.size])
   claim @computer == old @computer
+
+  // It plays at the match's strength, and keeps any win once it has stopped guessing.
+  claim before choose_brick(given, _, _) { some(given) == old @computer }
+  claim if @computer is some(level) and not is_guessing(level, before.course) {
+    if can_win(before.course.bed, before.course.bricks) {
+      not can_win(before.course.bed, @wall.top().course.bricks)
+    }
+  }
 
   strength = @computer else panic("it's the computer's turn, but two people are playing")
   brick = choose_brick(strength, @wall.top().course, edit @rng)

@@ -41,15 +41,17 @@ fn best_moves(row: Course) -> List<Brick> {
   [hardest]
 }
 
+// These limits are written out from NOTES.md, so that they check the table above.
+pub spec fn is_guessing(strength: Strength, row: Course) -> Bool {
+  ways = row.moves().size
+  (strength is :apprentice and ways > 3) or (strength is :journeyman and ways > 9)
+}
+
 // Returns the bricks that the computer picks among at random.
 fn candidates(strength: Strength, row: Course) -> List<Brick> {
-  // These limits are written out from NOTES.md, so that they check the table above.
-  spec ways = row.moves().size
-  spec is_guessing =
-    (strength is :apprentice and ways > 3) or (strength is :journeyman and ways > 9)
   claim every brick in result { can_lay(row.bed, row.bricks, brick) }
-  claim if is_guessing { result == row.moves() }
-  claim if not is_guessing and can_win(row.bed, row.bricks) {
+  claim if is_guessing(strength, row) { result == row.moves() }
+  claim if not is_guessing(strength, row) and can_win(row.bed, row.bricks) {
     every brick: Brick { result.has(brick) == is_winning_move(row, brick) }
   }
 
@@ -60,7 +62,7 @@ fn candidates(strength: Strength, row: Course) -> List<Brick> {
 pub fn choose_brick(strength: Strength, row: Course, edit rng: random.Rng) -> Brick {
   require not row.is_finished()
   claim can_lay(row.bed, row.bricks, result)
-  claim if strength is :master and can_win(row.bed, row.bricks) {
+  claim if not is_guessing(strength, row) and can_win(row.bed, row.bricks) {
     not can_win(row.bed, row.bricks + [result])
   }
 
