@@ -20,6 +20,14 @@ pub fn App.new(seed: u64) -> App {
 }
 
 pub fn App.start_match(edit self) {
+  claim never panics
+  claim terminates
+  claim @screen is :play
+    and @play is some(current)
+    and current.game.computer == @menu.rival.strength
+    and current.game.wall.footing.bed.width == @menu.size.width
+    and current.game.wall.top().turn() == @menu.starter
+
   @play = Play.new(Game.new(@menu.settings(), @next_seed))
   @next_seed = @next_seed +% 1
   @screen = :play
@@ -30,6 +38,8 @@ pub fn App.open_menu(edit self) { @screen = :menu }
 // Reviews the latest course that's finished, if there is one. A course in play is never shown,
 // since its values would give the answer away.
 pub fn App.open_review(edit self) {
+  claim never panics
+  claim terminates
   claim @play == old @play
   claim if @play is some(current) and current.game.wall.finished_count() > 0 {
     @screen is :review

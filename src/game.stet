@@ -117,6 +117,7 @@ pub fn Game.raise(edit self) {
   claim never panics
   claim terminates
   claim @wall.rounds[..@wall.rounds.size - 1] == old @wall.rounds
+  claim @wall.top().course.bricks.is_empty()
   claim @computer == old @computer
 
   @wall.raise()

@@ -69,6 +69,8 @@ pub fn Play.jump(edit self, is_forward: Bool) {
 pub fn Play.lay(edit self) {
   require @game.is_persons_turn()
   spec row = (old self).game.wall.top().course
+  claim never panics
+  claim terminates
   claim if can_lay(row.bed, row.bricks, old @held) {
     gains_brick(old @game.wall, @game.wall, old @held) and is_ready(self)
   } else {
@@ -82,6 +84,11 @@ pub fn Play.lay(edit self) {
 
 pub fn Play.let_computer_lay(edit self) {
   require @game.is_computers_turn()
+  spec laid = (old self).game.wall.top().course.bricks.size
+  claim never panics
+  claim terminates
+  claim @game.wall.top().course.bricks.size == laid + 1
+  claim gains_brick(old @game.wall, @game.wall, @game.wall.top().course.bricks[laid])
   claim is_ready(self)
 
   @game.let_computer_lay()
@@ -90,7 +97,10 @@ pub fn Play.let_computer_lay(edit self) {
 
 pub fn Play.raise(edit self) {
   require @game.wall.can_raise()
+  claim never panics
+  claim terminates
   claim @game.wall.rounds[..@game.wall.rounds.size - 1] == old @game.wall.rounds
+  claim @game.wall.top().course.bricks.is_empty()
   claim is_ready(self)
 
   @game.raise()

@@ -2,7 +2,7 @@
 import ./course { is_full }
 import ./review { Review, is_slip }
 import ./step { Step }
-import ./wall { Wall }
+import ./wall { Player, Wall, has_won }
 
 // `level` counts courses from the bottom, and `at` counts bricks in the order they were laid.
 pub type Replay { pub readonly level: Int, pub readonly review: Review, pub readonly at: Int }
@@ -31,6 +31,13 @@ pub fn Replay.new(built: Wall, level: Int) -> Replay {
   Replay { level, review: reviewed, at }
 }
 
+pub fn Replay.winner(self) -> Player {
+  claim never panics
+  claim has_won(@review.round, result)
+
+  @review.round.winner() else panic("the course under review isn't finished")
+}
+
 pub fn Replay.step(edit self, step: Step) {
   claim @level == old @level and @review == old @review
   claim @at == (old @at + step).clamp(0, @review.round.course.bricks.size - 1)
@@ -54,6 +61,8 @@ pub fn Replay.go_to_next_slip(edit self) {
 }
 
 pub fn Replay.change_course(edit self, built: Wall, step: Step) {
+  claim never panics
+  claim terminates
   claim if 0 <= old @level + step < built.finished_count() {
     @level == old @level + step and is_of_wall(self, built)
   } else {

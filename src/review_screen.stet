@@ -34,9 +34,8 @@ pub fn show(edit app: App) {
 
 fn show_heading(played: Game, place: Replay) {
   round = place.review.round
-  winner = round.winner() else panic("the course under review isn't finished")
   ui.label(
-    "Review of course {place.level + 1}. {name_of(played, winner)} won it.",
+    "Review of course {place.level + 1}. {name_of(played, place.winner())} won it.",
     style: widgets.bold,
   )
 

@@ -56,6 +56,8 @@ pub type Wall { pub readonly footing: Course, pub readonly rounds: List<Round> }
   claim every round in @rounds {
     if round.course.bricks.is_empty() { not is_full(round.course) }
   }
+  // Whoever lost a course starts the next.
+  claim every i in 1..@rounds.size { has_won(@rounds[i - 1], @rounds[i].starter.other()) }
   // Play stops as soon as someone has won three courses.
   claim wins(@rounds[..@rounds.size - 1], :red) < 3 and wins(@rounds[..@rounds.size - 1], :blue) < 3
 
