@@ -50,3 +50,10 @@ test "each run starts on a different footing" {
   run_as_written()
   expect first_wall() != first_wall()
 }
+
+test "a key that comes right behind Esc isn't lost" {
+  run_as_written()
+  Stdin.after(1s, "\x1bq")
+  Stdin.after(2s, "\x03")
+  expect main() == 0
+}
