@@ -345,3 +345,19 @@ test "Esc does nothing before the first match" {
   var screen = Driver.new()
   expect screen.press("") == screen.press(escape)
 }
+
+test "no way through the screens shows a match or a review before there is one" {
+  // This starts with no match, with a course in play, and with one that's finished.
+  var screen = Driver.new()
+  stage = each(0..3)
+  if stage > 0 { _ = screen.press(left + "\r") }
+  while stage == 2 and screen.play().game.is_persons_turn() { _ = screen.press("\r") }
+
+  for _ in 0..3 {
+    _ = screen.press(each("\r", escape, "n", "r", "?"))
+    expect screen.app.screen is :menu or screen.app.play is not none
+    if screen.app.screen is :review | :lesson {
+      expect screen.app.replay?.review.round == screen.play().game.wall.rounds[0]
+    }
+  }
+}
