@@ -25,6 +25,7 @@ It needs a UTF-8 terminal of at least 78 columns and 22 rows, and saves nothing.
 
 ## What's proved
 The rules:
+- A match starts with the opponent, the wall and the first player that the menu holds.
 - Bricks never overlap, stick out of the wall, or end above a joint of the course beneath, except at the wall's ends.
 - On a person's turn, the held brick is laid exactly when it fits, and nothing else in the wall changes. At the start of a turn, it fits.
 - A course is finished exactly when no brick fits, and the string can't rise before then. A new course always has room for a brick.
@@ -34,7 +35,7 @@ The rules:
 The computer:
 - The gaps' values tell exactly who can force a win. "Can force a win" is defined from the rules alone, by `can_win` in src/analysis.stet.
 - If the Master could have forced a win at any point in a course, it wins that course, whatever you play.
-- While more than 3 bricks fit, the Apprentice has all of them to pick from, as does the Journeyman while more than 9 do. Otherwise, if the course can be won, each strength has just the winning bricks to pick from. How it picks among them is only tested, except that the Master's pick is proved to win.
+- It lays exactly one brick on its turn, and chooses it at the match's strength. The Apprentice keeps any win that it has once at most 3 bricks fit, and so does the Journeyman once at most 9 do. That they guess until then is only tested.
 
 The review:
 - It judges a brick to be a slip exactly when its player could force a win before it, and the other player could after it. Its list of slips has all of those and no others. The brick that it offers instead fits, and keeps the win.
@@ -42,19 +43,19 @@ The review:
 - In working out a slip's explanation, the gap is the one that the better brick lies in, "the rest" is the balance of all the other gaps, and the two pieces match it.
 
 Crashes and hangs:
-- Starting a match, laying a brick, the computer's move, raising the string and judging a course always finish, and never panic.
+- Starting a match, laying a brick, the computer's move, raising the string and opening a course's review always finish, and never panic.
 - No index or sum in the program's own code can fail, including the code that draws.
 
 ## Where the proofs stop
-They stop at the screen and the keyboard. They don't say that a key calls the right rule, that the menu's choice is the match that starts, or that the right numbers and colors are drawn. They don't cover the terminal libraries, running out of memory, or how long anything takes.
+They stop at the screen and the keyboard. They don't say that a key calls the right rule, that the menu shows the choice that it holds, or that the right numbers and colors are drawn. They don't cover the terminal libraries, running out of memory, or how long anything takes.
 
-Two things are checked at run time, with a panic: that a match has started before its screen is shown, and that a review was opened before its screen is.
+Two things are checked at run time, with a panic: that a match has started before its screen is shown, and that a review was opened before its screen is. A test tries every three keys that change the screen, and reaches neither.
 
 ## What's only tested
 - **The wall on the screen.** Whole matches are played by the keys on all three walls. After each brick, the bricks, their colors, the joints, the rubble, the score and the messages are compared with the test's own record.
-- **The review on the screen.** Every page of whole matches is compared with a plain version of the game, in src/plain_game.tests. That covers the marks, the diagrams and their joints, the gaps' values, the counts, the explanations and which brick it opens at.
-- **The computer's other choices:** that it picks at random, what it lays in a lost course, and that each strength usually beats the one below it. The analysis and the Master are also compared with a search that tries every way to finish a course.
+- **The review on the screen.** Every page of whole matches, between friends and against each strength, is compared with a plain version of the game, in src/plain_game.tests. That covers the marks, the diagrams and their joints, the gaps' values, the counts, the explanations and which brick it opens at.
+- **The computer's other choices:** that it guesses for as long as it should, that it picks at random, what it lays in a lost course, and that each strength usually beats the one below it. The analysis and the Master are also compared with a search that tries every way to finish a course.
 - **The keys, the menu and the computer's wait,** that each match has a new footing, and that the held brick and the review's better brick are the nearest ones.
 - **That the interface never crashes, hangs or cuts its text short,** with random keys and window sizes. A script plays one course on the built program.
 
-The banner isn't tested, and nor is most of the wording of the menu and the lesson.
+The banner, the menu's wording and the lesson's worked sums are tested too. The rest of the lesson's prose isn't.
