@@ -49,7 +49,7 @@ Crashes and hangs:
 ## Where the proofs stop
 They stop at the screen and the keyboard. They don't say that a key calls the right rule, that the menu shows the choice that it holds, or that the right numbers and colors are drawn. They don't cover the terminal libraries, running out of memory, or how long anything takes.
 
-Two things are checked at run time, with a panic: that a match has started before its screen is shown, and that a review was opened before its screen is. A test tries every three keys that change the screen, and reaches neither.
+Two things are checked at run time, with a panic: that a match has started before its screen is shown, and that a review was opened before its screen is. A test tries every run of three keys that change the screen, and reaches neither panic.
 
 ## What's only tested
 - **The wall on the screen.** Whole matches are played by the keys on all three walls. After each brick, the bricks, their colors, the joints, the rubble, the score and the messages are compared with the test's own record.
