@@ -1,9 +1,5 @@
 # Notes
 
-## Open questions about the spec
-- **Does a move "give away" a course if its player wins that course anyway?** We say yes. A move is marked when its player could force a win before it and couldn't after it, even if the other player then handed the win back.
-- **Does rubble have joints?** We say no. Only the two ends of a brick make joints, including an end that touches rubble.
-
 ## Rules that must always hold
 1. Bricks never overlap, and never stick out of the wall.
 2. No brick ends above a joint of the course below, except at the wall's ends.
@@ -11,11 +7,14 @@
 4. We take turns, and whoever lays the last brick wins the course.
 5. At full strength, the computer wins every course that can be won from its position.
 6. The review marks only moves that really gave away the course, and the brick that it shows me instead really would have won.
+7. The review says that a slip decided the course only if its player lost that course and never had a winning brick again. It says that the win was handed back only at a brick after which the player who slipped could force a win once more.
+8. In a window that's large enough, no key but y in answer to the question, or Ctrl-C, abandons a match that's under way. Declining changes nothing.
 
 ## Other rules that a player would notice
 - A wall is 18, 24 or 36 long.
+- Only the two ends of a brick make joints, including an end that touches rubble. Rubble has none of its own.
 - The first course is laid on a random footing, which has joints. On bare ground, the starter could always win by taking the middle and then mirroring.
-- The footing isn't chosen to favor anyone, so a course may be lost from the start against the Master.
+- The footing favors nobody, so a course may be lost from the start against the Master. If the starter could always win the first course, the Master would win every first course that it started.
 - The menu sets who starts the first course. After that, the loser of a course starts the next.
 - Against the computer, the person is red and the computer is blue.
 - The Apprentice plays at random until at most 3 bricks fit, and the Journeyman until at most 9 do. From there they play like the Master.
@@ -23,4 +22,11 @@
 - The computer waits 0.7 seconds before each brick.
 - At each turn, the held brick moves to the nearest one that fits. Enter does nothing while it doesn't fit, and the screen says why.
 - Only finished courses of the current match can be reviewed. The review marks both players' slips, opens at the last, and offers the winning brick that's nearest to the one laid.
-- A match waits while the menu or the review is open, or the window is too small. Starting another match or quitting ends it without asking.
+- A brick is a slip if its player could force a win before it and couldn't after it. It stays marked even if that player went on to win the course.
+- A slip's page names the very next slip in that course, and who made it, as handing the win back. The last slip's page says that it decided the course. Other pages say neither.
+- A match is under way from the moment either player lays its first brick until somebody wins the wall, including the pause between courses.
+- While one is under way, q on any screen asks "Quit and lose this match?", and Enter or Space in the menu asks "Start a new match and lose this one?" Otherwise those keys act at once.
+- At a question, y goes ahead. Any other key, even a capital Y, Ctrl-L or Ctrl-Z, closes it and does nothing else. Pasted text isn't a key, and is ignored.
+- Ctrl-C and signals end the program at once, even during a question.
+- While the window is too small, q quits at once. A question that was open can't be answered, and comes back when the window is large enough.
+- A match waits while the menu, the review or a question is open, or the window is too small. The computer's 0.7 seconds then start again.
