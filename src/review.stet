@@ -81,3 +81,13 @@ pub fn Review.slips_by(self, player: Player) -> List<Int> {
 
   @slips().filter(at => @round.layer_of(at) == player)
 }
+
+// What came of a slip.
+pub type Sequel =
+  | handed_back(Player, Int)  // holds who made the next slip, and its position
+  | decided_the_course
+
+pub fn Review.sequel(self, slip: Int) -> Sequel {
+  next = @slips().first_where(at => at > slip) else return :decided_the_course
+  :handed_back(@round.layer_of(next), next)
+}

@@ -7,6 +7,7 @@ import ./course { Brick, Course, can_lay }
 import ./game { Game }
 import ./masonry { Strip }
 import ./replay { Replay }
+import ./review { Sequel }
 import ./widgets { name_of, style_of }
 
 const good = Style { color: :numbered(71), bold: true }
@@ -128,6 +129,7 @@ fn show_verdict(played: Game, place: Replay) {
     :slip(better) => {
       ui.label("✗ {name} let the win slip here. {odds}", style: masonry.warning)
       ui.text(explain_slip(place.review.analysis, before, round.course.bricks[place.at], better))
+      ui.label(sequel_text(played, place.review.sequel(place.at)), style: widgets.bold)
     }
     :kept_the_win => {
       ui.label("✓ {name} kept the win. {odds}", style: good)
@@ -155,4 +157,11 @@ fn explain_slip(values: Analysis, before: Course, laid: Brick, better: Brick) ->
     The gap at {gap.start}–{gap.end} was worth {whole}, and the rest of the course was worth {rest}.
     A brick at {span(better)} cuts that gap to {left} ⊕ {right} = {left ^ right}, which matches the rest.
     """
+}
+
+fn sequel_text(played: Game, sequel: Sequel) -> Text {
+  match sequel {
+    :handed_back(player, at) => "{name_of(played, player)} handed the win back at brick {at + 1}."
+    :decided_the_course => "This slip decided the course."
+  }
 }

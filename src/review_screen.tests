@@ -174,6 +174,31 @@ fn expected_explanation(edit laid: Record, at: Int, better: Brick) -> List<Text>
   ]
 }
 
+// Returns each line that says what came of a slip.
+fn sequels_on(page: Page) -> List<Text> {
+  List
+    .filled_by(22, row => page.line(row))
+    .filter(line => line.contains("handed") or line.contains("decided"))
+}
+
+// Returns what the page of this slip should say came of it, and checks that it's so.
+fn expected_sequel(edit laid: Record, slip: Int) -> Text {
+  player = laid.layers[slip]
+  for at in slip + 1..laid.bricks.size {
+    if laid.is_slip(at) {
+      expect laid.layers[at + 1] == player and laid.plain.mover_wins(laid.bricks[..at + 1])
+      return "{laid.title_of(laid.layers[at])} handed the win back at brick {at + 1}."
+    }
+
+    if laid.layers[at] == player {
+      expect laid.plain.winning_moves(laid.bricks[..at]).is_empty()
+    }
+  }
+
+  expect laid.layers[laid.layers.size - 1] != player
+  "This slip decided the course."
+}
+
 fn expect_page(page: Page, edit laid: Record, at: Int) {
   before = copy laid.bricks[..at]
   brick = laid.bricks[at]
@@ -188,6 +213,9 @@ fn expect_page(page: Page, edit laid: Record, at: Int) {
     before + [brick],
     initial_of(layer),
   )
+
+  expect sequels_on(page).size == if laid.is_slip(at) { 1 } else { 0 }
+  expect page.words(21).ends_with("Esc back")
 
   name = laid.title_of(layer)
   winning = laid.plain.winning_moves(before)
@@ -222,6 +250,7 @@ fn expect_page(page: Page, edit laid: Record, at: Int) {
   )
   expect page.line(15) == "✗ {name} let the win slip here. {odds}"
   expect [16, 17, 18].map(row => page.line(row)) == expected_explanation(edit laid, at, better)
+  expect page.line(19) == expected_sequel(edit laid, at)
 }
 
 // Plays a match, and goes through every page of its review.
@@ -313,4 +342,66 @@ test "a page that says who can win doesn't also say that nobody can" {
   page = screen.look("r" + right)
   expect page.words(7) == "Laid at 16–19 balance 0 Red can win"
   expect page.line(12) == "Blue had no winning reply, since this brick left a balance of 0."
+}
+
+// Plays a first course between friends on the Garden wall, and opens its review at brick 1.
+fn garden_review(spans: List<(course.Place, course.Place)>) -> Driver {
+  var screen = Driver.start(Menu { rival: :friend }, 248)
+  bed = screen.play().game.wall.top().course.bed
+  joints = List.filled_by(18, place => place).filter(place => bed.has_joint(place))
+  expect joints == [1, 3, 5, 6, 10, 12, 14, 16]
+  for (start, end) in spans {
+    _ = screen.press(screen.keys_to_hold(samples.brick(start, end)) + "\r")
+  }
+
+  _ = screen.press("r" + left.repeat(spans.size))
+  screen
+}
+
+// Goes through the review, and returns what each page says came of its brick.
+fn read_sequels(edit screen: Driver) -> List<Text> {
+  var said = List<Text>()
+  for _ in 0..screen.play().game.wall.top().course.bricks.size {
+    said.push(sequels_on(screen.look()).join(" "))
+    _ = screen.press(right)
+  }
+
+  said
+}
+
+test "the winner's slip was handed back, and the loser's decided the course" {
+  var screen = garden_review([(13, 17), (0, 2), (9, 13), (4, 8), (2, 4)])
+  expect screen.look().line(0) == "Review of course 1. Red won it."
+  expect screen.look().line(1) == "Bricks [1✗] 2 3 4✗ 5"
+  expect read_sequels(edit screen)
+    == ["Blue handed the win back at brick 4.", "", "", "This slip decided the course.", ""]
+}
+
+test "a course's only slip decided it" {
+  var screen = garden_review([(9, 13), (0, 4), (4, 8), (13, 17)])
+  expect screen.look().line(0) == "Review of course 1. Blue won it."
+  expect screen.look().line(1) == "Bricks [1✗] 2 3 4"
+  expect read_sequels(edit screen) == ["This slip decided the course.", "", "", ""]
+}
+
+test "in a run of slips, each names the very next, and only the last decided the course" {
+  var screen = garden_review([(7, 9), (13, 17), (9, 11), (11, 13), (4, 7), (0, 2), (2, 4)])
+  expect screen.look().line(0) == "Review of course 1. Red won it."
+  expect screen.look().line(1) == "Bricks [1✗] 2✗ 3✗ 4✗ 5✗ 6✗ 7"
+  expect read_sequels(edit screen) == [
+    "Blue handed the win back at brick 2.",
+    "Red handed the win back at brick 3.",
+    "Blue handed the win back at brick 4.",
+    "Red handed the win back at brick 5.",
+    "Blue handed the win back at brick 6.",
+    "This slip decided the course.",
+    "",
+  ]
+}
+
+test "in a course with no slips, no page says what came of one" {
+  var screen = garden_review([(11, 15), (4, 8), (0, 4), (9, 11), (15, 18)])
+  expect screen.look().line(0) == "Review of course 1. Red won it."
+  expect screen.look().line(1) == "Bricks [1] 2 3 4 5"
+  expect read_sequels(edit screen) == ["", "", "", "", ""]
 }
