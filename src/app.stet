@@ -6,9 +6,15 @@ import ./replay { Replay, is_of_wall }
 
 pub type Screen = menu | play | review | lesson
 
-// `play` is none until the first match starts, and `replay` until the first review.
+// The ways to leave a match, each of which loses it.
+pub type Exit = quit
+
+// `play` is none until the first match starts, and `replay` until the first review. `question` is
+// the exit that's waiting for a yes or a no, and `screen` is then the one to go back to.
 pub type App {
   pub readonly screen: Screen,
+  pub readonly question: Exit? = none,
+  pub readonly has_quit: Bool = false,
   pub menu: Menu,
   pub play: Play?,
   pub replay: Replay?,
@@ -17,6 +23,25 @@ pub type App {
 
 pub fn App.new(seed: u64) -> App {
   App { screen: :menu, menu: Menu {}, play: none, replay: none, next_seed: seed }
+}
+
+fn App.is_match_under_way(self) -> Bool {
+  @play is some(current) and current.game.wall.is_under_way()
+}
+
+// Asks first if there's a match to lose.
+pub fn App.request(edit self, exit: Exit) {
+  if @is_match_under_way() { @question = exit } else { @leave(exit) }
+}
+
+pub fn App.answer(edit self, is_yes: Bool) {
+  if @question.take() is some(exit) and is_yes { @leave(exit) }
+}
+
+fn App.leave(edit self, exit: Exit) {
+  match exit {
+    :quit => @has_quit = true
+  }
 }
 
 pub fn App.start_match(edit self) {

@@ -49,6 +49,8 @@ pub fn Driver.look(edit self, keys: Str = "") -> Page { Page.new(@frame_after(ke
 
 pub fn Driver.play(self) -> Play { @app.play else panic("no match has started") }
 
+pub fn Driver.bricks_laid(self) -> Int { @play().game.wall.top().course.bricks.size }
+
 // Returns the keys that turn the held brick into this one.
 pub fn Driver.keys_to_hold(self, brick: Brick) -> Text {
   distance = brick.start - @play().held.start

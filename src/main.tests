@@ -57,3 +57,37 @@ test "a key that comes right behind Esc isn't lost" {
   Stdin.after(2s, "\x03")
   expect main() == 0
 }
+
+test "in a match, q and then y quits" {
+  run_as_written()
+  Stdin.after(1s, "\r\rq")
+  Stdin.after(3s, "y")
+  expect main() == 0 and Terminal.mode is :normal
+  expect Stdout.out.contains("Quit and lose this match?")
+}
+
+fn resize_after(time: Duration, columns: Int, rows: Int) {
+  Terminal.after(time, columns, rows)
+  Signals.after(time, :winch)
+}
+
+test "Ctrl-C ends the program at a question, which y didn't answer in a small window" {
+  run_as_written()
+  Stdin.after(1s, "\r\rq")
+  resize_after(2s, 60, 20)
+  Stdin.after(3s, "y")
+  resize_after(4s, 78, 22)
+  Stdin.after(5s, "\x03")
+  expect main() == 130 and Terminal.mode is :normal
+  (_, since_small) = Stdout.out.cut_bytes("Enlarge")
+  expect since_small is some(drawn) and drawn.contains("Quit and lose this match?")
+}
+
+test "a signal ends the program at a question" {
+  run_as_written()
+  Stdin.after(1s, "\r\rq")
+  Signals.after(2s, :term)
+  _ = main()
+  expect Terminal.mode is :normal and Signals.exit_signal == :term
+  expect Stdout.out.contains("Quit and lose this match?")
+}

@@ -4,6 +4,7 @@ import ./app { App }
 import ./lesson_screen
 import ./menu_screen
 import ./play_screen
+import ./question_screen
 import ./review_screen
 
 const page_columns = 78
@@ -12,9 +13,9 @@ const page_rows = 22
 // This runs again after every key or timer, so change the state only inside a handler, such as
 // `if ui.is_pressed(…)` or `if ui.after(…)`.
 pub fn show(edit app: App) {
-  if ui.is_pressed(:char('q')) { ui.quit() }
   ui.with_size((columns, rows) => {
     if columns < page_columns or rows < page_rows {
+      if ui.is_pressed(:char('q')) { ui.quit() }
       ui.text(
         "The wall needs {page_columns} columns and {page_rows} rows. Enlarge the window, or press q to quit."
       )
@@ -22,11 +23,24 @@ pub fn show(edit app: App) {
     }
 
     margins = ((columns - page_columns) / 2, (rows - page_rows) / 2)
-    ui.column(height: :fill, padding: margins, () => match app.screen {
-      :menu => menu_screen.show(edit app)
-      :lesson => lesson_screen.show(edit app)
-      :review => review_screen.show(edit app)
-      :play => play_screen.show(edit app)
-    })
+    ui.column(height: :fill, padding: margins, () => show_page(edit app))
   })
+
+  if app.has_quit { ui.quit() }
+}
+
+fn show_page(edit app: App) {
+  // A question takes the screen's place, so that the screen's keys and the computer's timer stop.
+  if app.question is some(exit) {
+    question_screen.show(edit app, exit)
+    return
+  }
+
+  if ui.is_pressed(:char('q')) { app.request(:quit) }
+  match app.screen {
+    :menu => menu_screen.show(edit app)
+    :lesson => lesson_screen.show(edit app)
+    :review => review_screen.show(edit app)
+    :play => play_screen.show(edit app)
+  }
 }

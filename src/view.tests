@@ -226,17 +226,15 @@ test "each match has a footing of its own, with joints" {
   expect first.bricks != second.bricks and first.bricks.size > 1 and second.bricks.size > 1
 }
 
-fn bricks_laid(screen: Driver) -> Int { screen.play().game.wall.top().course.bricks.size }
-
 test "the computer waits 0.7 seconds before each brick" {
   var screen = Driver.start(Menu { size: :castle, starter: :blue })
   for laid in [0, 2] {
     screen.session.advance(699ms)
     _ = screen.press("")
-    expect bricks_laid(screen) == laid
+    expect screen.bricks_laid() == laid
     screen.session.advance(1ms)
     _ = screen.press("")
-    expect bricks_laid(screen) == laid + 1
+    expect screen.bricks_laid() == laid + 1
     _ = screen.press("\r")
   }
 }
@@ -270,7 +268,7 @@ test "the computer waits while the window is a column or a row too small" {
   screen.session.resize(each((77, 22), (78, 21)))
   _ = screen.press("")
   screen.session.advance(1h)
-  expect screen.press("").contains("needs 78 columns and 22 rows") and bricks_laid(screen) == 0
+  expect screen.press("").contains("needs 78 columns and 22 rows") and screen.bricks_laid() == 0
 }
 
 test "a new match doesn't review the last one's courses" {

@@ -106,6 +106,10 @@ pub fn Wall.winner(self) -> Player? {
   Player.all.first_where(player => @score(player) >= courses_to_win)
 }
 
+pub fn Wall.is_under_way(self) -> Bool {
+  not @rounds[0].course.bricks.is_empty() and @winner() is none
+}
+
 // The top course has gained this brick, and the rest of the wall is as it was.
 pub spec fn gains_brick(before: Wall, after: Wall, brick: Brick) -> Bool {
   after.footing == before.footing

@@ -60,6 +60,8 @@ fn main() {
     shown => shown.contains("Before brick") and shown.contains("34  36"),
   )
   terminal.add("q".bytes)
+  _ = wait_for(terminal, edit screen, shown => shown.contains("Quit and lose this match?"))
+  terminal.add("y".bytes)
 
   // Read to the end, since it can't end while the terminal's buffer is full.
   while tasks.limit_waits(10s, () => terminal.next()) is not none {}

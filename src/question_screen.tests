@@ -1,0 +1,122 @@
+// These tests type at the whole interface, to see when it asks and what each answer does.
+import ./driver { Driver, escape, left, right }
+import ./menu { Menu }
+
+const quit_question = "Quit and lose this match?"
+
+// Two friends have finished the first course, and the string hasn't risen yet.
+fn after_first_course() -> Driver {
+  var screen = Driver.against_friend()
+  while screen.play().game.is_persons_turn() { _ = screen.press("\r") }
+
+  screen
+}
+
+fn expect_unchanged(now: App, before: App) {
+  expect now.screen == before.screen and now.menu == before.menu and now.replay == before.replay
+  expect now.play?.game.wall == before.play?.game.wall and now.play?.held == before.play?.held
+}
+
+test "the Master waits at the question, and only y quits" {
+  var screen = Driver.start(Menu { rival: :master })
+  asked = screen.press("\rq")
+  expect asked.contains(quit_question) and asked.contains("y yes  Any other key no")
+  screen.session.advance(2s)
+  expect screen.press("") == asked
+
+  expect screen.press("\r").contains("Master is sizing up") and screen.bricks_laid() == 1
+  screen.session.advance(2s)
+  my_turn = screen.press("")
+  expect my_turn.contains("Your turn") and screen.bricks_laid() == 2
+
+  expect screen.press("q ") == my_turn and screen.bricks_laid() == 2
+  expect screen.press("qq") == my_turn and not screen.session.has_quit()
+  _ = screen.press("qy")
+  expect screen.session.has_quit()
+}
+
+test "the computer's wait starts again after a question" {
+  var screen = Driver.start(Menu {})
+  _ = screen.press("\r")
+  screen.session.advance(699ms)
+  _ = screen.press("q")
+  _ = screen.press("n")
+  screen.session.advance(699ms)
+  expect screen.press("").contains("sizing up")
+  screen.session.advance(1ms)
+  expect screen.press("").contains("Your turn")
+}
+
+test "q asks on every screen, and any key but y just goes back to it" {
+  var screen = after_first_course()
+  before = screen.press(each("", "\r\t\t", "njl", "r" + left, "r?"))
+  state = copy screen.app
+  for key in ["q", "\r", " ", escape, "n", "r", "?", "\t", "2", "Y", "\x19", "é", left, right] {
+    expect screen.press("q").contains(quit_question)
+    expect screen.press(key) == before and not screen.session.has_quit()
+    expect_unchanged(screen.app, state)
+  }
+}
+
+test "pasted text doesn't answer the question" {
+  var screen = Driver.against_friend()
+  asked = screen.press("\rq")
+  screen.session.send_event(:paste("y"))
+  expect screen.press("") == asked and not screen.session.has_quit()
+}
+
+test "q quits at once at the first menu, before the first brick, and once the wall is won" {
+  var screen = Driver.new()
+  stages: List<(Text, Str)> = [
+    ("", "Opponent"),
+    (left + "\r", "Course 1: Red's turn"),
+    (left + "\r".repeat(70), "won the wall"),
+  ]
+
+  (keys, words) = stages[each(0..3)]
+  expect screen.press(keys).contains(words)
+  _ = screen.press("q")
+  expect screen.session.has_quit()
+}
+
+test "q asks when the string has just been raised" {
+  var screen = after_first_course()
+  expect screen.press("\r").contains("Course 2") and screen.bricks_laid() == 0
+  expect screen.press("q").contains(quit_question) and not screen.session.has_quit()
+}
+
+test "the computer's first brick gets a match under way too" {
+  var screen = Driver.start(Menu { starter: :blue })
+  has_laid = each(false, true)
+  if has_laid { screen.session.advance(1s) }
+  _ = screen.press("")
+  _ = screen.press("q")
+  expect screen.session.has_quit() == not has_laid
+}
+
+test "a question can't be answered in a small window, and comes back in a large one" {
+  var screen = Driver.against_friend()
+  asked = screen.press("\rq")
+  screen.session.resize(each((60, 20), (77, 22), (78, 21)))
+  shown = screen.press(each("y", escape, "\r"))
+  expect shown.contains("Enlarge") and not shown.contains("lose this")
+  screen.session.resize((78, 22))
+  expect screen.press("") == asked and not screen.session.has_quit()
+}
+
+test "q quits at once in a small window, even if a question was open" {
+  var screen = Driver.against_friend()
+  _ = screen.press(each("\r", "\rq"))
+  screen.session.resize(each((60, 20), (1, 1), (0, 0)))
+  _ = screen.press("q")
+  expect screen.session.has_quit()
+}
+
+test "q asks even if it comes just as the window is enlarged" {
+  var screen = Driver.against_friend()
+  _ = screen.press("\r")
+  screen.session.resize((60, 20))
+  _ = screen.press("")
+  screen.session.resize((78, 22))
+  expect screen.press("q").contains(quit_question) and not screen.session.has_quit()
+}
