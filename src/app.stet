@@ -7,7 +7,7 @@ import ./replay { Replay, is_of_wall }
 pub type Screen = menu | play | review | lesson
 
 // The ways to leave a match, each of which loses it.
-pub type Exit = quit
+pub type Exit = quit | new_match
 
 // `play` is none until the first match starts, and `replay` until the first review. `question` is
 // the exit that's waiting for a yes or a no, and `screen` is then the one to go back to.
@@ -41,10 +41,11 @@ pub fn App.answer(edit self, is_yes: Bool) {
 fn App.leave(edit self, exit: Exit) {
   match exit {
     :quit => @has_quit = true
+    :new_match => @start_match()
   }
 }
 
-pub fn App.start_match(edit self) {
+fn App.start_match(edit self) {
   claim never panics
   claim terminates
   claim @screen is :play

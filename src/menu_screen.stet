@@ -16,7 +16,7 @@ const rules = """
 pub fn show(edit app: App) {
   if widgets.vertical_step() is some(step) { app.menu.change_line(-step) }
   if widgets.horizontal_step() is some(step) { app.menu.change_choice(step) }
-  if widgets.is_confirmed() { app.start_match() }
+  if widgets.is_confirmed() { app.request(:new_match) }
   if app.play is not none and ui.is_pressed(:escape) { app.resume() }
 
   ui.column(height: :fill, gap: 1, () => {

@@ -3,7 +3,10 @@ import extra/term_ui as ui
 import ./app { App, Exit }
 import ./widgets
 
-table wording(exit: Exit) -> Str { :quit => "Quit and lose this match?" }
+table wording(exit: Exit) -> Str {
+  :quit      => "Quit and lose this match?"
+  :new_match => "Start a new match and lose this one?"
+}
 
 pub fn show(edit app: App, exit: Exit) {
   ui.intercept_keys(event => {

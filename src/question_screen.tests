@@ -1,8 +1,9 @@
 // These tests type at the whole interface, to see when it asks and what each answer does.
-import ./driver { Driver, escape, left, right }
+import ./driver { Driver, down, escape, left, right }
 import ./menu { Menu }
 
 const quit_question = "Quit and lose this match?"
+const new_match_question = "Start a new match and lose this one?"
 
 // Two friends have finished the first course, and the string hasn't risen yet.
 fn after_first_course() -> Driver {
@@ -47,15 +48,21 @@ test "the computer's wait starts again after a question" {
   expect screen.press("").contains("Your turn")
 }
 
-test "q asks on every screen, and any key but y just goes back to it" {
-  var screen = after_first_course()
-  before = screen.press(each("", "\r\t\t", "njl", "r" + left, "r?"))
+// Opens the question again and again, and closes it with each kind of key.
+fn expect_other_keys_decline(edit screen: Driver, opener: Str, question: Str) {
+  before = screen.press("")
   state = copy screen.app
   for key in ["q", "\r", " ", escape, "n", "r", "?", "\t", "2", "Y", "\x19", "é", left, right] {
-    expect screen.press("q").contains(quit_question)
+    expect screen.press(opener).contains(question)
     expect screen.press(key) == before and not screen.session.has_quit()
     expect_unchanged(screen.app, state)
   }
+}
+
+test "q asks on every screen, and any key but y just goes back to it" {
+  var screen = after_first_course()
+  _ = screen.press(each("", "\r\t\t", "njl", "r" + left, "r?"))
+  expect_other_keys_decline(edit screen, "q", quit_question)
 }
 
 test "pasted text doesn't answer the question" {
@@ -119,4 +126,38 @@ test "q asks even if it comes just as the window is enlarged" {
   _ = screen.press("")
   screen.session.resize((78, 22))
   expect screen.press("q").contains(quit_question) and not screen.session.has_quit()
+}
+
+test "Enter and Space ask in the menu, and any key but y just goes back to it" {
+  var screen = after_first_course()
+  _ = screen.press("n" + down + right)
+  expect_other_keys_decline(edit screen, each("\r", " "), new_match_question)
+}
+
+test "a match outlasts questions in the review and the menu, until y starts another" {
+  var screen = after_first_course()
+  at_the_wall = screen.press("")
+  expect at_the_wall.contains("Red ★··")
+  _ = screen.press("r" + left.repeat(9) + right)
+  expect screen.press("q").contains(quit_question)
+  expect screen.press(escape).contains("Before brick 2 ")
+  expect screen.press(escape) == at_the_wall
+
+  expect screen.press("n" + right + "\r").contains(new_match_question)
+  expect screen.press("\r").contains("[Castle]")
+  expect screen.press(escape) == at_the_wall
+
+  expect screen.look("n\ry").words(0).ends_with("Red ··· Blue ···")
+  expect screen.play().game.wall.footing.bed.width == 36 and screen.bricks_laid() == 0
+  expect not screen.session.has_quit()
+}
+
+test "a match starts at once before the last one's first brick, and once its wall is won" {
+  var screen = Driver.against_friend()
+  if each(false, true) {
+    expect screen.press("\r".repeat(70)).contains("won the wall")
+  }
+
+  expect screen.press("n" + right + each("\r", " ")).contains("Course 1: Red's turn")
+  expect screen.play().game.wall.footing.bed.width == 36
 }

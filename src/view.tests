@@ -89,7 +89,7 @@ test "a match waits behind the menu until another is started" {
   before = screen.press("\r")
   expect screen.press("n" + up + right).contains("back to your match")
   expect screen.press(escape) == before
-  expect screen.press("n\r").contains("Your turn")
+  expect screen.press("n\ry").contains("Your turn")
   expect screen.play().game.wall.top().course.bricks.is_empty()
 }
 
