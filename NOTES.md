@@ -26,7 +26,7 @@
 - A slip's page names the very next slip in that course, and who made it, as handing the win back. The last slip's page says that it decided the course. Other pages say neither.
 - A match is under way from the moment either player lays its first brick until somebody wins the wall, including the pause between courses.
 - While one is under way, q on any screen asks "Quit and lose this match?", and Enter or Space in the menu asks "Start a new match and lose this one?" Otherwise those keys act at once.
-- At a question, y goes ahead. Any other key, even a capital Y, Ctrl-L or Ctrl-Z, closes it and does nothing else. Pasted text isn't a key, and is ignored.
+- At a question, y goes ahead. Any other key, even a capital Y, Ctrl-L or Ctrl-Z, closes it and does nothing else. Pasted text, or a key that the terminal library doesn't know, leaves it open.
 - Ctrl-C and signals end the program at once, even during a question.
 - While the window is too small, q quits at once. A question that was open can't be answered, and comes back when the window is large enough.
 - A match waits while the menu, the review or a question is open, or the window is too small. The computer's 0.7 seconds then start again.

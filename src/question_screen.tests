@@ -1,9 +1,31 @@
 // These tests type at the whole interface, to see when it asks and what each answer does.
+import random
 import ./driver { Driver, down, escape, left, right }
-import ./menu { Menu }
+import ./menu { Menu, Rival }
+import ./wall { Player }
 
 const quit_question = "Quit and lose this match?"
 const new_match_question = "Start a new match and lose this one?"
+
+// The last three are Ctrl-L, Ctrl-Y and Ctrl-Z.
+const other_keys = [
+  "q",
+  "\r",
+  " ",
+  escape,
+  "n",
+  "r",
+  "?",
+  "\t",
+  "2",
+  "Y",
+  "é",
+  left,
+  right,
+  "\x0c",
+  "\x19",
+  "\x1a",
+]
 
 // Two friends have finished the first course, and the string hasn't risen yet.
 fn after_first_course() -> Driver {
@@ -52,7 +74,7 @@ test "the computer's wait starts again after a question" {
 fn expect_other_keys_decline(edit screen: Driver, opener: Str, question: Str) {
   before = screen.press("")
   state = copy screen.app
-  for key in ["q", "\r", " ", escape, "n", "r", "?", "\t", "2", "Y", "\x19", "é", left, right] {
+  for key in other_keys {
     expect screen.press(opener).contains(question)
     expect screen.press(key) == before and not screen.session.has_quit()
     expect_unchanged(screen.app, state)
@@ -160,4 +182,36 @@ test "a match starts at once before the last one's first brick, and once its wal
 
   expect screen.press("n" + right + each("\r", " ")).contains("Course 1: Red's turn")
   expect screen.play().game.wall.footing.bed.width == 36
+}
+
+fn bricks_in_wall(screen: Driver) -> Int {
+  screen.play().game.wall.rounds.sum(round => round.course.bricks.size)
+}
+
+test "whatever is typed, only y at a question loses a match that's under way" (
+  seed: u16,
+  rival: Rival,
+  starter: Player,
+) {
+  set_time_limit(120s)
+  keys = ["q", "y", "n", "r", "?", " ", "\t", escape]
+  var screen = Driver.start(Menu { rival, starter }, seed), rng = random.new(seed)
+  var shown = screen.press("")
+  for _ in 0..80 {
+    before = copy screen.app
+    laid = bricks_in_wall(screen)
+    is_under_way = laid > 0 and screen.play().game.wall.winner() is none
+    was_asked = shown.contains("and lose this")
+    key = if rng.chance(0.4) { "\r" } else { keys[rng.below(keys.size)] }
+    shown = screen.press(key)
+
+    is_lost = screen.session.has_quit() or bricks_in_wall(screen) < laid
+    if is_under_way { expect is_lost == (was_asked and key == "y") } else { expect not was_asked }
+    if was_asked and key != "y" { expect_unchanged(screen.app, before) }
+    if screen.session.has_quit() { return }
+
+    screen.session.advance(400ms)
+    shown = screen.press("")
+    if shown.contains("and lose this") { expect_unchanged(screen.app, before) }
+  }
 }
