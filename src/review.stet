@@ -1,7 +1,7 @@
 // Judges each brick of a course, once it's over.
 import ./analysis { Analysis, can_win, is_winning_move }
-import ./course { Bed, Brick, Course, can_lay }
-import ./wall { Player, Round }
+import ./course { Bed, Brick, Course, can_lay, is_full }
+import ./wall { Player, Round, has_won }
 
 pub type Verdict =
   | kept_the_win
@@ -84,10 +84,55 @@ pub fn Review.slips_by(self, player: Player) -> List<Int> {
 
 // What came of a slip.
 pub type Sequel =
-  | handed_back(Player, Int)  // holds who made the next slip, and its position
+  | handed_back(Player, Size)  // holds who made the next slip, and its position
   | decided_the_course
 
+// After a slip, the other player keeps the win for as long as nobody slips again.
+proof fn win_stays_until_a_slip(round: Round, slip: Int, end: Int) {
+  require is_slip(round.course, slip), slip < end <= round.course.bricks.size
+  require every at in slip + 1..end { not is_slip(round.course, at) }
+  decreases end - slip
+  claim every laid in slip + 1..end + 1 {
+    can_win(round.course.bed, round.course.bricks[..laid])
+      == (round.layer_of(laid) != round.layer_of(slip))
+  }
+
+  spec row = round.course
+  if end > slip + 1 { win_stays_until_a_slip(round, slip, end - 1) }
+  prove row.bricks[..end] == row.bricks[..end - 1] + [row.bricks[end - 1]]
+  prove can_lay(row.bed, row.bricks[..end - 1], row.bricks[end - 1])
+}
+
 pub fn Review.sequel(self, slip: Int) -> Sequel {
-  next = @slips().first_where(at => at > slip) else return :decided_the_course
+  proved require is_slip(@round.course, slip), is_full(@round.course)
+  spec row = @round.course
+  spec who_slipped = @round.layer_of(slip)
+  claim never panics
+  claim terminates
+  claim match result {
+    :handed_back(player, next) => slip < next
+      and is_slip(row, next)
+      and player == @round.layer_of(next)
+      and every at in slip + 1..next { not is_slip(row, at) }
+    :decided_the_course => every at in slip + 1..row.bricks.size { not is_slip(row, at) }
+  }
+
+  // Nobody is blamed for a course that they won, or had another chance to win.
+  claim if result is :decided_the_course {
+    has_won(@round, who_slipped.other()) and every at in slip + 1..row.bricks.size {
+      if @round.layer_of(at) == who_slipped { not can_win(row.bed, row.bricks[..at]) }
+    }
+  }
+
+  // A win that's handed back comes from the other player, and really can be forced.
+  claim if result is :handed_back(player, next) {
+    player != who_slipped
+      and @round.layer_of(next + 1) == who_slipped
+      and can_win(row.bed, row.bricks[..next + 1])
+  }
+
+  found = @slips().first_where(at => at > slip)
+  proof win_stays_until_a_slip(@round, slip, found else row.bricks.size)
+  next = found else return :decided_the_course
   :handed_back(@round.layer_of(next), next)
 }
