@@ -25,16 +25,54 @@ pub fn App.new(seed: u64) -> App {
   App { screen: :menu, menu: Menu {}, play: none, replay: none, next_seed: seed }
 }
 
-fn App.is_match_under_way(self) -> Bool {
-  @play is some(current) and current.game.wall.is_under_way()
+spec fn has_match_to_lose(app: App) -> Bool {
+  app.play is some(current) and current.game.wall.is_under_way()
+}
+
+// The screen has the match that the menu describes, with no brick laid.
+spec fn is_at_new_match(app: App) -> Bool {
+  app.screen is :play
+    and app.play is some(current)
+    and current.game.computer == app.menu.rival.strength
+    and current.game.wall.footing.bed.width == app.menu.size.width
+    and current.game.wall.top().turn() == app.menu.starter
+    and current.game.wall.rounds.size == 1
+    and current.game.wall.top().course.bricks.is_empty()
+}
+
+spec fn has_gone_ahead(before: App, after: App, exit: Exit) -> Bool {
+  after.menu == before.menu and match exit {
+    :quit => after.has_quit
+    :new_match => is_at_new_match(after) and after.has_quit == before.has_quit
+  }
 }
 
 // Asks first if there's a match to lose.
 pub fn App.request(edit self, exit: Exit) {
-  if @is_match_under_way() { @question = exit } else { @leave(exit) }
+  claim never panics
+  claim terminates
+  claim if has_match_to_lose(old self) {
+    identical(self, App { ..old self, question: exit })
+  } else {
+    has_gone_ahead(old self, self, exit) and @question == old @question
+  }
+
+  if @play is some(current) and current.game.wall.is_under_way() {
+    @question = exit
+  } else {
+    @leave(exit)
+  }
 }
 
 pub fn App.answer(edit self, is_yes: Bool) {
+  claim never panics
+  claim terminates
+  claim if is_yes and old @question is some(exit) {
+    has_gone_ahead(old self, self, exit) and @question is none
+  } else {
+    identical(self, App { ..old self, question: none })
+  }
+
   if @question.take() is some(exit) and is_yes { @leave(exit) }
 }
 
@@ -48,11 +86,7 @@ fn App.leave(edit self, exit: Exit) {
 fn App.start_match(edit self) {
   claim never panics
   claim terminates
-  claim @screen is :play
-    and @play is some(current)
-    and current.game.computer == @menu.rival.strength
-    and current.game.wall.footing.bed.width == @menu.size.width
-    and current.game.wall.top().turn() == @menu.starter
+  claim is_at_new_match(self)
 
   @play = Play.new(Game.new(@menu.settings(), @next_seed))
   @next_seed = @next_seed +% 1

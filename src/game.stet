@@ -53,6 +53,7 @@ pub fn Game.new(settings: Settings, seed: u64) -> Game {
   claim result.computer == settings.computer
   claim result.wall.footing.bed.width == settings.width
   claim result.wall.rounds.size == 1 and result.wall.top().turn() == settings.starter
+  claim result.wall.top().course.bricks.is_empty()
 
   var rng = random.new(seed)
   footing = random_footing(settings.width, edit rng)

@@ -107,6 +107,9 @@ pub fn Wall.winner(self) -> Player? {
 }
 
 pub fn Wall.is_under_way(self) -> Bool {
+  spec has_a_brick = any round in @rounds { not round.course.bricks.is_empty() }
+  claim result == (has_a_brick and wins(@rounds, :red) < 3 and wins(@rounds, :blue) < 3)
+
   not @rounds[0].course.bricks.is_empty() and @winner() is none
 }
 
