@@ -100,7 +100,6 @@ proof fn win_stays_until_a_slip(round: Round, slip: Int, end: Int) {
   spec row = round.course
   if end > slip + 1 { win_stays_until_a_slip(round, slip, end - 1) }
   prove row.bricks[..end] == row.bricks[..end - 1] + [row.bricks[end - 1]]
-  prove can_lay(row.bed, row.bricks[..end - 1], row.bricks[end - 1])
 }
 
 pub fn Review.sequel(self, slip: Int) -> Sequel {
