@@ -4,7 +4,7 @@ A wall game for two bricklayers, in a terminal. Play a friend, or the computer a
 
 Take turns to lay a brick of length 2, 3 or 4 anywhere in the course under the string. A brick may not end above a joint (`╎`), except at the ends of the wall. Whoever lays the last brick that fits wins the course. Then the gaps are filled with rubble, the string rises, and the joints that you've just made restrict the next course. The first to win three courses wins the wall.
 
-After a course, the review shows the value of each gap, marks each brick that let a win slip, and shows one that would have kept it.
+After a course, the review shows the value of each gap, marks each brick that let a win slip, and shows one that would have kept it. Each slip's page also says where the win was handed back, or that this slip decided the course.
 
 ## Running it
     stet build
@@ -23,6 +23,8 @@ It needs a UTF-8 terminal of at least 78 columns and 22 rows, and saves nothing.
 | ? | | what the numbers mean |
 | q | quit | quit |
 
+From a match's first brick until the wall is won, it asks before you quit or start another match. Press y to go ahead, or any other key to go back. Ctrl-C never asks, and nor does q while the window is too small.
+
 ## What's proved
 The rules:
 - A match starts with the opponent, the wall and the first player that the menu holds.
@@ -39,11 +41,17 @@ The computer:
 
 The review:
 - It judges a brick to be a slip exactly when its player could force a win before it, and the other player could after it. Its list of slips has all of those and no others. The brick that it offers instead fits, and keeps the win.
+- It finds that a slip decided the course exactly when no later slip follows. That slip's player lost the course, and never had a winning brick again.
+- Otherwise it finds that the win was handed back at the very next slip. The other player made that one, and after it the player who slipped first could force a win once more.
 - It only ever holds a finished course. When it opens or changes course, it takes the one with that number from the wall that it's given.
 - In working out a slip's explanation, the gap is the one that the better brick lies in, "the rest" is the balance of all the other gaps, and the two pieces match it.
 
+Leaving a match:
+- A request to quit or to start another match opens a question exactly when the match has a brick in it and nobody has won three courses. It then changes nothing else. Otherwise it goes ahead at once.
+- A yes goes ahead with what was asked. A no closes the question, and changes nothing else. Which keys mean those is only tested.
+
 Crashes and hangs:
-- Starting a match, laying a brick, the computer's move, raising the string and opening a course's review always finish, and never panic.
+- Starting a match, asking and answering a question, laying a brick, the computer's move, raising the string and opening a course's review always finish, and never panic.
 - No index or sum in the program's own code can fail, including the code that draws.
 
 ## Where the proofs stop
@@ -53,9 +61,10 @@ Two things are checked at run time, with a panic: that a match has started befor
 
 ## What's only tested
 - **The wall on the screen.** Whole matches are played by the keys on all three walls. After each brick, the bricks, their colors, the joints, the rubble, the score and the messages are compared with the test's own record.
-- **The review on the screen.** Every page of whole matches, between friends and against each strength, is compared with a plain version of the game, in src/plain_game.tests. That covers the marks, the diagrams and their joints, the gaps' values, the counts, the explanations and which brick it opens at.
+- **The review on the screen.** Every page of whole matches, between friends and against each strength, is compared with a plain version of the game, in src/plain_game.tests. That covers the marks, the diagrams and their joints, the gaps' values, the counts, the explanations, what came of each slip and which brick it opens at.
 - **The computer's other choices:** that it guesses for as long as it should, that it picks at random, what it lays in a lost course, and that each strength usually beats the one below it. The analysis and the Master are also compared with a search that tries every way to finish a course.
 - **The keys, the menu and the computer's wait,** that each match has a new footing, and that the held brick and the review's better brick are the nearest ones.
+- **The questions:** that q asks on every screen, that only y goes ahead, that the computer waits, and what Ctrl-C, a signal and a small window do. Random keys check that nothing else loses a match.
 - **That the interface never crashes, hangs or cuts its text short,** with random keys and window sizes. A script plays one course on the built program.
 
 The banner, the menu's wording and the lesson's worked sums are tested too. The rest of the lesson's prose isn't.
