@@ -9,6 +9,9 @@
 6. The review marks only moves that really gave away the course, and the brick that it shows me instead really would have won.
 7. The review says that a slip decided the course only if its player lost that course and never had a winning brick again. It says that the win was handed back only at a brick after which the player who slipped could force a win once more.
 8. In a window that's large enough, no key but y in answer to the question, or Ctrl-C, abandons a match that's under way. Declining changes nothing.
+9. Nothing that I do in a practice changes the match or its reviews.
+10. A practice's help is true. w offers every winning brick and no other, and if I lay one of them on each turn, I lay the last brick.
+11. The rules for laying bricks hold in a practice, and the Master wins whenever it can, however often I take back.
 
 ## Other rules that a player would notice
 - A wall is 18, 24 or 36 long.
@@ -16,7 +19,7 @@
 - The first course is laid on a random footing, which has joints. On bare ground, the starter could always win by taking the middle and then mirroring.
 - The footing favors nobody, so a course may be lost from the start against the Master. If the starter could always win the first course, the Master would win every first course that it started.
 - The menu sets who starts the first course. After that, the loser of a course starts the next.
-- Against the computer, the person is red and the computer is blue.
+- In a match against the computer, the person is red and the computer is blue.
 - The Apprentice plays at random until at most 3 bricks fit, and the Journeyman until at most 9 do. From there they play like the Master.
 - The Master picks at random among its winning bricks. If it has none, it leaves the lowest percentage of winning replies.
 - The computer waits 0.7 seconds before each brick.
@@ -29,4 +32,12 @@
 - At a question, y goes ahead. Any other key, even a capital Y, Ctrl-L or Ctrl-Z, closes it and does nothing else. Pasted text, or a key that the terminal library doesn't know, leaves it open.
 - Ctrl-C and signals end the program at once, even during a question.
 - While the window is too small, q quits at once. A question that was open can't be answered, and comes back when the window is large enough.
-- A match waits while the menu, the review or a question is open, or the window is too small. The computer's 0.7 seconds then start again.
+- A match waits while the menu, the review, a practice or a question is open, or the window is too small. A practice waits for the lesson, a question or a small window. The computer's 0.7 seconds then start again.
+- A practice has the joints of the course under review, and the bricks before that page's brick. I take the side whose turn it was, holding the brick that was really laid. The Master plays the other, whoever the match's opponent is. Bricks keep their colors and numbers, so I may be blue.
+- When no brick fits in a practice, it says who laid the last one, and the string doesn't rise. Enter or Space starts it afresh, though the Master may choose other bricks.
+- Esc or r forgets a practice without asking, and goes back to the same page of the review. The lesson goes back to the practice, and n opens no menu there.
+- u takes back my latest brick and any reply, and I then hold that brick. It works at any time, back to where the practice began.
+- v shows or hides each gap's value, the balance and who can win, at any time. While I hold a brick that fits, they include its two pieces, left first, and the balance that it leaves. They're hidden whenever a practice starts, even afresh.
+- On my turn, w holds the next winning brick in Tab's order, and says how many would win, or that no other fits. If none wins, it says so and the held brick stays. Any key clears that message, even one that does nothing else, unless the window is too small.
+- A practice names a slip of mine as soon as I lay it, until I take it back. It doesn't name slips from before it began. If I couldn't force a win where it began, it says so throughout.
+- p, u, v and w do nothing in a match.
