@@ -1,17 +1,13 @@
 // A match on the screen, with the brick that a person is about to lay.
-import ./course { Brick, Length, can_lay, is_full }
+import ./course { Brick, can_lay }
 import ./game { Game }
-import ./step { Step }
+import ./hand { Move }
 import ./wall { gains_brick }
 
 // `held` may not fit where it is.
 pub type Play { pub readonly game: Game, pub readonly held: Brick }
 
-// The held brick fits, unless none does.
-spec fn is_ready(play: Play) -> Bool {
-  row = play.game.wall.top().course
-  is_full(row) or can_lay(row.bed, row.bricks, play.held)
-}
+spec fn is_ready(play: Play) -> Bool { hand.is_ready(play.game.wall.top().course, play.held) }
 
 pub fn Play.new(take started: Game) -> Play {
   claim result.game == old started and is_ready(result)
@@ -21,49 +17,12 @@ pub fn Play.new(take started: Game) -> Play {
   play
 }
 
-// Holds a brick as near to `start` as the wall's ends allow.
-fn Play.hold(edit self, start: Int, length: Length) {
-  left = start.clamp(0, @game.wall.top().course.bed.width - length)
-  @held = Brick { start: left, end: left + length }
-}
+fn Play.hold_nearest_fit(edit self) { @held = hand.nearest_fit(@game.wall.top().course, @held) }
 
-fn Play.hold_nearest_fit(edit self) {
-  moves = @game.wall.top().course.moves()
-  nearest = moves.min_by(brick => brick.distance(@held))
-  if nearest is some(brick) { @held = brick }
-}
+pub fn Play.move(edit self, move: Move) {
+  claim @game == old @game and @held == hand.moved(@game.wall.top().course, old @held, move)
 
-pub fn Play.slide(edit self, step: Step) {
-  spec width = (old @game).wall.top().course.bed.width
-  claim @game == old @game and @held.length() == (old @held).length() and @held.end <= width
-  claim if (old @held).start + step >= 0 and (old @held).end + step <= width {
-    @held.start == (old @held).start + step
-  }
-
-  @hold(@held.start + step, @held.length())
-}
-
-pub fn Play.resize(edit self, length: Length) {
-  spec width = (old @game).wall.top().course.bed.width
-  claim @game == old @game and @held.length() == length
-  claim @held.start == min((old @held).start, width - length)
-
-  @hold(@held.start, length)
-}
-
-// Holds the next brick that fits, or the one before, and wraps around at the wall's ends.
-pub fn Play.jump(edit self, is_forward: Bool) {
-  claim @game == old @game and is_ready(self)
-
-  moves = @game.wall.top().course.moves()
-  here = (@held.start, @held.end)
-  found = if is_forward {
-    moves.first_where(brick => (brick.start, brick.end) > here) else moves.first()
-  } else {
-    moves.last_where(brick => (brick.start, brick.end) < here) else moves.last()
-  }
-
-  if found is some(brick) { @held = brick }
+  @held = hand.moved(@game.wall.top().course, @held, move)
 }
 
 pub fn Play.lay(edit self) {

@@ -1,16 +1,12 @@
 // The screen where the wall is built.
 import extra/term_ui as ui
 import ./app { App }
-import ./course { Length }
 import ./game { Game }
 import ./masonry
 import ./play { Play }
 import ./review { Review }
 import ./wall { Player, courses_to_win }
 import ./widgets { name_of, style_of }
-
-// The computer needs far less, but a person has to see their own brick land first.
-const thinking_time = 700ms
 
 pub fn show(edit app: App) {
   if ui.is_pressed(:char('n')) { app.open_menu() }
@@ -34,20 +30,10 @@ pub fn show(edit app: App) {
 
 fn handle_events(edit current: Play) {
   if current.game.is_persons_turn() {
-    if widgets.horizontal_step() is some(step) { current.slide(step) }
-    if widgets.vertical_step() is some(step)
-        and Length.of(current.held.length() + step) is some(length) {
-      current.resize(length)
-    }
-
-    if ui.is_pressed(:char('2')) { current.resize(2) }
-    if ui.is_pressed(:char('3')) { current.resize(3) }
-    if ui.is_pressed(:char('4')) { current.resize(4) }
-    if ui.is_pressed(:tab) { current.jump(is_forward: true) }
-    if ui.is_pressed(:tab, mods: :shift) { current.jump(is_forward: false) }
+    if widgets.pressed_move(current.held) is some(move) { current.move(move) }
     if widgets.is_confirmed() { current.lay() }
   } else if current.game.is_computers_turn() {
-    if ui.after("thinking", thinking_time) { current.let_computer_lay() }
+    if ui.after("thinking", widgets.thinking_time) { current.let_computer_lay() }
   } else if current.game.wall.can_raise() {
     if widgets.is_confirmed() { current.raise() }
   }
@@ -56,7 +42,7 @@ fn handle_events(edit current: Play) {
 fn show_keys(played: Game) {
   var keys = List<(Str, Str)>()
   if played.is_persons_turn() {
-    keys = [("←→", "slide"), ("↑↓", "length"), ("Tab", "next fit"), ("Enter", "lay")]
+    keys = widgets.laying_keys
   } else if played.wall.can_raise() {
     keys = [("Enter", "raise the string")]
   }
@@ -90,17 +76,9 @@ fn show_turn(current: Play) {
   )
 
   if played.is_computers_turn() {
-    ui.label("{name} is sizing up the gaps…", style: masonry.faint)
-    return
-  }
-
-  match round.course.refusal(current.held) {
-    none => ui.label("This brick fits, from {current.held.start} to {current.held.end}.")
-    some(:past_the_end) => ui.label("This brick would stick out.", style: masonry.warning)
-    some(:overlap) => ui.label("This brick would overlap another.", style: masonry.warning)
-    some(:above_joint(place)) => {
-      ui.label("This brick would end above the joint at {place}.", style: masonry.warning)
-    }
+    widgets.show_thinking(name)
+  } else {
+    widgets.show_fit(round.course, current.held)
   }
 }
 

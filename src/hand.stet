@@ -1,0 +1,55 @@
+// How a person moves the brick that they hold over a course. It may not fit where it is.
+import ./course { Brick, Course, Length, can_lay, is_full }
+import ./step { Step }
+
+// `next_fit` and `previous_fit` wrap around at the wall's ends.
+pub type Move = slide(Step) | resize(Length) | next_fit | previous_fit
+
+// The held brick fits, unless none does.
+pub spec fn is_ready(row: Course, held: Brick) -> Bool {
+  is_full(row) or can_lay(row.bed, row.bricks, held)
+}
+
+pub fn moved(row: Course, held: Brick, move: Move) -> Brick {
+  spec width = row.bed.width
+  claim if move is :slide(step) {
+    result.length() == held.length()
+      and result.end <= width
+      and if held.start + step >= 0 and held.end + step <= width {
+        result.start == held.start + step
+      }
+  }
+
+  claim if move is :resize(length) {
+    result.length() == length and result.start == min(held.start, width - length)
+  }
+
+  claim if move is :next_fit | :previous_fit { is_ready(row, result) }
+
+  match move {
+    :slide(step) => within_wall(row, held.start + step, held.length())
+    :resize(length) => within_wall(row, held.start, length)
+    :next_fit => next_among(row.moves(), held) else held
+    :previous_fit => previous_among(row.moves(), held) else held
+  }
+}
+
+// Returns a brick as near to `start` as the wall's ends allow.
+fn within_wall(row: Course, start: Int, length: Length) -> Brick {
+  left = start.clamp(0, row.bed.width - length)
+  Brick { start: left, end: left + length }
+}
+
+fn next_among(bricks: [Brick], held: Brick) -> Brick? {
+  bricks.first_where(brick => (brick.start, brick.end) > (held.start, held.end)) else bricks.first()
+}
+
+fn previous_among(bricks: [Brick], held: Brick) -> Brick? {
+  bricks.last_where(brick => (brick.start, brick.end) < (held.start, held.end)) else bricks.last()
+}
+
+pub fn nearest_fit(row: Course, held: Brick) -> Brick {
+  claim is_ready(row, result)
+
+  row.moves().min_by(brick => brick.distance(held)) else held
+}
