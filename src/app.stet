@@ -2,6 +2,7 @@
 import ./game { Game }
 import ./menu { Menu }
 import ./play { Play }
+import ./practice { Practice }
 import ./replay { Replay, is_of_wall }
 
 pub type Screen = menu | play | review | lesson
@@ -10,7 +11,8 @@ pub type Screen = menu | play | review | lesson
 pub type Exit = quit | new_match
 
 // `play` is none until the first match starts, and `replay` until the first review. `question` is
-// the exit that's waiting for a yes or a no, and `screen` is then the one to go back to.
+// the exit that's waiting for a yes or a no, and `screen` is then the one to go back to. While
+// there's a `practice`, it takes the review's place.
 pub type App {
   pub readonly screen: Screen,
   pub readonly question: Exit? = none,
@@ -18,6 +20,7 @@ pub type App {
   pub menu: Menu,
   pub play: Play?,
   pub replay: Replay?,
+  pub practice: Practice? = none,
   next_seed: u64,
 }
 
@@ -115,6 +118,14 @@ pub fn App.open_review(edit self) {
   @replay = Replay.new(built, built.finished_count() - 1)
   @screen = :review
 }
+
+// Takes up the course at the page that the review is on.
+pub fn App.start_practice(edit self) {
+  @practice = Practice.new(@replay else return, @next_seed)
+  @next_seed = @next_seed +% 1
+}
+
+pub fn App.end_practice(edit self) { @practice = none }
 
 pub fn App.open_lesson(edit self) { @screen = :lesson }
 

@@ -2,9 +2,10 @@
 import extra/term_ui as ui
 import extra/tui { Color, Frame, Style }
 import ./app { App }
-import ./course { Brick }
+import ./course { Brick, Place }
 import ./menu { Menu }
 import ./play { Play }
+import ./practice { Practice }
 import ./view
 import ./wall { Player }
 
@@ -36,6 +37,20 @@ pub fn Driver.start(choices: Menu, seed: u64 = 1) -> Driver {
   screen
 }
 
+// Plays a first course between friends on the Garden wall, and opens its review at brick 1.
+pub fn Driver.garden_review(spans: List<(Place, Place)>) -> Driver {
+  var screen = Driver.start(Menu { rival: :friend }, 248)
+  bed = screen.play().game.wall.top().course.bed
+  joints = List.filled_by(18, place => place).filter(place => bed.has_joint(place))
+  expect joints == [1, 3, 5, 6, 10, 12, 14, 16]
+  for (start, end) in spans {
+    _ = screen.press(screen.keys_to_hold(Brick { start, end }) + "\r")
+  }
+
+  _ = screen.press("r" + left.repeat(spans.size))
+  screen
+}
+
 fn Driver.frame_after(edit self, keys: Str) -> Frame {
   @session.send_keys(keys)
   @session.render((edit provider) => with ui.View = edit provider { view.show(edit @app) })
@@ -47,13 +62,21 @@ pub fn Driver.press(edit self, keys: Str) -> Text { @frame_after(keys).text() }
 // The same, with its colors.
 pub fn Driver.look(edit self, keys: Str = "") -> Page { Page.new(@frame_after(keys)) }
 
+// Lets some time pass, and returns what's then on the screen.
+pub fn Driver.wait(edit self, time: Duration) -> Text {
+  @session.advance(time)
+  @press("")
+}
+
 pub fn Driver.play(self) -> Play { @app.play else panic("no match has started") }
+
+pub fn Driver.practice(self) -> Practice { @app.practice else panic("no practice has started") }
 
 pub fn Driver.bricks_laid(self) -> Int { @play().game.wall.top().course.bricks.size }
 
 // Returns the keys that turn the held brick into this one.
 pub fn Driver.keys_to_hold(self, brick: Brick) -> Text {
-  distance = brick.start - @play().held.start
+  distance = brick.start - (@app.practice?.held else @play().held).start
   "2" + (if distance < 0 { left } else { right }).repeat(distance.abs()) + "{brick.length()}"
 }
 

@@ -129,13 +129,25 @@ fn Strip.held_brick(self, edit frame: Frame, round: Round, brick: Brick) {
   }
 }
 
+// Draws the string above the course that's in play, and any brick that's held over it.
+fn Strip.string(self, edit frame: Frame, round: Round, held: Brick?) {
+  require @row >= 3
+
+  frame.put(0, @row - 2, "├{"─".repeat(wall_columns - 1)}┤", timber)
+  if held is some(brick) { @held_brick(edit frame, round, brick) }
+}
+
+fn Strip.ruler_and_posts(self, edit frame: Frame) {
+  @ruler(edit frame)
+  for row in 0..@row {
+    for column in [0, wall_columns] { frame.put(column, row, "│", timber) }
+  }
+}
+
 pub fn draw_wall(edit frame: Frame, built: Wall, held: Brick?) {
   footing = built.footing
   ground = Strip { width: footing.bed.width, row: wall_rows - 1 }
-  ground.ruler(edit frame)
-  for row in 0..ground.row {
-    for column in [0, wall_columns] { frame.put(column, row, "│", timber) }
-  }
+  ground.ruler_and_posts(edit frame)
 
   var strip = ground.above()
   strip.rubble(edit frame, footing)
@@ -148,8 +160,24 @@ pub fn draw_wall(edit frame: Frame, built: Wall, held: Brick?) {
     strip.round(edit frame, round)
   }
 
-  frame.put(0, strip.row - 2, "├{"─".repeat(wall_columns - 1)}┤", timber)
-  if held is some(brick) { strip.held_brick(edit frame, built.top(), brick) }
+  strip.string(edit frame, built.top(), held)
+}
+
+pub const practice_rows = 5
+
+// Draws one course as it would be at the top of the wall, with each brick's number above it.
+pub fn draw_practice(edit frame: Frame, round: Round, held: Brick?) {
+  ground = Strip { width: round.course.bed.width, row: practice_rows - 1 }
+  ground.ruler_and_posts(edit frame)
+
+  strip = ground.above()
+  strip.round(edit frame, round)
+  for index, brick in round.course.bricks {
+    style = Style { color: color_of(round.layer_of(index)), bold: true }
+    strip.above().label(edit frame, brick.start, brick.end, "{index + 1}", style)
+  }
+
+  strip.string(edit frame, round, held)
 }
 
 // Draws a course in one row. If `latest` is given, the last brick is picked out in that style.

@@ -15,6 +15,7 @@ const good = Style { color: :numbered(71), bold: true }
 pub fn show(edit app: App) {
   if ui.is_pressed(:escape) or ui.is_pressed(:char('r')) or widgets.is_confirmed() { app.resume() }
   if ui.is_pressed(:char('?')) { app.open_lesson() }
+  if ui.is_pressed(:char('p')) { app.start_practice() }
   played = (app.play else panic("no match has started")).game
   edit place = app.replay else panic("no review was opened")
   if widgets.horizontal_step() is some(step) { place.step(step) }
@@ -26,8 +27,9 @@ pub fn show(edit app: App) {
   ui.column(height: :fill, () => show_verdict(played, place))
   widgets.key_bar([
     ("←→", "brick"),
-    ("Tab", "next slip"),
+    ("Tab", "slip"),
     ("↑↓", "course"),
+    ("p", "practice"),
     ("?", "what the numbers mean"),
     ("Esc", "back"),
   ])

@@ -344,20 +344,6 @@ test "a page that says who can win doesn't also say that nobody can" {
   expect page.line(12) == "Blue had no winning reply, since this brick left a balance of 0."
 }
 
-// Plays a first course between friends on the Garden wall, and opens its review at brick 1.
-fn garden_review(spans: List<(course.Place, course.Place)>) -> Driver {
-  var screen = Driver.start(Menu { rival: :friend }, 248)
-  bed = screen.play().game.wall.top().course.bed
-  joints = List.filled_by(18, place => place).filter(place => bed.has_joint(place))
-  expect joints == [1, 3, 5, 6, 10, 12, 14, 16]
-  for (start, end) in spans {
-    _ = screen.press(screen.keys_to_hold(samples.brick(start, end)) + "\r")
-  }
-
-  _ = screen.press("r" + left.repeat(spans.size))
-  screen
-}
-
 // Goes through the review, and returns what each page says came of its brick.
 fn read_sequels(edit screen: Driver) -> List<Text> {
   var said = List<Text>()
@@ -370,7 +356,7 @@ fn read_sequels(edit screen: Driver) -> List<Text> {
 }
 
 test "the winner's slip was handed back, and the loser's decided the course" {
-  var screen = garden_review([(13, 17), (0, 2), (9, 13), (4, 8), (2, 4)])
+  var screen = Driver.garden_review([(13, 17), (0, 2), (9, 13), (4, 8), (2, 4)])
   expect screen.look().line(0) == "Review of course 1. Red won it."
   expect screen.look().line(1) == "Bricks [1✗] 2 3 4✗ 5"
   expect read_sequels(edit screen)
@@ -378,14 +364,14 @@ test "the winner's slip was handed back, and the loser's decided the course" {
 }
 
 test "a course's only slip decided it" {
-  var screen = garden_review([(9, 13), (0, 4), (4, 8), (13, 17)])
+  var screen = Driver.garden_review([(9, 13), (0, 4), (4, 8), (13, 17)])
   expect screen.look().line(0) == "Review of course 1. Blue won it."
   expect screen.look().line(1) == "Bricks [1✗] 2 3 4"
   expect read_sequels(edit screen) == ["This slip decided the course.", "", "", ""]
 }
 
 test "in a run of slips, each names the very next, and only the last decided the course" {
-  var screen = garden_review([(7, 9), (13, 17), (9, 11), (11, 13), (4, 7), (0, 2), (2, 4)])
+  var screen = Driver.garden_review([(7, 9), (13, 17), (9, 11), (11, 13), (4, 7), (0, 2), (2, 4)])
   expect screen.look().line(0) == "Review of course 1. Red won it."
   expect screen.look().line(1) == "Bricks [1✗] 2✗ 3✗ 4✗ 5✗ 6✗ 7"
   expect read_sequels(edit screen) == [
@@ -400,7 +386,7 @@ test "in a run of slips, each names the very next, and only the last decided the
 }
 
 test "in a course with no slips, no page says what came of one" {
-  var screen = garden_review([(11, 15), (4, 8), (0, 4), (9, 11), (15, 18)])
+  var screen = Driver.garden_review([(11, 15), (4, 8), (0, 4), (9, 11), (15, 18)])
   expect screen.look().line(0) == "Review of course 1. Red won it."
   expect screen.look().line(1) == "Bricks [1] 2 3 4 5"
   expect read_sequels(edit screen) == ["", "", "", "", ""]

@@ -4,6 +4,7 @@ import ./app { App }
 import ./lesson_screen
 import ./menu_screen
 import ./play_screen
+import ./practice_screen
 import ./question_screen
 import ./review_screen
 
@@ -40,6 +41,7 @@ fn show_page(edit app: App) {
   match app.screen {
     :menu => menu_screen.show(edit app)
     :lesson => lesson_screen.show(edit app)
+    :review if app.practice is not none => practice_screen.show(edit app)
     :review => review_screen.show(edit app)
     :play => play_screen.show(edit app)
   }

@@ -1,0 +1,57 @@
+// A course from the review, taken up at one of its bricks and played out against the Master. It
+// has its own copy of the course, and its own random numbers, so the match never sees it.
+import random
+import ./course { Brick, can_lay, is_full }
+import ./hand { Move, is_ready }
+import ./opponent { choose_brick }
+import ./replay { Replay }
+import ./wall { Player, Round }
+
+// `origin` is the page that it began from. `held` may not fit where it is.
+pub type Practice {
+  pub readonly origin: Replay,
+  pub readonly round: Round,
+  pub readonly held: Brick,
+  rng: random.Rng,
+}
+
+pub fn Practice.new(origin: Replay, seed: u64) -> Practice {
+  real = origin.review.round
+  Practice {
+    origin,
+    round: Round { course: real.course.rewound(origin.at), starter: real.starter },
+    held: real.course.bricks[origin.at],
+    rng: random.new(seed),
+  }
+}
+
+pub fn Practice.restart(edit self) { self = Practice.new(@origin, @rng.next()) }
+
+// Returns the side that the person plays.
+pub fn Practice.person(self) -> Player { @round.layer_of(@origin.at) }
+
+pub fn Practice.is_persons_turn(self) -> Bool {
+  not @round.course.is_finished() and @round.turn() == @person()
+}
+
+pub fn Practice.is_masters_turn(self) -> Bool {
+  not @round.course.is_finished() and @round.turn() != @person()
+}
+
+pub fn Practice.move(edit self, move: Move) { @held = hand.moved(@round.course, @held, move) }
+
+pub fn Practice.lay(edit self) {
+  require @is_persons_turn()
+
+  // The screen is already saying why a refused brick doesn't fit.
+  @round.course.lay(@held) catch _ { return }
+  @held = hand.nearest_fit(@round.course, @held)
+}
+
+pub fn Practice.let_master_lay(edit self) {
+  require @is_masters_turn()
+
+  brick = choose_brick(:master, @round.course, edit @rng)
+  @round.course.lay(brick) catch _ { panic("the Master chose a brick that doesn't fit") }
+  @held = hand.nearest_fit(@round.course, @held)
+}

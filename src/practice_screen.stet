@@ -1,0 +1,91 @@
+// The screen where a course from the review is played out.
+import extra/term_ui as ui
+import ./app { App }
+import ./masonry
+import ./opponent { Strength }
+import ./practice { Practice }
+import ./wall { Player }
+import ./widgets { style_of }
+
+pub fn show(edit app: App) {
+  if ui.is_pressed(:escape) or ui.is_pressed(:char('r')) { app.end_practice() }
+  if ui.is_pressed(:char('?')) { app.open_lesson() }
+  edit current = app.practice else return
+  handle_events(edit current)
+
+  ui.column(height: :fill, gap: 1, () => {
+    show_heading(current)
+    show_course(current)
+    ui.column(() => match current.round.winner() {
+      some(winner) => {
+        ui.label("{name_of(current, winner)} laid the last brick.", style: style_of(winner))
+      }
+      none => show_turn(current)
+    })
+  })
+
+  show_keys(current)
+}
+
+fn handle_events(edit current: Practice) {
+  if current.is_persons_turn() {
+    if widgets.pressed_move(current.held) is some(move) { current.move(move) }
+    if widgets.is_confirmed() { current.lay() }
+  } else if current.is_masters_turn() {
+    if ui.after("reply", widgets.thinking_time) { current.let_master_lay() }
+  } else {
+    if widgets.is_confirmed() { current.restart() }
+  }
+}
+
+fn name_of(current: Practice, player: Player) -> Str {
+  if player == current.person() { "You" } else { Strength.master.title }
+}
+
+fn show_heading(current: Practice) {
+  ui.row(gap: 3, () => {
+    ui.label(
+      "Practice of course {current.origin.level + 1}, from brick {current.origin.at + 1}",
+      style: widgets.bold,
+    )
+    ui.spacer()
+    for player in Player.all {
+      ui.label("{name_of(current, player)} ({masonry.color_name(player)})", style: style_of(player))
+    }
+  })
+}
+
+fn show_course(current: Practice) {
+  held = if current.is_persons_turn() { some(current.held) } else { none }
+  ui.canvas(height: :fixed(masonry.practice_rows), (edit frame) => {
+    masonry.draw_practice(edit frame, current.round, held)
+  })
+}
+
+fn show_turn(current: Practice) {
+  row = current.round.course
+  turn = current.round.turn()
+  name = name_of(current, turn)
+  ways = row.moves().size.with_noun("way", "ways")
+  whose = if current.is_persons_turn() { "Your" } else { "{name}'s" }
+  ui.label(
+    "Brick {row.bricks.size + 1}: {whose} turn, with {ways} to lay a brick.",
+    style: style_of(turn),
+  )
+
+  if current.is_persons_turn() {
+    widgets.show_fit(row, current.held)
+  } else {
+    widgets.show_thinking(name)
+  }
+}
+
+fn show_keys(current: Practice) {
+  if current.is_persons_turn() {
+    widgets.key_bar(widgets.laying_keys)
+  } else if not current.is_masters_turn() {
+    widgets.key_bar([("Enter", "start again")])
+  }
+
+  widgets.key_bar([("?", "what the numbers mean"), ("Esc", "back"), ("q", "quit")])
+}

@@ -1,0 +1,141 @@
+// These tests type at the whole interface, to practice courses from its review.
+import ./course { Brick, Place }
+import ./driver { Driver, down, escape, left, right }
+import ./menu { Menu }
+import ./samples { brick }
+
+const first_three: List<Brick> = [brick(13, 17), brick(0, 2), brick(9, 13)]
+
+// Red won this course, in which bricks 1 and 4 were slips.
+fn review_at(page: Int) -> Driver {
+  var screen = Driver.garden_review([(13, 17), (0, 2), (9, 13), (4, 8), (2, 4)])
+  _ = screen.press(right.repeat(page - 1))
+  screen
+}
+
+fn practice_from(page: Int) -> Driver {
+  var screen = review_at(page)
+  _ = screen.press("p")
+  screen
+}
+
+fn Driver.hold(edit self, start: Place, end: Place) -> Text {
+  @press(@keys_to_hold(brick(start, end)))
+}
+
+fn Driver.lay(edit self, start: Place, end: Place) -> Text {
+  _ = @hold(start, end)
+  @press("\r")
+}
+
+fn Driver.practice_bricks(self) -> List<Brick> { @practice().round.course.bricks }
+
+test "a practice begins before that page's brick, which I hold in its player's color" {
+  var screen = review_at(4)
+  expect screen.look().words(21)
+    == "←→ brick Tab slip ↑↓ course p practice ? what the numbers mean Esc back"
+
+  page = screen.look("p")
+  expect screen.practice_bricks() == first_three and screen.practice().held == brick(4, 8)
+  expect page.words(0) == "Practice of course 1, from brick 4 Master (Red) You (Blue)"
+  expect [2, 3, 4, 5].map(row => page.line(row)) == [
+    "│                BBBBBBB4BBBBBBB                                        │",
+    "├───────────────────────────────────────────────────────────────────────┤",
+    "│BBB2BBB                             RRRRRRR3RRRRRRR RRRRRRR1RRRRRRR    │",
+    "│BBBBBBB    ╎    bbbbbbbbbbbbbbb     RRRRRRR•RRRRRRR RRRRRRRRRRRRRRR    │",
+  ]
+
+  expect screen.press("").contains("Brick 4: Your turn, with 4 ways to lay a brick.")
+}
+
+test "winning a practice leaves the review and the match as they were" {
+  var screen = review_at(4)
+  page_4 = screen.press("")
+  _ = screen.press("p")
+  expect screen.lay(4, 7).contains("Master is sizing up")
+  _ = screen.wait(1s)
+  reply = screen.practice_bricks()[4]
+  expect reply == brick(2, 4) or reply == brick(7, 9)
+  expect screen.look().color_at(5, 4 * reply.start + 1) == 'R'
+  expect screen.press("\r").contains("You laid the last brick.")
+
+  expect screen.press(each(escape, "r")) == page_4 and screen.app.practice is none
+  expect page_4.contains("[4✗]") and page_4.contains("Laid at 4–8")
+  expect screen.look(escape).words(0).ends_with("Red ★·· Blue ···")
+  expect screen.press("\r").contains("Course 2: Blue's turn")
+  bed = screen.play().game.wall.top().course.bed
+  expect List.filled_by(18, place => place).filter(place => bed.has_joint(place))
+    == [2, 4, 8, 9, 13, 17]
+}
+
+test "a practice refuses a brick that doesn't fit, and says why" {
+  var screen = practice_from(4)
+  expect screen.hold(4, 6).contains("This brick would end above the joint at 6.")
+  expect screen.lay(4, 6).contains("Your turn")
+  expect screen.lay(7, 11).contains("This brick would overlap another.")
+  expect screen.practice_bricks() == first_three
+}
+
+test "once no brick fits, Enter or Space starts the same practice afresh" {
+  var screen = practice_from(4)
+  start = screen.press("")
+  expect screen.look().words(20) == "←→ slide ↑↓ length Tab next fit Enter lay"
+  _ = screen.lay(2, 4)
+  expect screen.wait(1s).contains("Master laid the last brick.")
+  expect screen.look().words(20) == "Enter start again"
+  expect screen.press(each("\r", " ")) == start
+}
+
+test "the Master waits 0.7 seconds, and nobody can lay its brick for it" {
+  var screen = practice_from(1)
+  _ = screen.press("\r\r\t\r")
+  expect screen.wait(699ms).contains("Brick 2: Master's turn")
+  expect screen.wait(1ms).contains("Brick 3: Your turn")
+}
+
+test "a practice waits for the lesson, a question and a small window" {
+  var screen = practice_from(1)
+  before = screen.press("\r")
+  _ = screen.wait(699ms)
+  (columns, open, close) = each((78, "?", "?"), (78, "?", "\r"), (78, "q", "r"), (77, "", ""))
+  screen.session.resize((columns, 22))
+  expect screen.press(open) != before
+  _ = screen.wait(1h)
+  screen.session.resize((78, 22))
+  expect screen.press(close) == before and screen.wait(699ms) == before
+  expect screen.wait(1ms).contains("Brick 3: Your turn")
+}
+
+test "n does nothing in a practice" {
+  var screen = practice_from(4)
+  expect screen.press("") == screen.press("n")
+}
+
+test "the match waits behind a practice, in which the Master stands in for the Apprentice" {
+  var screen = Driver.start(Menu {})
+  while screen.play().game.wall.rounds.size < 2 or not screen.play().game.is_persons_turn() {
+    _ = screen.wait(1s)
+    if not screen.play().game.is_computers_turn() and screen.play().game.wall.rounds.size < 2 {
+      _ = screen.press("\r")
+    }
+  }
+
+  course_2 = screen.press("\r")
+  laid = screen.bricks_laid()
+  expect course_2.contains("Course 2: Apprentice's turn")
+  expect screen.look("r" + left.repeat(9) + right + "p").words(0)
+    == "Practice of course 1, from brick 2 Master (Red) You (Blue)"
+
+  expect screen.press("\rq").contains("Quit and lose this match?")
+  _ = screen.wait(2s)
+  expect screen.press("\r").contains("Master is sizing up") and screen.practice_bricks().size == 2
+  replied = screen.wait(1s)
+  expect screen.practice_bricks().size == 3
+  expect screen.press("?").contains("Each gap is a game") and screen.press(escape) == replied
+
+  _ = screen.press(escape)
+  expect screen.press(escape) == course_2
+  my_turn = screen.wait(2s)
+  expect my_turn.contains("Your turn") and screen.bricks_laid() == laid + 1
+  for key in ["p", "u", "v", "w"] { expect screen.press(key) == my_turn }
+}
