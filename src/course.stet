@@ -100,6 +100,14 @@ pub fn Course.rewound(self, count: Size) -> Course {
   Course { bed: @bed, bricks: @bricks[..count] }
 }
 
+// Takes off all but the first `count` bricks.
+pub fn Course.rewind(edit self, count: Size) {
+  require count <= @bricks.size
+  claim @bed == old @bed and @bricks == (old @bricks)[..count]
+
+  @bricks.truncate(count)
+}
+
 // Returns every brick that lies between two places, from left to right, and shortest first.
 pub fn bricks_between(start: Place, end: Place) -> List<Brick> {
   claim result.size <= 3 * max_width and result.all_distinct(brick => brick)

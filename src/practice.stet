@@ -55,3 +55,31 @@ pub fn Practice.let_master_lay(edit self) {
   @round.course.lay(brick) catch _ { panic("the Master chose a brick that doesn't fit") }
   @held = hand.nearest_fit(@round.course, @held)
 }
+
+// Takes back the person's latest brick and any reply to it, and holds that brick again.
+pub fn Practice.take_back(edit self) {
+  laid = @round.course.bricks.size
+  if laid == @origin.at { return }
+  latest = if @round.turn() == @person() { laid - 2 } else { laid - 1 }
+  @held = @round.course.bricks[latest]
+  @round.course.rewind(latest)
+}
+
+// Returns whether the player to move could force a win once this many bricks had been laid.
+fn Practice.was_winnable(self, laid: Size) -> Bool {
+  require laid <= @round.course.bricks.size
+
+  @origin.review.analysis.is_winnable(@round.course.rewound(laid))
+}
+
+pub fn Practice.began_lost(self) -> Bool { not @was_winnable(@origin.at) }
+
+// Returns the position of the person's slip. The Master never hands a win back, so there's only
+// one.
+pub fn Practice.slip(self) -> Size? {
+  for at in @origin.at..@round.course.bricks.size {
+    if @was_winnable(at) and @was_winnable(at + 1) { return at }
+  }
+
+  none
+}

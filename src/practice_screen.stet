@@ -16,6 +16,7 @@ pub fn show(edit app: App) {
   ui.column(height: :fill, gap: 1, () => {
     show_heading(current)
     show_course(current)
+    ui.column(height: :fixed(1), () => show_warning(current))
     ui.column(() => match current.round.winner() {
       some(winner) => {
         ui.label("{name_of(current, winner)} laid the last brick.", style: style_of(winner))
@@ -28,6 +29,7 @@ pub fn show(edit app: App) {
 }
 
 fn handle_events(edit current: Practice) {
+  if ui.is_pressed(:char('u')) { current.take_back() }
   if current.is_persons_turn() {
     if widgets.pressed_move(current.held) is some(move) { current.move(move) }
     if widgets.is_confirmed() { current.lay() }
@@ -62,6 +64,17 @@ fn show_course(current: Practice) {
   })
 }
 
+// A position that can't be won has no win to let slip, so this takes one row at most.
+fn show_warning(current: Practice) {
+  if current.began_lost() {
+    ui.label("This position can't be won against the Master.", style: masonry.warning)
+  }
+
+  if current.slip() is some(at) {
+    ui.label("You let the win slip at brick {at + 1}.", style: masonry.warning)
+  }
+}
+
 fn show_turn(current: Practice) {
   row = current.round.course
   turn = current.round.turn()
@@ -87,5 +100,10 @@ fn show_keys(current: Practice) {
     widgets.key_bar([("Enter", "start again")])
   }
 
-  widgets.key_bar([("?", "what the numbers mean"), ("Esc", "back"), ("q", "quit")])
+  widgets.key_bar([
+    ("u", "take back"),
+    ("?", "what the numbers mean"),
+    ("Esc", "back"),
+    ("q", "quit"),
+  ])
 }

@@ -139,3 +139,71 @@ test "the match waits behind a practice, in which the Master stands in for the A
   expect my_turn.contains("Your turn") and screen.bricks_laid() == laid + 1
   for key in ["p", "u", "v", "w"] { expect screen.press(key) == my_turn }
 }
+
+test "a slip is named at once, and u takes it back with or without the reply" {
+  var screen = practice_from(4)
+  holding = screen.hold(2, 4)
+  expect not holding.contains("slip") and not holding.contains("last brick")
+  expect screen.press("\r").contains("You let the win slip at brick 4.")
+  expect screen.practice_bricks().size == 4
+
+  lost = screen.wait(1s)
+  expect screen.practice_bricks()[4] == brick(4, 8)
+  expect lost.contains("You let the win slip at brick 4.")
+    and lost.contains("Master laid the last brick.")
+  for keys in ["u", "u", "\ru"] {
+    expect screen.press(keys) == holding and screen.wait(2s) == holding
+    expect screen.practice_bricks() == first_three and screen.practice().held == brick(2, 4)
+  }
+}
+
+test "u takes back my own last brick of the course, and no more" {
+  var screen = practice_from(4)
+  _ = screen.lay(4, 7)
+  before = screen.wait(1s)
+  expect screen.press("\r").contains("You laid the last brick.") and screen.press("u") == before
+}
+
+test "a slip stays named until that very brick is taken back" {
+  var screen = Driver.garden_review([(7, 9), (13, 17), (9, 11), (11, 13), (4, 7), (0, 2), (2, 4)])
+  _ = screen.press(right + "p")
+  _ = screen.lay(13, 17)
+  _ = screen.wait(1s)
+  _ = screen.lay(0, 4)
+  lost = screen.wait(1s)
+  expect screen.practice_bricks()
+    == [brick(7, 9), brick(13, 17), brick(4, 7), brick(0, 4), brick(9, 13)]
+  expect lost.contains("Master laid the last brick.") and lost.contains("slip at brick 2.")
+
+  expect screen.press("u").contains("You let the win slip at brick 2.")
+  expect screen.practice_bricks().size == 3 and screen.practice().held == brick(0, 4)
+  expect not screen.press("u").contains("slip")
+  expect screen.practice_bricks() == [brick(7, 9)] and screen.practice().held == brick(13, 17)
+}
+
+test "a position that can't be won says so throughout, and names no slip" {
+  var screen = practice_from(3)
+  expect screen.look().words(0).ends_with("You (Red) Master (Blue)")
+  var shown: List<Text> = [screen.press(""), screen.press("\r"), screen.wait(1s)]
+  expect screen.practice_bricks()[..3] == first_three
+  expect [brick(4, 7), brick(7, 9)].has(screen.practice_bricks()[3])
+  shown.push(screen.press("\r"))
+  shown.push(screen.wait(1s))
+  expect shown[4].contains("Master laid the last brick.")
+  for text in shown {
+    expect text.contains("This position can't be won against the Master.")
+      and not text.contains("slip")
+  }
+
+  expect screen.press("\r") == shown[0]
+  expect screen.practice_bricks() == first_three[..2] and screen.practice().held == brick(9, 13)
+}
+
+test "the Master's wait starts again for a brick that's taken back and laid at once" {
+  var screen = practice_from(1)
+  _ = screen.press("\r")
+  _ = screen.wait(699ms)
+  _ = screen.press("u\r")
+  expect screen.wait(699ms).contains("Brick 2: Master's turn")
+  expect screen.wait(1ms).contains("Brick 3: Your turn")
+}
