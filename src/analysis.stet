@@ -127,12 +127,12 @@ pub fn Analysis.winning_moves(self, row: Course) -> List<Brick> {
   winning
 }
 
-// Why a brick wins. It cuts `gap`, which was worth `whole`, into pieces worth `left` and `right`.
+// What a brick does. It cuts `gap`, which was worth `whole`, into pieces worth `left` and `right`.
 // `rest` is the balance of all the other gaps.
 pub data Cut { gap: Gap, whole: u8, left: u8, right: u8, rest: u8 }
 
 pub fn Analysis.explain(self, row: Course, brick: Brick) -> Cut {
-  proved require row.bed == @bed, is_winning_move(row, brick)
+  proved require row.bed == @bed, can_lay(row.bed, row.bricks, brick)
   spec gaps = row.gaps()
   claim never panics
   claim terminates
@@ -143,14 +143,14 @@ pub fn Analysis.explain(self, row: Course, brick: Brick) -> Cut {
     gaps[at] == result.gap and result.rest == balance_of(@values, gaps[..at] + gaps[at + 1..])
   }
 
-  // The review tells the player that the pieces match the rest.
-  claim result.left ^ result.right == result.rest
+  // The review tells the player that a winning brick's pieces match the rest.
+  claim (result.left ^ result.right == result.rest) == is_winning_move(row, brick)
 
   all_gaps = row.gaps()
   at = all_gaps.find_where(gap => gap.holds(brick)) else panic("the brick isn't in a gap")
   gap = all_gaps[at]
   proof balance_without(@values, gaps, at)
-  proof winning_brick_leaves_zero(@bed, @values, row.bricks, gaps, at, brick)
+  proof brick_wins_by_leaving_zero(@bed, @values, row.bricks, gaps, at, brick)
   Cut {
     gap,
     whole: @value(gap),

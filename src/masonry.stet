@@ -1,6 +1,7 @@
 // Draws courses and the wall. A place is one column, where mortar goes, and a brick fills the
 // columns between its two ends.
 import extra/tui { Color, Frame, Style }
+import ./analysis { Analysis }
 import ./course { Bed, Brick, Course, Gap, Place, Width }
 import ./wall { Player, Round, Wall, max_courses }
 
@@ -53,11 +54,18 @@ pub fn Strip.joints(self, edit frame: Frame, bed: Bed) {
   }
 }
 
-pub fn Strip.bracket(self, edit frame: Frame, gap: Gap, label: Str) {
+fn Strip.bracket(self, edit frame: Frame, gap: Gap, label: Str) {
   @fill(edit frame, gap.start, gap.end, "─", faint)
   frame.put(@column(gap.start) + 1, @row, "╰", faint)
   frame.put(@column(gap.end) - 1, @row, "╯", faint)
   @label(edit frame, gap.start, gap.end, label, Style { bold: true })
+}
+
+// Brackets each gap that's long enough for a brick, with its value.
+pub fn Strip.values(self, edit frame: Frame, row: Course, values: Analysis) {
+  for gap in row.gaps().filter(gap => gap.end - gap.start >= course.min_length) {
+    @bracket(edit frame, gap, "{values.value(gap)}")
+  }
 }
 
 pub fn Strip.ruler(self, edit frame: Frame) {

@@ -1,6 +1,7 @@
 // A course from the review, taken up at one of its bricks and played out against the Master. It
 // has its own copy of the course, and its own random numbers, so the match never sees it.
 import random
+import ./analysis { Analysis, Cut }
 import ./course { Brick, can_lay, is_full }
 import ./hand { Move, is_ready }
 import ./opponent { choose_brick }
@@ -12,6 +13,7 @@ pub type Practice {
   pub readonly origin: Replay,
   pub readonly round: Round,
   pub readonly held: Brick,
+  pub readonly shows_values: Bool = false,
   rng: random.Rng,
 }
 
@@ -65,11 +67,27 @@ pub fn Practice.take_back(edit self) {
   @round.course.rewind(latest)
 }
 
+pub fn Practice.toggle_values(edit self) { @shows_values = not @shows_values }
+
+pub fn Practice.values(self) -> read Analysis { @origin.review.analysis }
+
+// Returns who can force a win from here, or who has won.
+pub fn Practice.leader(self) -> Player {
+  if @values().is_winnable(@round.course) { @round.turn() } else { @round.turn().other() }
+}
+
+// Returns how the held brick would cut its gap and the balance that it would leave, if it fits.
+pub fn Practice.preview(self) -> (Cut, u8)? {
+  row = @round.course
+  if row.refusal(@held) is not none { return none }
+  (@values().explain(row, @held), @values().balance((copy row).after(@held)))
+}
+
 // Returns whether the player to move could force a win once this many bricks had been laid.
 fn Practice.was_winnable(self, laid: Size) -> Bool {
   require laid <= @round.course.bricks.size
 
-  @origin.review.analysis.is_winnable(@round.course.rewound(laid))
+  @values().is_winnable(@round.course.rewound(laid))
 }
 
 pub fn Practice.began_lost(self) -> Bool { not @was_winnable(@origin.at) }

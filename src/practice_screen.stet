@@ -1,7 +1,7 @@
 // The screen where a course from the review is played out.
 import extra/term_ui as ui
 import ./app { App }
-import ./masonry
+import ./masonry { Strip }
 import ./opponent { Strength }
 import ./practice { Practice }
 import ./wall { Player }
@@ -15,7 +15,11 @@ pub fn show(edit app: App) {
 
   ui.column(height: :fill, gap: 1, () => {
     show_heading(current)
-    show_course(current)
+    ui.column(() => {
+      show_course(current)
+      ui.column(height: :fixed(2), () => if current.shows_values { show_values(current) })
+    })
+
     ui.column(height: :fixed(1), () => show_warning(current))
     ui.column(() => match current.round.winner() {
       some(winner) => {
@@ -30,6 +34,7 @@ pub fn show(edit app: App) {
 
 fn handle_events(edit current: Practice) {
   if ui.is_pressed(:char('u')) { current.take_back() }
+  if ui.is_pressed(:char('v')) { current.toggle_values() }
   if current.is_persons_turn() {
     if widgets.pressed_move(current.held) is some(move) { current.move(move) }
     if widgets.is_confirmed() { current.lay() }
@@ -64,6 +69,20 @@ fn show_course(current: Practice) {
   })
 }
 
+fn show_values(current: Practice) {
+  row = current.round.course
+  ui.canvas(height: :fixed(1), (edit frame) => {
+    Strip { width: row.bed.width, row: 0 }.values(edit frame, row, current.values())
+  })
+
+  leader = current.leader()
+  outlook = if row.is_finished() { "won" } else { "can win" }
+  ui.row(gap: 2, () => {
+    ui.label(widgets.sum_text(current.values(), row))
+    ui.label("{name_of(current, leader)} {outlook}", style: style_of(leader))
+  })
+}
+
 // A position that can't be won has no win to let slip, so this takes one row at most.
 fn show_warning(current: Practice) {
   if current.began_lost() {
@@ -86,10 +105,16 @@ fn show_turn(current: Practice) {
     style: style_of(turn),
   )
 
-  if current.is_persons_turn() {
-    widgets.show_fit(row, current.held)
-  } else {
+  if current.is_masters_turn() {
     widgets.show_thinking(name)
+    return
+  }
+
+  widgets.show_fit(row, current.held)
+  if current.shows_values and current.preview() is some((cut, balance)) {
+    ui.label(
+      "This brick would cut its gap to {cut.left} ⊕ {cut.right}, and leave a balance of {balance}."
+    )
   }
 }
 
@@ -102,6 +127,7 @@ fn show_keys(current: Practice) {
 
   widgets.key_bar([
     ("u", "take back"),
+    ("v", "values"),
     ("?", "what the numbers mean"),
     ("Esc", "back"),
     ("q", "quit"),

@@ -207,3 +207,38 @@ test "the Master's wait starts again for a brick that's taken back and laid at o
   expect screen.wait(699ms).contains("Brick 2: Master's turn")
   expect screen.wait(1ms).contains("Brick 3: Your turn")
 }
+
+test "v shows the gaps' values, and what the held brick would do to them" {
+  var screen = practice_from(4)
+  hidden = screen.press("")
+  expect not hidden.contains("balance")
+    and not hidden.contains("╰")
+    and not hidden.contains("can win")
+
+  page = screen.look("v")
+  expect page.line(7) == "         ╰────────────3────────────╯"
+  expect page.line(8) == "balance 3  You can win" and page.color_of(8, "You") == 'B'
+  expect screen.press("")
+    .contains("This brick would cut its gap to 1 ⊕ 0, and leave a balance of 1.")
+  expect screen.hold(4, 7)
+    .contains("This brick would cut its gap to 1 ⊕ 1, and leave a balance of 0.")
+  expect screen.hold(7, 9)
+    .contains("This brick would cut its gap to 0 ⊕ 0, and leave a balance of 0.")
+
+  refused = screen.hold(4, 6)
+  expect refused.contains("would end above the joint at 6.") and not refused.contains("cut its gap")
+  expect screen.press("\r") == refused and screen.practice_bricks() == first_three
+  _ = screen.press(escape)
+  expect screen.press("p") == hidden and screen.press("vv") == hidden
+}
+
+test "v works during the Master's wait and after the last brick, and a fresh start hides the values" {
+  var screen = practice_from(4)
+  start = screen.press("")
+  _ = screen.lay(2, 4)
+  expect screen.look("v").line(8) == "balance 2  Master can win"
+  expect not screen.press("").contains("cut its gap")
+  expect screen.wait(1s).contains("balance 0  Master won")
+  expect not screen.press("v").contains("balance") and screen.press("v").contains("balance")
+  expect screen.press("\r") == start
+}

@@ -88,29 +88,14 @@ fn show_position(played: Game, place: Replay, title: Str, row: Course, latest: S
   ui.row(width: :fixed(73), () => {
     ui.label(title, style: widgets.bold)
     ui.spacer()
-    ui.label(" {sum_text(values, row)}  ")
+    ui.label(" {widgets.sum_text(values, row)}  ")
     ui.label("{name_of(played, ahead)} {outlook}", style: style_of(ahead))
   })
 
   ui.canvas(height: :fixed(3), (edit frame) => {
     masonry.draw_diagram(edit frame, row, latest)
-    for gap in row.gaps().filter(gap => gap.end - gap.start >= course.min_length) {
-      Strip { width: row.bed.width, row: 1 }.bracket(edit frame, gap, "{values.value(gap)}")
-    }
+    Strip { width: row.bed.width, row: 1 }.values(edit frame, row, values)
   })
-}
-
-// Returns how the gaps' values make the balance, as in "3 ⊕ 1 = 2".
-fn sum_text(values: Analysis, row: Course) -> Text {
-  proved require row.bed == values.bed
-
-  terms = row.gaps().map(gap => values.value(gap)).filter(value => value != 0)
-  balance = "{values.balance(row)}"
-  if terms.size < 2 {
-    "balance {balance}"
-  } else {
-    terms.map(value => "{value}").join(" ⊕ ") + " = " + balance
-  }
 }
 
 fn show_verdict(played: Game, place: Replay) {

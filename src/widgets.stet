@@ -1,6 +1,7 @@
 // Pieces that several screens share.
 import extra/term_ui as ui
 import extra/tui { Run, Style }
+import ./analysis { Analysis }
 import ./course { Brick, Course, Length }
 import ./game { Game }
 import ./hand { Move }
@@ -84,4 +85,17 @@ pub fn show_fit(row: Course, held: Brick) {
 
 pub fn show_thinking(name: Str) {
   ui.label("{name} is sizing up the gaps…", style: masonry.faint)
+}
+
+// Returns how the gaps' values make the balance, as in "3 ⊕ 1 = 2".
+pub fn sum_text(values: Analysis, row: Course) -> Text {
+  proved require row.bed == values.bed
+
+  terms = row.gaps().map(gap => values.value(gap)).filter(value => value != 0)
+  balance = "{values.balance(row)}"
+  if terms.size < 2 {
+    "balance {balance}"
+  } else {
+    terms.map(value => "{value}").join(" ⊕ ") + " = " + balance
+  }
 }

@@ -164,7 +164,7 @@ proof fn balance_decides_the_winner(bed: Bed, values: Values, bricks: [Brick], g
   }
 }
 
-// What the explanation of a winning brick rests on.
+// What the explanation of a brick rests on.
 
 proof fn balance_without(values: Values, gaps: [Gap], at: Int) {
   require 0 <= at < gaps.size
@@ -179,7 +179,7 @@ proof fn balance_without(values: Values, gaps: [Gap], at: Int) {
   prove balance_of(values, [gaps[at]]) == value_of(values, gaps[at])
 }
 
-proof fn winning_brick_leaves_zero(
+proof fn brick_wins_by_leaving_zero(
   bed: Bed,
   values: Values,
   bricks: [Brick],
@@ -188,10 +188,11 @@ proof fn winning_brick_leaves_zero(
   brick: Brick,
 ) {
   require are_right(bed, values), course.are_gaps(bed.width, bricks, gaps)
-  require 0 <= at < gaps.size, lies_in(brick, gaps[at]), not can_win(bed, bricks + [brick])
-  claim halves(values, gaps[at], brick) == balance_of(values, gaps) ^ value_of(values, gaps[at])
+  require 0 <= at < gaps.size, lies_in(brick, gaps[at])
+  claim can_win(bed, bricks + [brick])
+    == (halves(values, gaps[at], brick) != balance_of(values, gaps) ^ value_of(values, gaps[at]))
 
-  // The other player can't win from the gaps that the brick leaves, so their balance is 0.
+  // The other player can win unless the gaps that the brick leaves have a balance of 0.
   course.laying_splits_a_gap(bed.width, bricks, gaps, at, brick)
   balance_after_split(values, gaps, at, brick)
   balance_decides_the_winner(bed, values, bricks + [brick], course.split(gaps, at, brick))
