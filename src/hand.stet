@@ -40,7 +40,7 @@ fn within_wall(row: Course, start: Int, length: Length) -> Brick {
   Brick { start: left, end: left + length }
 }
 
-fn next_among(bricks: [Brick], held: Brick) -> Brick? {
+pub fn next_among(bricks: [Brick], held: Brick) -> Brick? {
   bricks.first_where(brick => (brick.start, brick.end) > (held.start, held.end)) else bricks.first()
 }
 

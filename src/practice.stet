@@ -8,12 +8,16 @@ import ./opponent { choose_brick }
 import ./replay { Replay }
 import ./wall { Player, Round }
 
+// How many bricks would win, out of those that fit.
+pub data Hint { winning: Size, ways: Size }
+
 // `origin` is the page that it began from. `held` may not fit where it is.
 pub type Practice {
   pub readonly origin: Replay,
   pub readonly round: Round,
   pub readonly held: Brick,
   pub readonly shows_values: Bool = false,
+  pub readonly hint: Hint? = none,
   rng: random.Rng,
 }
 
@@ -66,6 +70,17 @@ pub fn Practice.take_back(edit self) {
   @held = @round.course.bricks[latest]
   @round.course.rewind(latest)
 }
+
+// Holds the next winning brick in Tab's order, if there is one.
+pub fn Practice.give_hint(edit self) {
+  require @is_persons_turn()
+
+  winning = @values().winning_moves(@round.course)
+  if hand.next_among(winning, @held) is some(brick) { @held = brick }
+  @hint = Hint { winning: winning.size, ways: @round.course.moves().size }
+}
+
+pub fn Practice.clear_hint(edit self) { @hint = none }
 
 pub fn Practice.toggle_values(edit self) { @shows_values = not @shows_values }
 

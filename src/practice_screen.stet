@@ -3,7 +3,7 @@ import extra/term_ui as ui
 import ./app { App }
 import ./masonry { Strip }
 import ./opponent { Strength }
-import ./practice { Practice }
+import ./practice { Hint, Practice }
 import ./wall { Player }
 import ./widgets { style_of }
 
@@ -33,11 +33,18 @@ pub fn show(edit app: App) {
 }
 
 fn handle_events(edit current: Practice) {
+  // Any key clears the hint, and then goes on to do what it usually does.
+  ui.intercept_keys(event => {
+    if event is :key(_, _) { current.clear_hint() }
+    false
+  })
+
   if ui.is_pressed(:char('u')) { current.take_back() }
   if ui.is_pressed(:char('v')) { current.toggle_values() }
   if current.is_persons_turn() {
     if widgets.pressed_move(current.held) is some(move) { current.move(move) }
     if widgets.is_confirmed() { current.lay() }
+    if ui.is_pressed(:char('w')) { current.give_hint() }
   } else if current.is_masters_turn() {
     if ui.after("reply", widgets.thinking_time) { current.let_master_lay() }
   } else {
@@ -116,11 +123,22 @@ fn show_turn(current: Practice) {
       "This brick would cut its gap to {cut.left} ⊕ {cut.right}, and leave a balance of {balance}."
     )
   }
+
+  if current.hint is some(hint) { ui.label(hint_text(hint), style: widgets.bold) }
+}
+
+fn hint_text(hint: Hint) -> Text {
+  if hint.winning == 0 { return "No brick wins here." }
+  if hint.ways == 1 {
+    "No other brick fits."
+  } else {
+    "{hint.winning} of {hint.ways} bricks would win."
+  }
 }
 
 fn show_keys(current: Practice) {
   if current.is_persons_turn() {
-    widgets.key_bar(widgets.laying_keys)
+    widgets.key_bar(widgets.laying_keys + [("w", "winning brick")])
   } else if not current.is_masters_turn() {
     widgets.key_bar([("Enter", "start again")])
   }

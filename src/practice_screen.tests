@@ -79,7 +79,8 @@ test "a practice refuses a brick that doesn't fit, and says why" {
 test "once no brick fits, Enter or Space starts the same practice afresh" {
   var screen = practice_from(4)
   start = screen.press("")
-  expect screen.look().words(20) == "←→ slide ↑↓ length Tab next fit Enter lay"
+  expect screen.look().words(20) == "←→ slide ↑↓ length Tab next fit Enter lay w winning brick"
+  expect screen.look().words(21) == "u take back v values ? what the numbers mean Esc back q quit"
   _ = screen.lay(2, 4)
   expect screen.wait(1s).contains("Master laid the last brick.")
   expect screen.look().words(20) == "Enter start again"
@@ -241,4 +242,74 @@ test "v works during the Master's wait and after the last brick, and a fresh sta
   expect screen.wait(1s).contains("balance 0  Master won")
   expect not screen.press("v").contains("balance") and screen.press("v").contains("balance")
   expect screen.press("\r") == start
+}
+
+test "w goes round the winning bricks, and following it wins the course" {
+  var screen = practice_from(1)
+  expect screen.practice().held == brick(13, 17)
+  for offered in [brick(7, 11), brick(8, 11), brick(11, 15), brick(7, 11)] {
+    expect screen.press("w").contains("3 of 16 bricks would win.")
+    expect screen.practice().held == offered and screen.practice_bricks().is_empty()
+  }
+
+  while screen.practice().is_persons_turn() {
+    expect not screen.press("w\r").contains("slip") and not screen.wait(1s).contains("slip")
+  }
+
+  expect screen.press("").contains("You laid the last brick.")
+}
+
+test "w says so if no brick wins, or no other fits" {
+  var screen = practice_from(3)
+  expect screen.press("w").contains("No brick wins here.")
+    and screen.practice().held == brick(9, 13)
+
+  screen = practice_from(5)
+  expect screen.press(right + "w").contains("No other brick fits.")
+  expect screen.practice().held == brick(2, 4)
+}
+
+test "w's message lasts until my next key, whatever that is" {
+  var screen = practice_from(1)
+  hinted = screen.press("w")
+  expect screen.wait(1h) == hinted
+  (key, back) = each(
+    (left, ""),
+    ("\r", ""),
+    ("u", ""),
+    ("v", ""),
+    ("n", ""),
+    ("x", ""),
+    ("?", escape),
+    ("q", "n"),
+  )
+  _ = screen.press(key)
+  shown = screen.press(back)
+  expect shown.contains("Practice") and not shown.contains("would win")
+}
+
+test "w does nothing during the Master's wait, or after the last brick" {
+  var screen = practice_from(4)
+  expect screen.lay(2, 4) == screen.press("w")
+  expect screen.wait(1s) == screen.press("w")
+}
+
+test "the help fits on every page of a Castle's fifth course, where q doesn't ask" {
+  var screen = Driver.start(Menu { rival: :friend, size: :castle }, 0)
+  expect screen.press("\r".repeat(100)).contains("won the wall, by 3 courses to 2")
+  pages = screen.bricks_laid()
+  _ = screen.press("r" + left.repeat(pages))
+  for page in 1..=pages {
+    expect not screen.press("").contains("…")
+    shown = screen.press("pvw")
+    for part in ["course 5, from brick {page} ", "can win", "leave a balance", "q quit"] {
+      expect shown.contains(part)
+    }
+
+    expect not shown.contains("…")
+    expect ["would win.", "wins here.", "No other brick fits."].any(hint => shown.contains(hint))
+    _ = screen.press(if page < pages { "r" + right } else { "q" })
+  }
+
+  expect screen.session.has_quit()
 }
