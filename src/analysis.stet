@@ -6,8 +6,8 @@
 part proofs/analysis
 
 import ./course {
-  Bed, Brick, Course, Gap, can_lay, every_brick_uses_up_cells, free_cells, lies_in, max_width,
-  suits_bed,
+  Bed, Brick, Course, Gap, are_in_order, can_lay, every_brick_uses_up_cells, free_cells, lies_in,
+  max_width, suits_bed,
 }
 
 // What it means for the player to move to be able to force a win: some brick leaves the other
@@ -113,10 +113,16 @@ pub fn Analysis.winning_moves(self, row: Course) -> List<Brick> {
   }
 
   claim result.is_empty() == not can_win(row.bed, row.bricks)
+  claim are_in_order(result)
 
   moves = row.moves()
   var winning = List<Brick>()
   for at, brick in moves {
+    invariant are_in_order(winning)
+    invariant every found in winning {
+      every later in moves[at..] { course.precedes(found, later) }
+    }
+
     invariant every tried in moves[..at] {
       winning.has(tried) or can_win(row.bed, row.bricks + [tried])
     }

@@ -2,7 +2,7 @@
 import ./game { Game }
 import ./menu { Menu }
 import ./play { Play }
-import ./practice { Practice }
+import ./practice { Practice, is_fresh }
 import ./replay { Replay, is_of_wall }
 
 pub type Screen = menu | play | review | lesson
@@ -121,11 +121,22 @@ pub fn App.open_review(edit self) {
 
 // Takes up the course at the page that the review is on.
 pub fn App.start_practice(edit self) {
+  claim never panics
+  claim terminates
+  claim identical(self, App { ..old self, practice: @practice, next_seed: @next_seed })
+  claim if @replay is some(place) {
+    @practice is some(begun) and begun.origin == place and is_fresh(begun)
+  }
+
   @practice = Practice.new(@replay else return, @next_seed)
   @next_seed = @next_seed +% 1
 }
 
-pub fn App.end_practice(edit self) { @practice = none }
+pub fn App.end_practice(edit self) {
+  claim identical(self, App { ..old self, practice: none })
+
+  @practice = none
+}
 
 pub fn App.open_lesson(edit self) { @screen = :lesson }
 

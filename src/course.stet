@@ -108,9 +108,21 @@ pub fn Course.rewind(edit self, count: Size) {
   @bricks.truncate(count)
 }
 
+// Tab's order, which is from left to right, and shortest first.
+pub spec fn precedes(a: Brick, b: Brick) -> Bool {
+  a.start < b.start or (a.start == b.start and a.end < b.end)
+}
+
+pub spec fn are_in_order(bricks: [Brick]) -> Bool {
+  every j in 0..bricks.size {
+    every i in 0..j { precedes(bricks[i], bricks[j]) }
+  }
+}
+
 // Returns every brick that lies between two places, from left to right, and shortest first.
 pub fn bricks_between(start: Place, end: Place) -> List<Brick> {
   claim result.size <= 3 * max_width and result.all_distinct(brick => brick)
+  claim are_in_order(result)
   claim every brick in result { start <= brick.start and brick.end <= end }
   claim every brick: Brick {
     if start <= brick.start and brick.end <= end { result.has(brick) }
@@ -119,7 +131,7 @@ pub fn bricks_between(start: Place, end: Place) -> List<Brick> {
   var bricks = List<Brick>()
   for left in start..end {
     invariant bricks.size <= 3 * (left - start) and bricks.all_distinct(brick => brick)
-    invariant every brick in bricks { brick.start < left }
+    invariant are_in_order(bricks) and every brick in bricks { brick.start < left }
     invariant every brick: Brick {
       if start <= brick.start < left and brick.end <= end { bricks.has(brick) }
     }
@@ -134,7 +146,7 @@ pub fn bricks_between(start: Place, end: Place) -> List<Brick> {
 
 // Returns every brick that could be laid next.
 pub fn Course.moves(self) -> List<Brick> {
-  claim result.all_distinct(brick => brick)
+  claim result.all_distinct(brick => brick) and are_in_order(result)
   claim every brick in result { can_lay(@bed, @bricks, brick) }
   claim every brick: Brick {
     if can_lay(@bed, @bricks, brick) { result.has(brick) }

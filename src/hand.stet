@@ -1,5 +1,5 @@
 // How a person moves the brick that they hold over a course. It may not fit where it is.
-import ./course { Brick, Course, Length, can_lay, is_full }
+import ./course { Brick, Course, Length, are_in_order, can_lay, is_full, precedes }
 import ./step { Step }
 
 // `next_fit` and `previous_fit` wrap around at the wall's ends.
@@ -40,7 +40,22 @@ fn within_wall(row: Course, start: Int, length: Length) -> Brick {
   Brick { start: left, end: left + length }
 }
 
+// Going on from `from` in Tab's order, and wrapping around, `other` is met before `to`.
+pub spec fn is_skipped(other: Brick, from: Brick, to: Brick) -> Bool {
+  if precedes(from, to) {
+    precedes(from, other) and precedes(other, to)
+  } else {
+    precedes(from, other) or precedes(other, to)
+  }
+}
+
 pub fn next_among(bricks: [Brick], held: Brick) -> Brick? {
+  proved require are_in_order(bricks)
+  claim match result {
+    some(next) => bricks.has(next) and every other in bricks { not is_skipped(other, held, next) }
+    none => bricks.is_empty()
+  }
+
   bricks.first_where(brick => (brick.start, brick.end) > (held.start, held.end)) else bricks.first()
 }
 

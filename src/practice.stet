@@ -1,12 +1,13 @@
 // A course from the review, taken up at one of its bricks and played out against the Master. It
 // has its own copy of the course, and its own random numbers, so the match never sees it.
 import random
-import ./analysis { Analysis, Cut }
+import ./analysis { Analysis, Cut, can_win, is_winning_move }
 import ./course { Brick, can_lay, is_full }
-import ./hand { Move, is_ready }
+import ./hand { Move, is_ready, is_skipped }
 import ./opponent { choose_brick }
 import ./replay { Replay }
-import ./wall { Player, Round }
+import ./review { is_slip }
+import ./wall { Player, Round, has_won }
 
 // How many bricks would win, out of those that fit.
 pub data Hint { winning: Size, ways: Size }
@@ -20,8 +21,80 @@ pub type Practice {
   pub readonly hint: Hint? = none,
   rng: random.Rng,
 }
+  // It keeps the real course's joints, colors and earlier bricks, however much is taken back.
+  claim @round.course.bed == @origin.review.round.course.bed
+  claim @round.starter == @origin.review.round.starter
+  claim @origin.at <= @round.course.bricks.size
+    and @round.course.bricks[..@origin.at] == @origin.review.round.course.bricks[..@origin.at]
+  // The Master never slips.
+  claim every at in @origin.at..@round.course.bricks.size {
+    if is_slip(@round.course, at) { @round.layer_of(at) == @round.layer_of(@origin.at) }
+  }
+
+// The course is as it was before its page's brick, which is held, and no help is showing.
+pub spec fn is_fresh(practice: Practice) -> Bool {
+  practice.round.course.bricks.size == practice.origin.at
+    and practice.held == practice.origin.review.round.course.bricks[practice.origin.at]
+    and not practice.shows_values
+    and practice.hint is none
+}
+
+// Whether this player could force a win once this many bricks had been laid, whoever's turn it was.
+spec fn was_ahead(round: Round, player: Player, laid: Int) -> Bool {
+  require 0 <= laid <= round.course.bricks.size
+
+  can_win(round.course.bed, round.course.bricks[..laid]) == (round.layer_of(laid) == player)
+}
+
+// A player who's ahead stays ahead until they slip.
+proof fn lead_lasts(round: Round, player: Player, from: Int, end: Int) {
+  require 0 <= from <= end <= round.course.bricks.size, was_ahead(round, player, from)
+  require every at in from..end {
+    not (is_slip(round.course, at) and round.layer_of(at) == player)
+  }
+
+  decreases end - from
+  claim was_ahead(round, player, end)
+
+  spec row = round.course
+  if end > from {
+    lead_lasts(round, player, from, end - 1)
+    prove row.bricks[..end] == row.bricks[..end - 1] + [row.bricks[end - 1]]
+    prove can_lay(row.bed, row.bricks[..end - 1], row.bricks[end - 1])
+  }
+}
+
+// If the Master could have forced a win at any point in a practice, it lays the last brick.
+pub proof fn master_wins_whenever_it_can(practice: Practice, laid: Int) {
+  require practice.origin.at <= laid <= practice.round.course.bricks.size
+  require was_ahead(practice.round, practice.person().other(), laid), is_full(practice.round.course)
+  claim has_won(practice.round, practice.person().other())
+
+  lead_lasts(practice.round, practice.person().other(), laid, practice.round.course.bricks.size)
+}
+
+// A person who lays a winning brick on each turn lays the last brick.
+pub proof fn winning_bricks_win(practice: Practice) {
+  require practice.origin.at < practice.round.course.bricks.size, is_full(practice.round.course)
+  require every at in practice.origin.at..practice.round.course.bricks.size {
+    if practice.round.layer_of(at) == practice.person() {
+      is_winning_move(practice.round.course.rewound(at), practice.round.course.bricks[at])
+    }
+  }
+
+  claim has_won(practice.round, practice.person())
+
+  lead_lasts(
+    practice.round,
+    practice.person(),
+    practice.origin.at,
+    practice.round.course.bricks.size,
+  )
+}
 
 pub fn Practice.new(origin: Replay, seed: u64) -> Practice {
+  claim result.origin == origin and is_fresh(result)
+
   real = origin.review.round
   Practice {
     origin,
@@ -31,7 +104,13 @@ pub fn Practice.new(origin: Replay, seed: u64) -> Practice {
   }
 }
 
-pub fn Practice.restart(edit self) { self = Practice.new(@origin, @rng.next()) }
+pub fn Practice.restart(edit self) {
+  claim never panics
+  claim terminates
+  claim @origin == old @origin and is_fresh(self)
+
+  self = Practice.new(@origin, @rng.next())
+}
 
 // Returns the side that the person plays.
 pub fn Practice.person(self) -> Player { @round.layer_of(@origin.at) }
@@ -48,6 +127,15 @@ pub fn Practice.move(edit self, move: Move) { @held = hand.moved(@round.course, 
 
 pub fn Practice.lay(edit self) {
   require @is_persons_turn()
+  spec row = (old self).round.course
+  claim never panics
+  claim terminates
+  claim @origin == old @origin
+  claim if can_lay(row.bed, row.bricks, old @held) {
+    @round.course.bricks == row.bricks + [old @held] and is_ready(@round.course, @held)
+  } else {
+    @round == old @round and @held == old @held
+  }
 
   // The screen is already saying why a refused brick doesn't fit.
   @round.course.lay(@held) catch _ { return }
@@ -56,6 +144,11 @@ pub fn Practice.lay(edit self) {
 
 pub fn Practice.let_master_lay(edit self) {
   require @is_masters_turn()
+  claim never panics
+  claim terminates
+  claim @origin == old @origin and is_ready(@round.course, @held)
+  claim @round.course.bricks.size == (old @round).course.bricks.size + 1
+  claim @round.course.bricks[..@round.course.bricks.size - 1] == (old @round).course.bricks
 
   brick = choose_brick(:master, @round.course, edit @rng)
   @round.course.lay(brick) catch _ { panic("the Master chose a brick that doesn't fit") }
@@ -64,6 +157,17 @@ pub fn Practice.let_master_lay(edit self) {
 
 // Takes back the person's latest brick and any reply to it, and holds that brick again.
 pub fn Practice.take_back(edit self) {
+  spec before = (old self).round.course.bricks
+  claim never panics
+  claim terminates
+  claim @origin == old @origin and @is_persons_turn()
+  claim if before.size == @origin.at {
+    identical(self, old self)
+  } else {
+    before.size - 2 <= @round.course.bricks.size < before.size
+      and @round.course.bricks + [@held] == before[..@round.course.bricks.size + 1]
+  }
+
   laid = @round.course.bricks.size
   if laid == @origin.at { return }
   latest = if @round.turn() == @person() { laid - 2 } else { laid - 1 }
@@ -74,6 +178,15 @@ pub fn Practice.take_back(edit self) {
 // Holds the next winning brick in Tab's order, if there is one.
 pub fn Practice.give_hint(edit self) {
   require @is_persons_turn()
+  spec row = (old self).round.course
+  claim never panics
+  claim terminates
+  claim @origin == old @origin and @round == old @round
+  claim @hint is some(told) and (told.winning > 0) == can_win(row.bed, row.bricks)
+  claim if can_win(row.bed, row.bricks) { is_winning_move(row, @held) } else { @held == old @held }
+  claim every other: Brick {
+    if is_winning_move(row, other) { not is_skipped(other, old @held, @held) }
+  }
 
   winning = @values().winning_moves(@round.course)
   if hand.next_among(winning, @held) is some(brick) { @held = brick }
@@ -88,11 +201,17 @@ pub fn Practice.values(self) -> read Analysis { @origin.review.analysis }
 
 // Returns who can force a win from here, or who has won.
 pub fn Practice.leader(self) -> Player {
+  claim was_ahead(@round, result, @round.course.bricks.size)
+  claim if is_full(@round.course) { has_won(@round, result) }
+
   if @values().is_winnable(@round.course) { @round.turn() } else { @round.turn().other() }
 }
 
 // Returns how the held brick would cut its gap and the balance that it would leave, if it fits.
 pub fn Practice.preview(self) -> (Cut, u8)? {
+  claim (result is not none) == can_lay(@round.course.bed, @round.course.bricks, @held)
+  claim if result is some((_, balance)) { (balance == 0) == is_winning_move(@round.course, @held) }
+
   row = @round.course
   if row.refusal(@held) is not none { return none }
   (@values().explain(row, @held), @values().balance((copy row).after(@held)))
@@ -105,13 +224,33 @@ fn Practice.was_winnable(self, laid: Size) -> Bool {
   @values().is_winnable(@round.course.rewound(laid))
 }
 
-pub fn Practice.began_lost(self) -> Bool { not @was_winnable(@origin.at) }
+pub fn Practice.began_lost(self) -> Bool {
+  claim result == not can_win(@round.course.bed, @round.course.bricks[..@origin.at])
+
+  not @was_winnable(@origin.at)
+}
 
 // Returns the position of the person's slip. The Master never hands a win back, so there's only
 // one.
 pub fn Practice.slip(self) -> Size? {
+  claim if result is some(at) {
+    at >= @origin.at and is_slip(@round.course, at) and @round.layer_of(at) == @person()
+  }
+
+  claim every at in @origin.at..@round.course.bricks.size {
+    if is_slip(@round.course, at) { result is some(found) and found == at }
+  }
+
   for at in @origin.at..@round.course.bricks.size {
-    if @was_winnable(at) and @was_winnable(at + 1) { return at }
+    if @was_winnable(at) and @was_winnable(at + 1) {
+      prove every later in at + 1..@round.course.bricks.size {
+        not is_slip(@round.course, later)
+      } by {
+        lead_lasts(@round, @person().other(), at + 1, later)
+      }
+
+      return at
+    }
   }
 
   none

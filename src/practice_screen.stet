@@ -8,6 +8,9 @@ import ./wall { Player }
 import ./widgets { style_of }
 
 pub fn show(edit app: App) {
+  // Nothing that's done here changes the match or its review.
+  claim identical(app.play, old app.play) and identical(app.replay, old app.replay)
+
   if ui.is_pressed(:escape) or ui.is_pressed(:char('r')) { app.end_practice() }
   if ui.is_pressed(:char('?')) { app.open_lesson() }
   edit current = app.practice else return
@@ -43,8 +46,8 @@ fn handle_events(edit current: Practice) {
   if ui.is_pressed(:char('v')) { current.toggle_values() }
   if current.is_persons_turn() {
     if widgets.pressed_move(current.held) is some(move) { current.move(move) }
-    if widgets.is_confirmed() { current.lay() }
     if ui.is_pressed(:char('w')) { current.give_hint() }
+    if widgets.is_confirmed() { current.lay() }
   } else if current.is_masters_turn() {
     if ui.after("reply", widgets.thinking_time) { current.let_master_lay() }
   } else {
