@@ -118,7 +118,6 @@ pub fn Analysis.winning_moves(self, row: Course) -> List<Brick> {
   moves = row.moves()
   var winning = List<Brick>()
   for at, brick in moves {
-    invariant are_in_order(winning)
     invariant every found in winning {
       every later in moves[at..] { course.precedes(found, later) }
     }

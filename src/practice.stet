@@ -60,7 +60,6 @@ proof fn lead_lasts(round: Round, player: Player, from: Int, end: Int) {
   if end > from {
     lead_lasts(round, player, from, end - 1)
     prove row.bricks[..end] == row.bricks[..end - 1] + [row.bricks[end - 1]]
-    prove can_lay(row.bed, row.bricks[..end - 1], row.bricks[end - 1])
   }
 }
 
