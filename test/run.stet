@@ -1,5 +1,5 @@
-// Plays a course against the built program, PROGRAM, on a terminal of its own, and opens the
-// review.
+// Plays a course against the built program, PROGRAM, on a terminal of its own, opens the
+// review, and practices from there.
 import exec
 import net
 import settings
@@ -58,6 +58,16 @@ fn main() {
     terminal,
     edit screen,
     shown => shown.contains("Before brick") and shown.contains("34  36"),
+  )
+
+  // Practice from the first brick, until the Master has replied, and take both bricks back.
+  terminal.add(("h".repeat(18) + "pvw\r").bytes)
+  _ = wait_for(terminal, edit screen, shown => shown.contains("Brick 3: Your turn"))
+  terminal.add("u".bytes)
+  _ = wait_for(
+    terminal,
+    edit screen,
+    shown => shown.contains("Brick 1: Your turn") and shown.contains("can win"),
   )
   terminal.add("q".bytes)
   _ = wait_for(terminal, edit screen, shown => shown.contains("Quit and lose this match?"))
