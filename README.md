@@ -6,6 +6,8 @@ Take turns to lay a brick of length 2, 3 or 4 anywhere in the course under the s
 
 After a course, the review shows the value of each gap, marks each brick that let a win slip, and shows one that would have kept it. Each slip's page also says where the win was handed back, or that this slip decided the course.
 
+From any page of the review, you can practice: take the side whose turn it was, and play the course out against the Master. There you can take bricks back, see the values and ask for a winning brick. The match waits, and nothing in it changes.
+
 ## Running it
     stet build
     tmp/main
@@ -20,8 +22,21 @@ It needs a UTF-8 terminal of at least 78 columns and 22 rows, and saves nothing.
 | Enter or Space | lay the brick, or raise the string | back to the wall |
 | r | review the finished courses | back to the wall, as Esc does |
 | n | menu, for a new match | |
+| p | | practice from this page |
 | ? | | what the numbers mean |
 | q | quit | quit |
+
+In a practice, you move and lay bricks as on the wall, and each brick has its number above it.
+
+| Key | In a practice |
+|-|-|
+| u | take back your latest brick, and any reply |
+| v | show or hide the values |
+| w | hold the next winning brick |
+| Enter or Space | lay the brick, or start again once none fits |
+| Esc or r | back to the review |
+| ? | what the numbers mean |
+| q | quit |
 
 From a match's first brick until the wall is won, it asks before you quit or start another match. Press y to go ahead, or any other key to go back. Ctrl-C never asks, and nor does q while the window is too small.
 
@@ -46,12 +61,22 @@ The review:
 - It only ever holds a finished course. When it opens or changes course, it takes the one with that number from the wall that it's given.
 - In working out a slip's explanation, the gap is the one that the better brick lies in, "the rest" is the balance of all the other gaps, and the two pieces match it.
 
+A practice:
+- It starts, and starts again, with that page's joints and earlier bricks, with the brick that was really laid in your hand, and with the values hidden. Those joints and bricks stay, however much you take back.
+- Starting one, and whatever its screen does with a key or a timer, leave the match and the open review as they were.
+- The held brick is laid exactly when it fits, and the Master lays exactly one on its turn. Bricks never overlap, stick out or end above a joint.
+- If the Master could have forced a win at any point in the course as it now stands, from where the practice began, it lays the last brick.
+- Taking back removes your latest brick and any reply, and it's then your turn, holding that brick. Where the practice began, it changes nothing.
+- Asking for a winning brick lays nothing. It holds one if there is one, and skips none in Tab's order. Otherwise the held brick stays. If you lay a winning brick on each turn, you lay the last brick.
+- It finds your slip exactly when you've laid one in the practice and not taken it back, and finds the starting position lost exactly when it is. The player that it finds can win really can.
+- The balance that it works out for a held brick is 0 exactly when that brick wins. Its exact number, and how many bricks would win, are only tested.
+
 Leaving a match:
 - A request to quit or to start another match opens a question exactly when the match has a brick in it and nobody has won three courses. It then changes nothing else. Otherwise it goes ahead at once.
 - A yes goes ahead with what was asked. A no closes the question, and changes nothing else. Which keys mean those is only tested.
 
 Crashes and hangs:
-- Starting a match, asking and answering a question, laying a brick, the computer's move, raising the string and opening a course's review always finish, and never panic.
+- Starting a match, asking and answering a question, laying a brick, the computer's move, raising the string, opening a course's review, and starting a practice, taking back or asking for a winning brick in it always finish, and never panic.
 - No index or sum in the program's own code can fail, including the code that draws.
 
 ## Where the proofs stop
@@ -62,9 +87,10 @@ Two things are checked at run time, with a panic: that a match has started befor
 ## What's only tested
 - **The wall on the screen.** Whole matches are played by the keys on all three walls. After each brick, the bricks, their colors, the joints, the rubble, the score and the messages are compared with the test's own record.
 - **The review on the screen.** Every page of whole matches, between friends and against each strength, is compared with a plain version of the game, in src/plain_game.tests. That covers the marks, the diagrams and their joints, the gaps' values, the counts, the explanations, what came of each slip and which brick it opens at.
+- **A practice on the screen.** Random keys on all three walls are compared with a plain version, in src/practice.tests. That covers the bricks and their colors, the held brick, the values, the counts and the messages, and the match must then go on as it would have without the practice. Other tests cover the waits, the lesson, and that the help does nothing in a match.
 - **The computer's other choices:** that it guesses for as long as it should, that it picks at random, what it lays in a lost course, and that each strength usually beats the one below it. The analysis and the Master are also compared with a search that tries every way to finish a course.
 - **The keys, the menu and the computer's wait,** that each match has a new footing, and that the held brick and the review's better brick are the nearest ones.
 - **The questions:** that q asks on every screen, that only y goes ahead, that the computer waits, and what Ctrl-C, a signal and a small window do. Random keys check that nothing else loses a match.
-- **That the interface never crashes, hangs or cuts its text short,** with random keys and window sizes. A script plays one course on the built program.
+- **That the interface never crashes, hangs or cuts its text short,** with random keys and window sizes. A script plays one course on the built program, and practices it.
 
 The banner, the menu's wording and the lesson's worked sums are tested too. The rest of the lesson's prose isn't.
