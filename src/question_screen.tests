@@ -38,6 +38,8 @@ fn after_first_course() -> Driver {
 fn expect_unchanged(now: App, before: App) {
   expect now.screen == before.screen and now.menu == before.menu and now.replay == before.replay
   expect now.play?.game.wall == before.play?.game.wall and now.play?.held == before.play?.held
+  expect now.practice?.round == before.practice?.round
+    and now.practice?.held == before.practice?.held
 }
 
 test "the Master waits at the question, and only y quits" {
@@ -83,7 +85,7 @@ fn expect_other_keys_decline(edit screen: Driver, opener: Str, question: Str) {
 
 test "q asks on every screen, and any key but y just goes back to it" {
   var screen = after_first_course()
-  _ = screen.press(each("", "\r\t\t", "njl", "r" + left, "r?"))
+  _ = screen.press(each("", "\r\t\t", "njl", "r" + left, "r?", "rpv", "rp?"))
   expect_other_keys_decline(edit screen, "q", quit_question)
 }
 
@@ -194,7 +196,7 @@ test "whatever is typed, only y at a question loses a match that's under way" (
   starter: Player,
 ) {
   set_time_limit(120s)
-  keys = ["q", "y", "n", "r", "?", " ", "\t", escape]
+  keys = ["q", "y", "n", "p", "r", "?", " ", "\t", escape]
   var screen = Driver.start(Menu { rival, starter }, seed), rng = random.new(seed)
   var shown = screen.press("")
   for _ in 0..80 {
