@@ -12,6 +12,8 @@
 9. Nothing that I do in a practice changes the match or its reviews.
 10. A practice's help is true. w offers every winning brick and no other, and if I lay one of them on each turn, I lay the last brick.
 11. The rules for laying bricks hold in a practice, and the Master wins whenever it can, however often I take back.
+12. What the Master remembers in a practice never reaches the match, or a later practice.
+13. Where I'm winning in a practice, repeating a position shows me every reply that fits before any comes twice.
 
 ## Other rules that a player would notice
 - A wall is 18, 24 or 36 long.
@@ -34,7 +36,10 @@
 - While the window is too small, q quits at once. A question that was open can't be answered, and comes back when the window is large enough.
 - A match waits while the menu, the review, a practice or a question is open, or the window is too small. A practice waits for the lesson, a question or a small window. The computer's 0.7 seconds then start again.
 - A practice has the joints of the course under review, and the bricks before that page's brick. I take the side whose turn it was, holding the brick that was really laid. The Master plays the other, whoever the match's opponent is. Bricks keep their colors and numbers, so I may be blue.
-- When no brick fits in a practice, it says who laid the last one, and the string doesn't rise. Enter or Space starts it afresh, though the Master may choose other bricks.
+- When no brick fits in a practice, it says who laid the last one, and the string doesn't rise. Enter or Space starts it afresh.
+- In a practice, the Master remembers the replies that it has laid in each position, and lays one that it hasn't tried there. With none left, it forgets that position's replies and goes round again. A position is the bricks in the course, whatever their order or color, so 0–4 isn't the same as 0–2 and 2–4.
+- Where the Master can win a practice, it goes round its winning replies alone, at random, so a new round may begin with the reply that ended the last. Elsewhere it goes round all that fit, from the one that leaves me the lowest share of winning bricks, with ties in Tab's order.
+- A reply counts as tried once it's laid, so u during the Master's wait tries nothing, and nor do the real course's bricks count. The Master remembers through u, the lesson and starting afresh, and forgets when I leave the practice.
 - Esc or r forgets a practice without asking, and goes back to the same page of the review. The lesson goes back to the practice, and n opens no menu there.
 - u takes back my latest brick and any reply, and I then hold that brick. It works at any time, back to where the practice began.
 - v shows or hides each gap's value, the balance and who can win, at any time. While I hold a brick that fits, they include its two pieces, left first, and the balance that it leaves. They're hidden whenever a practice starts, even afresh.
