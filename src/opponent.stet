@@ -26,18 +26,21 @@ fn winning_share(analysis: Analysis, row: Course) -> F64 {
   if ways == 0 { 0.0 } else { F64(analysis.winning_moves(row).size) / F64(ways) }
 }
 
-// If the course can't be won, the best hope is to leave the most room for a mistake.
-fn best_moves(row: Course) -> List<Brick> {
+// Returns the best bricks that aren't in `tried`, and never one that gives up a win. If the course
+// can't be won, the best hope is to leave the most room for a mistake.
+fn best_moves(row: Course, tried: [Brick] = []) -> List<Brick> {
   claim every brick in result { can_lay(row.bed, row.bricks, brick) }
   claim if can_win(row.bed, row.bricks) {
-    every brick: Brick { result.has(brick) == is_winning_move(row, brick) }
+    every brick: Brick {
+      result.has(brick) == (is_winning_move(row, brick) and not tried.has(brick))
+    }
   }
 
   analysis = Analysis.new(row.bed)
   winning = analysis.winning_moves(row)
-  if not winning.is_empty() { return winning }
-  hardest =
-    row.moves().min_by(brick => winning_share(analysis, (copy row).after(brick))) else return []
+  if not winning.is_empty() { return winning.filter(brick => not tried.has(brick)) }
+  untried = row.moves().filter(brick => not tried.has(brick))
+  hardest = untried.min_by(brick => winning_share(analysis, (copy row).after(brick))) else return []
   [hardest]
 }
 
@@ -68,4 +71,20 @@ pub fn choose_brick(strength: Strength, row: Course, edit rng: random.Rng) -> Br
 
   choices = candidates(strength, row)
   choices[rng.below(choices.size)]
+}
+
+// Chooses as the master does, but passes over the replies that it has `tried` in this position, and
+// adds its choice to them. Once it has nothing more to try, it forgets them and goes round again.
+pub fn choose_untried(row: Course, edit tried: List<Brick>, edit rng: random.Rng) -> Brick {
+  require not row.is_finished()
+
+  var choices = best_moves(row, tried)
+  if choices.is_empty() {
+    tried.clear()
+    choices = best_moves(row)
+  }
+
+  chosen = choices[rng.below(choices.size)]
+  tried.push(chosen)
+  chosen
 }

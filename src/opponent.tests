@@ -94,6 +94,52 @@ fn expect_hardest_brick(row: Course, edit plain: PlainGame) {
   }
 }
 
+// Asks for this many replies in one position.
+fn next_replies(
+  row: Course,
+  count: Int,
+  edit tried: List<Brick>,
+  edit rng: random.Rng,
+) -> List<Brick> {
+  var replies = List<Brick>()
+  for _ in 0..count { replies.push(choose_untried(row, edit tried, edit rng)) }
+
+  replies
+}
+
+fn expect_rounds_of_replies(row: Course, edit plain: PlainGame, edit rng: random.Rng) {
+  var tried = List<Brick>()
+  winning = plain.winning_moves(row.bricks)
+  for _ in 0..2 {
+    if winning.is_empty() {
+      ranked = plain.hardest_first(row.bricks)
+      expect next_replies(row, ranked.size, edit tried, edit rng) == ranked
+    } else {
+      replies = next_replies(row, winning.size, edit tried, edit rng)
+      expect replies.sorted_by(laid => (laid.start, laid.end)) == winning
+    }
+  }
+}
+
+test "untried replies go round the winning bricks, or else round all of them from the hardest" {
+  var rng = random.new(each(0..20))
+  var row = random_footing(18, edit rng).above(), plain = PlainGame.new(row.bed)
+  while rng.choice(row.moves()) is some(next) {
+    expect_rounds_of_replies(row, edit plain, edit rng)
+    row = row.after(next)
+  }
+}
+
+test "with nothing tried, the reply is the one that the master would lay in a match" {
+  var rng = random.new(each(0..20))
+  var row = random_footing(18, edit rng).above()
+  while rng.choice(row.moves()) is some(next) {
+    var tried = List<Brick>(), same_rng = copy rng
+    expect choose_untried(row, edit tried, edit rng) == choose_brick(:master, row, edit same_rng)
+    row = row.after(next)
+  }
+}
+
 // Returns how many of 100 courses the first strength wins. They take turns to start.
 fn wins_in_100(first: Strength, second: Strength) -> Int {
   var rng = random.new(7), wins = 0

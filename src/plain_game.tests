@@ -64,6 +64,20 @@ pub fn PlainGame.winning_moves(edit self, bricks: [Brick]) -> List<Brick> {
   found
 }
 
+// Returns the moves in a lost position, from the one that leaves the lowest share of winning
+// bricks. Those that tie go from left to right.
+pub fn PlainGame.hardest_first(edit self, bricks: [Brick]) -> List<Brick> {
+  var ranked = List<(Brick, Int, Int)>()
+  for next in @moves(bricks) {
+    wins = @winning_moves(bricks + [next]).size
+    ways = @moves(bricks + [next]).size
+    ahead = ranked.count(((_, other_wins, other_ways)) => other_wins * ways <= wins * other_ways)
+    ranked.insert(ahead, (next, wins, ways))
+  }
+
+  ranked.map(((next, _, _)) => next)
+}
+
 // Returns each run of cells that no brick covers.
 pub fn PlainGame.gaps(self, bricks: [Brick]) -> List<Gap> {
   var found = List<Gap>(), start = 0
