@@ -119,6 +119,11 @@ pub spec fn are_in_order(bricks: [Brick]) -> Bool {
   }
 }
 
+// The bricks in a course from left to right, whoever laid them and in whatever order.
+pub type Position = List<Brick>
+
+pub fn Course.position(self) -> Position { @bricks.sorted_by(brick => brick.start) }
+
 // Returns every brick that lies between two places, from left to right, and shortest first.
 pub fn bricks_between(start: Place, end: Place) -> List<Brick> {
   claim result.size <= 3 * max_width and result.all_distinct(brick => brick)

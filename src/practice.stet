@@ -2,9 +2,9 @@
 // has its own copy of the course, and its own random numbers, so the match never sees it.
 import random
 import ./analysis { Analysis, Cut, can_win, is_winning_move }
-import ./course { Brick, can_lay, is_full }
+import ./course { Brick, Position, can_lay, is_full }
 import ./hand { Move, is_ready, is_skipped }
-import ./opponent { choose_brick }
+import ./opponent { choose_untried }
 import ./replay { Replay }
 import ./review { is_slip }
 import ./wall { Player, Round, has_won }
@@ -12,13 +12,15 @@ import ./wall { Player, Round, has_won }
 // How many bricks would win, out of those that fit.
 pub data Hint { winning: Size, ways: Size }
 
-// `origin` is the page that it began from. `held` may not fit where it is.
+// `origin` is the page that it began from. `held` may not fit where it is. `tried` has the replies
+// that the Master has laid in each position, since it last ran out of them there.
 pub type Practice {
   pub readonly origin: Replay,
   pub readonly round: Round,
   pub readonly held: Brick,
   pub readonly shows_values: Bool = false,
   pub readonly hint: Hint? = none,
+  tried: Map<Position, List<Brick>> = Map(),
   rng: random.Rng,
 }
   // It keeps the real course's joints, colors and earlier bricks, however much is taken back.
@@ -103,12 +105,13 @@ pub fn Practice.new(origin: Replay, seed: u64) -> Practice {
   }
 }
 
+// Starts afresh, except that the Master remembers what it has tried.
 pub fn Practice.restart(edit self) {
   claim never panics
   claim terminates
   claim @origin == old @origin and is_fresh(self)
 
-  self = Practice.new(@origin, @rng.next())
+  self = Practice { ..Practice.new(@origin, @rng.next()), tried: @tried }
 }
 
 // Returns the side that the person plays.
@@ -149,7 +152,8 @@ pub fn Practice.let_master_lay(edit self) {
   claim @round.course.bricks.size == (old @round).course.bricks.size + 1
   claim @round.course.bricks[..@round.course.bricks.size - 1] == (old @round).course.bricks
 
-  brick = choose_brick(:master, @round.course, edit @rng)
+  edit tried_here = @tried.get_or_insert(@round.course.position(), [])
+  brick = choose_untried(@round.course, edit tried_here, edit @rng)
   @round.course.lay(brick) catch _ { panic("the Master chose a brick that doesn't fit") }
   @held = hand.nearest_fit(@round.course, @held)
 }

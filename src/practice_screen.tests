@@ -313,3 +313,134 @@ test "the help fits on every page of a Castle's fifth course, where q doesn't as
 
   expect screen.session.has_quit()
 }
+
+// Lays a brick, and returns the Master's reply to it.
+fn Driver.reply_to(edit self, start: Place, end: Place) -> Brick {
+  laid = @practice_bricks().size
+  _ = @lay(start, end)
+  _ = @wait(1s)
+  expect @practice_bricks().size == laid + 2 and @practice_bricks()[laid] == brick(start, end)
+  @practice_bricks()[laid + 1]
+}
+
+// Lays a brick and takes it back this many times, and returns the replies.
+fn Driver.replies_to(edit self, start: Place, end: Place, times: Int) -> List<Brick> {
+  var replies = List<Brick>()
+  for _ in 0..times {
+    replies.push(@reply_to(start, end))
+    _ = @press("u")
+  }
+
+  replies
+}
+
+test "where I'm winning, the Master works down through every reply, and then goes round again" {
+  var screen = practice_from(1)
+  expect screen.replies_to(7, 11, 11).map(reply => "{reply.start}–{reply.end}").join(" ")
+    == "0–2 2–4 11–13 15–17 15–18 11–15 13–17 0–4 13–15 4–7 0–2"
+}
+
+test "the Master remembers when I start afresh, and forgets when I leave" {
+  var screen = practice_from(4)
+  afresh = each("\r", " ")
+  expect screen.reply_to(4, 7) == brick(2, 4)
+  expect screen.lay(7, 9).contains("You laid the last brick.")
+  _ = screen.press(afresh)
+  expect screen.reply_to(4, 7) == brick(7, 9)
+  expect screen.lay(2, 4).contains("You laid the last brick.")
+  _ = screen.press(afresh)
+  expect screen.reply_to(4, 7) == brick(2, 4)
+  _ = screen.press(each(escape, "r"))
+  _ = screen.press("p")
+  expect screen.reply_to(4, 7) == brick(2, 4)
+}
+
+test "each position has its own replies" {
+  var screen = practice_from(1)
+  expect screen.reply_to(7, 11) == brick(0, 2)
+  expect screen.replies_to(13, 15, 2) == [brick(2, 4), brick(4, 7)]
+  _ = screen.press("u")
+  expect screen.reply_to(7, 11) == brick(2, 4) and screen.reply_to(13, 15) == brick(0, 2)
+}
+
+test "a reply counts only once it's laid, and only in its own position" {
+  var screen = practice_from(1)
+  for _ in 0..3 {
+    _ = screen.lay(7, 11)
+    _ = screen.wait(699ms)
+    _ = screen.press("u")
+  }
+
+  expect screen.replies_to(7, 11, 1) == [brick(0, 2)]
+  expect screen.replies_to(8, 11, 1) == [brick(0, 2)]
+  expect screen.reply_to(7, 11) == brick(2, 4)
+}
+
+test "where the Master is winning, it goes round its winning replies, and lays no other" {
+  var screen = practice_from(1)
+  for _ in 0..3 {
+    expect Set.of(screen.replies_to(13, 17, 4))
+      == Set.of([brick(0, 2), brick(2, 4), brick(4, 8), brick(9, 13)])
+  }
+}
+
+test "the only reply that fits is laid every time" {
+  var screen = Driver.garden_review([(7, 9), (13, 17), (9, 11), (11, 13), (4, 7), (0, 2), (2, 4)])
+  _ = screen.press(right.repeat(5) + "p")
+  expect screen.replies_to(0, 2, 2) == [brick(2, 4), brick(2, 4)]
+}
+
+test "the Master remembers through the lesson and a question" {
+  var screen = practice_from(1)
+  expect screen.replies_to(7, 11, 1) == [brick(0, 2)]
+  _ = screen.press(each("??", "qn"))
+  expect screen.reply_to(7, 11) == brick(2, 4)
+}
+
+// Lays my first brick in course 2 of a match against the Master, which has yet to reply.
+fn match_awaiting_reply(seed: u64) -> Driver {
+  var screen = Driver.start(Menu { rival: :master }, seed)
+  while screen.play().game.wall.rounds.size < 2 or not screen.play().game.is_persons_turn() {
+    _ = if screen.play().game.is_computers_turn() { screen.wait(1s) } else { screen.press("\r") }
+  }
+
+  expect screen.press("\r").contains("Course 2: Master's turn")
+  screen
+}
+
+test "back at the wall, the Master lays the brick that it would have without the practice" {
+  seed = u64(each(1..5))
+  var screen = match_awaiting_reply(seed), undisturbed = match_awaiting_reply(seed)
+  laid = screen.bricks_laid()
+  _ = screen.press("r" + left.repeat(9) + "pw")
+  held = screen.practice().held
+  expect Set.of(screen.replies_to(held.start, held.end, 4)).size > 1
+
+  _ = screen.press(escape)
+  _ = screen.press(escape)
+  expect screen.wait(1s) == undisturbed.wait(1s) and screen.bricks_laid() == laid + 1
+  expect screen.play().game.wall == undisturbed.play().game.wall
+}
+
+// Lays a brick and takes it back, until the Master gives this reply.
+fn Driver.draw_out(edit self, start: Place, end: Place, wanted: Brick) {
+  while @reply_to(start, end) != wanted { _ = @press("u") }
+}
+
+test "the same bricks are one position, whatever their order or color" {
+  var screen = practice_from(1)
+  screen.draw_out(7, 11, brick(0, 2))
+  expect screen.reply_to(13, 15) == brick(2, 4)
+  _ = screen.press("uu")
+  screen.draw_out(7, 11, brick(13, 15))
+  expect screen.reply_to(0, 2) == brick(4, 7)
+}
+
+test "other bricks are another position, even if they leave the same gaps" {
+  var screen = practice_from(1)
+  screen.draw_out(7, 11, brick(4, 7))
+  expect screen.reply_to(11, 13) == brick(0, 4)
+  _ = screen.press("uu")
+  screen.draw_out(8, 11, brick(4, 8))
+  expect screen.reply_to(11, 13) == brick(0, 4)
+}
