@@ -6,7 +6,8 @@ import ./plain_game { PlainGame }
 import ./plain_picture { column_of }
 
 // `real` has the course as it was played, and the practice began after `first` of its bricks.
-// `mine` has the position of each brick that I've laid and not taken back.
+// `mine` has the position of each brick that I've laid and not taken back. `tried` has each reply
+// that the Master remembers, after the bricks that it answered.
 data PlainPractice {
   plain: PlainGame,
   real: Round,
@@ -16,6 +17,7 @@ data PlainPractice {
   mine: List<Int> = [],
   shows_values: Bool = false,
   message: Text = "",
+  tried: List<(Set<Brick>, Brick)> = [],
 }
 
 fn PlainPractice.new(real: Round, first: Int) -> PlainPractice {
@@ -66,7 +68,7 @@ fn PlainPractice.press(edit self, key: Str) {
       @held = @bricks[at]
       @bricks.truncate(at)
     }
-    "\r" if @is_over() => self = PlainPractice.new(@real, @first)
+    "\r" if @is_over() => self = PlainPractice { ..PlainPractice.new(@real, @first), tried: @tried }
     _ if not @is_my_turn() => {}
     "\r" if moves.has(@held) => {
       @mine.push(@bricks.size)
@@ -89,10 +91,17 @@ fn PlainPractice.press(edit self, key: Str) {
   }
 }
 
-// The Master may lay any brick that fits, so long as it keeps any win.
+// The Master keeps any win, by any brick that it hasn't tried here. If it has no win, it lays the
+// hardest that it hasn't tried.
 fn PlainPractice.expect_reply(edit self, reply: Brick) {
   expect @plain.moves(@bricks).has(reply)
-  if @plain.mover_wins(@bricks) { expect @plain.winning_moves(@bricks).has(reply) }
+  here = Set.of(@bricks)
+  is_ahead = @plain.mover_wins(@bricks)
+  replies = if is_ahead { @plain.winning_moves(@bricks) } else { @plain.hardest_first(@bricks) }
+  untried = replies.filter(brick => not @tried.has((here, brick)))
+  expect if is_ahead { untried.has(reply) } else { reply == untried[0] }
+  @tried.push((here, reply))
+  if untried.size == 1 { @tried.retain(((position, _)) => position != here) }
   @lay(reply)
 }
 
@@ -217,6 +226,28 @@ test "whatever is typed, a practice follows the rules, its help is true, and the
   expect screen.press(escape) == undisturbed.press(right.repeat(first))
   for key in ["\t", escape, "\r", "\r", "\r", "\r"] {
     expect screen.press(key) == undisturbed.press(key) and screen.wait(1s) == undisturbed.wait(1s)
+  }
+}
+
+test "however I lay, take back and start afresh, each reply is one that the Master has yet to try" {
+  var rng = random.new(each(0..8))
+  var screen = review_of_first_course(Menu { rival: :friend }, rng.next())
+  first = rng.below(3)
+  var model = PlainPractice.new(screen.play().game.wall.top(), first)
+  _ = screen.press(right.repeat(first) + "p")
+  runs: List<List<Text>> = [["u"], ["u"], ["\r"], ["w", "\r"], ["\t", "\r"]]
+  for _ in 0..200 {
+    for key in runs[rng.below(runs.size)] {
+      model.press(key)
+      _ = screen.press(key)
+    }
+
+    if model.laid_the_latest() and not model.is_over() and rng.chance(0.8) {
+      _ = screen.wait(1s)
+      model.expect_reply(screen.practice().round.course.bricks[model.bricks.size])
+    }
+
+    expect screen.practice().round.course.bricks == model.bricks
   }
 }
 
