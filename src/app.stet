@@ -2,7 +2,7 @@
 import ./game { Game }
 import ./menu { Menu }
 import ./play { Play }
-import ./practice { Practice, is_fresh }
+import ./practice { Practice, has_tried_nothing, is_fresh }
 import ./replay { Replay, is_of_wall }
 
 pub type Screen = menu | play | review | lesson
@@ -125,7 +125,10 @@ pub fn App.start_practice(edit self) {
   claim terminates
   claim identical(self, App { ..old self, practice: @practice, next_seed: @next_seed })
   claim if @replay is some(place) {
-    @practice is some(begun) and begun.origin == place and is_fresh(begun)
+    @practice is some(begun)
+      and begun.origin == place
+      and is_fresh(begun)
+      and has_tried_nothing(begun)
   }
 
   @practice = Practice.new(@replay else return, @next_seed)

@@ -122,7 +122,21 @@ pub spec fn are_in_order(bricks: [Brick]) -> Bool {
 // The bricks in a course from left to right, whoever laid them and in whatever order.
 pub type Position = List<Brick>
 
-pub fn Course.position(self) -> Position { @bricks.sorted_by(brick => brick.start) }
+pub fn Course.position(self) -> Position {
+  claim every brick: Brick { result.has(brick) == @bricks.has(brick) }
+  claim are_in_order(result)
+
+  @bricks.sorted_by(brick => brick.start)
+}
+
+pub proof fn a_position_is_its_bricks(a: Course, b: Course) {
+  spec are_same = every brick: Brick { a.bricks.has(brick) == b.bricks.has(brick) }
+  claim (a.position() == b.position()) == are_same
+
+  if are_same {
+    same_members_sorted(a.position(), b.position(), (x, y) => x.start < y.start)
+  }
+}
 
 // Returns every brick that lies between two places, from left to right, and shortest first.
 pub fn bricks_between(start: Place, end: Place) -> List<Brick> {

@@ -26,10 +26,21 @@ fn winning_share(analysis: Analysis, row: Course) -> F64 {
   if ways == 0 { 0.0 } else { F64(analysis.winning_moves(row).size) / F64(ways) }
 }
 
+// The brick fits, and keeps any win.
+pub spec fn is_sound(row: Course, brick: Brick) -> Bool {
+  can_lay(row.bed, row.bricks, brick)
+    and (is_winning_move(row, brick) or not can_win(row.bed, row.bricks))
+}
+
+pub spec fn has_more_to_try(row: Course, tried: [Brick]) -> Bool {
+  any brick: Brick { is_sound(row, brick) and not tried.has(brick) }
+}
+
 // Returns the best bricks that aren't in `tried`, and never one that gives up a win. If the course
 // can't be won, the best hope is to leave the most room for a mistake.
 fn best_moves(row: Course, tried: [Brick] = []) -> List<Brick> {
-  claim every brick in result { can_lay(row.bed, row.bricks, brick) }
+  claim every brick in result { can_lay(row.bed, row.bricks, brick) and not tried.has(brick) }
+  claim result.is_empty() == not has_more_to_try(row, tried)
   claim if can_win(row.bed, row.bricks) {
     every brick: Brick {
       result.has(brick) == (is_winning_move(row, brick) and not tried.has(brick))
@@ -73,10 +84,21 @@ pub fn choose_brick(strength: Strength, row: Course, edit rng: random.Rng) -> Br
   choices[rng.below(choices.size)]
 }
 
+// How one more reply changes those that are remembered in a position.
+pub spec fn is_next_reply(row: Course, before: [Brick], reply: Brick, after: [Brick]) -> Bool {
+  is_sound(row, reply)
+    and if has_more_to_try(row, before) {
+      not before.has(reply) and after == before + [reply]
+    } else {
+      after == [reply]
+    }
+}
+
 // Chooses as the master does, but passes over the replies that it has `tried` in this position, and
 // adds its choice to them. Once it has nothing more to try, it forgets them and goes round again.
 pub fn choose_untried(row: Course, edit tried: List<Brick>, edit rng: random.Rng) -> Brick {
   require not row.is_finished()
+  claim is_next_reply(row, old tried, result, tried)
 
   var choices = best_moves(row, tried)
   if choices.is_empty() {

@@ -4,7 +4,7 @@ import random
 import ./analysis { Analysis, Cut, can_win, is_winning_move }
 import ./course { Brick, Position, can_lay, is_full }
 import ./hand { Move, is_ready, is_skipped }
-import ./opponent { choose_untried }
+import ./opponent { choose_untried, is_next_reply }
 import ./replay { Replay }
 import ./review { is_slip }
 import ./wall { Player, Round, has_won }
@@ -32,6 +32,14 @@ pub type Practice {
   claim every at in @origin.at..@round.course.bricks.size {
     if is_slip(@round.course, at) { @round.layer_of(at) == @round.layer_of(@origin.at) }
   }
+  // Nothing but laying a reply changes what the Master remembers.
+  claim every method except [let_master_lay] { identical(@tried, old @tried) }
+
+pub spec fn tried_in(practice: Practice, position: Position) -> [Brick] {
+  practice.tried.get(position) else []
+}
+
+pub spec fn has_tried_nothing(practice: Practice) -> Bool { practice.tried.is_empty() }
 
 // The course is as it was before its page's brick, which is held, and no help is showing.
 pub spec fn is_fresh(practice: Practice) -> Bool {
@@ -94,7 +102,7 @@ pub proof fn winning_bricks_win(practice: Practice) {
 }
 
 pub fn Practice.new(origin: Replay, seed: u64) -> Practice {
-  claim result.origin == origin and is_fresh(result)
+  claim result.origin == origin and is_fresh(result) and has_tried_nothing(result)
 
   real = origin.review.round
   Practice {
@@ -146,11 +154,30 @@ pub fn Practice.lay(edit self) {
 
 pub fn Practice.let_master_lay(edit self) {
   require @is_masters_turn()
+  spec row = (old self).round.course
+  spec tried_before = tried_in(old self, row.position())
   claim never panics
   claim terminates
   claim @origin == old @origin and is_ready(@round.course, @held)
   claim @round.course.bricks.size == (old @round).course.bricks.size + 1
   claim @round.course.bricks[..@round.course.bricks.size - 1] == (old @round).course.bricks
+  claim is_next_reply(
+    row,
+    tried_before,
+    @round.course.bricks[row.bricks.size],
+    tried_in(self, row.position()),
+  )
+  claim every other: Position {
+    other == row.position() or tried_in(self, other) == tried_in(old self, other)
+  }
+
+  // A person who's winning meets every reply that fits before any comes twice.
+  claim if not can_win(row.bed, row.bricks)
+      and tried_before.has(@round.course.bricks[row.bricks.size]) {
+    every other: Brick {
+      if can_lay(row.bed, row.bricks, other) { tried_before.has(other) }
+    }
+  }
 
   edit tried_here = @tried.get_or_insert(@round.course.position(), [])
   brick = choose_untried(@round.course, edit tried_here, edit @rng)
