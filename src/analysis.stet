@@ -118,6 +118,7 @@ pub fn Analysis.winning_moves(self, row: Course) -> List<Brick> {
   moves = row.moves()
   var winning = List<Brick>()
   for at, brick in moves {
+    // Each brick that's found comes before all that are left, so the result is in order.
     invariant every found in winning {
       every later in moves[at..] { course.precedes(found, later) }
     }
