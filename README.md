@@ -8,6 +8,8 @@ After a course, the review shows the value of each gap, marks each brick that le
 
 From any page of the review, you can practice: take the side whose turn it was, and play the course out against the Master. There you can take bricks back, see the values and ask for a winning brick. The match waits, and nothing in it changes.
 
+To meet another reply, take your brick back once the Master has answered, and lay it again. Until you leave the practice, the Master remembers what it has laid in each position, and tries something else before it repeats itself. Where you're winning, it goes through every reply that fits, hardest first. Where it's winning, it goes through its winning replies alone, so it may have only one.
+
 ## Running it
     stet build
     tmp/main
@@ -66,6 +68,8 @@ A practice:
 - Starting one, and whatever its screen does with a key or a timer, leave the match and the open review as they were.
 - The held brick is laid exactly when it fits, and the Master lays exactly one on its turn. Bricks never overlap, stick out or end above a joint.
 - If the Master could have forced a win at any point in the course as it now stands, from where the practice began, it lays the last brick.
+- The Master lays a reply that it doesn't remember in that position, so long as one is left that fits and keeps any win. Otherwise it forgets that position's replies, and remembers just the new one. So where you're winning, you meet every reply that fits before any comes twice. The order of its replies is only tested.
+- Two courses are the same position exactly when they have the same bricks. A practice begins with nothing remembered, and only laying a reply changes that, for that position alone. Taking back and starting again forget nothing.
 - Taking back removes your latest brick and any reply, and it's then your turn, holding that brick. Where the practice began, it changes nothing.
 - Asking for a winning brick lays nothing. It holds one if there is one, and skips none in Tab's order. Otherwise the held brick stays. If you lay a winning brick on each turn, you lay the last brick.
 - It finds your slip exactly when you've laid one in the practice and not taken it back, and finds the starting position lost exactly when it is. The player that it finds can win really can.
@@ -87,7 +91,7 @@ Two things are checked at run time, with a panic: that a match has started befor
 ## What's only tested
 - **The wall on the screen.** Whole matches are played by the keys on all three walls. After each brick, the bricks, their colors, the joints, the rubble, the score and the messages are compared with the test's own record.
 - **The review on the screen.** Every page of whole matches, between friends and against each strength, is compared with a plain version of the game, in src/plain_game.tests. That covers the marks, the diagrams and their joints, the gaps' values, the counts, the explanations, what came of each slip and which brick it opens at.
-- **A practice on the screen.** Random keys on all three walls are compared with a plain version, in src/practice.tests. That covers the bricks and their colors, the held brick, the values, the counts and the messages, and the match must then go on as it would have without the practice. Other tests cover the waits, the lesson, and that the help does nothing in a match.
+- **A practice on the screen.** Random keys on all three walls are compared with a plain version, in src/practice.tests. That covers the bricks and their colors, the held brick, the values, the counts and the messages, and the match must then go on as it would have without the practice. The plain version remembers the Master's replies too, and checks that it goes from the hardest, with ties in Tab's order. Other tests cover the waits, the lesson, that the Master's first reply in a position is chosen as in a match, and that the help does nothing in a match.
 - **The computer's other choices:** that it guesses for as long as it should, that it picks at random, what it lays in a lost course, and that each strength usually beats the one below it. The analysis and the Master are also compared with a search that tries every way to finish a course.
 - **The keys, the menu and the computer's wait,** that each match has a new footing, and that the held brick and the review's better brick are the nearest ones.
 - **The questions:** that q asks on every screen, that only y goes ahead, that the computer waits, and what Ctrl-C, a signal and a small window do. Random keys check that nothing else loses a match.
