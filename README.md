@@ -44,7 +44,7 @@ From a match's first brick until the wall is won, it asks before you quit or sta
 
 ## What's proved
 The rules:
-- A match starts with the opponent, the wall and the first player that the menu holds.
+- A match starts with the opponent, the wall and the first player that are set in the menu.
 - Bricks never overlap, stick out of the wall, or end above a joint of the course beneath, except at the wall's ends.
 - On a person's turn, the held brick is laid exactly when it fits, and nothing else in the wall changes. At the start of a turn, it fits.
 - A course is finished exactly when no brick fits, and the string can't rise before then. A new course always has room for a brick.
@@ -57,26 +57,26 @@ The computer:
 - It lays exactly one brick on its turn, and chooses it at the match's strength. The Apprentice keeps any win that it has once at most 3 bricks fit, and so does the Journeyman once at most 9 do. That they guess until then is only tested.
 
 The review:
-- It judges a brick to be a slip exactly when its player could force a win before it, and the other player could after it. Its list of slips has all of those and no others. The brick that it offers instead fits, and keeps the win.
-- It finds that a slip decided the course exactly when no later slip follows. That slip's player lost the course, and never had a winning brick again.
-- Otherwise it finds that the win was handed back at the very next slip. The other player made that one, and after it the player who slipped first could force a win once more.
-- It only ever holds a finished course. When it opens or changes course, it takes the one with that number from the wall that it's given.
-- In working out a slip's explanation, the gap is the one that the better brick lies in, "the rest" is the balance of all the other gaps, and the two pieces match it.
+- A brick is a slip exactly when its player could force a win before it, and the other player could after it. The review finds every slip, and no others. The brick that it offers instead fits, and keeps the win.
+- A slip decided the course exactly when it's the last one. Its player lost the course, and never had a winning brick again.
+- After any other slip, the other player handed the win back at the very next slip. The player who slipped first could then force a win once more.
+- Only finished courses are reviewed. The review opens at the latest, and going up or down leads to the course above or below.
+- A slip's explanation adds up. Its gap is the one that the better brick lies in, "the rest" is the balance of all the other gaps, and the two pieces that the brick leaves have that same balance.
 
 A practice:
 - It starts, and starts again, with that page's joints and earlier bricks, with the brick that was really laid in your hand, and with the values hidden. Those joints and bricks stay, however much you take back.
-- Starting one, and whatever its screen does with a key or a timer, leave the match and the open review as they were.
+- Starting a practice, and anything that happens on its screen, leaves the match and the open review as they were.
 - The held brick is laid exactly when it fits, and the Master lays exactly one on its turn. Bricks never overlap, stick out or end above a joint.
-- If the Master could have forced a win at any point in the course as it now stands, from where the practice began, it lays the last brick.
-- The Master lays a reply that it doesn't remember in that position, so long as one is left that fits and keeps any win. Otherwise it forgets that position's replies, and remembers just the new one. So where you're winning, you meet every reply that fits before any comes twice. The order of its replies is only tested.
-- Two courses are the same position exactly when they have the same bricks. A practice begins with nothing remembered, and only laying a reply changes that, for that position alone. Taking back and starting again forget nothing.
+- If the Master could have forced a win at any point in the practice, it lays the last brick. Bricks that you've taken back don't count.
+- In each position, the Master tries every reply before it repeats one, and then goes round again. Where you're winning, that's every brick that fits, and where it's winning, every brick that keeps the win. Their order is only tested.
+- A position is the bricks in the course, whatever their order or color. The Master begins a practice with nothing remembered, and keeps each position's replies apart. Taking back and starting again forget nothing.
 - Taking back removes your latest brick and any reply, and it's then your turn, holding that brick. Where the practice began, it changes nothing.
 - Asking for a winning brick lays nothing. It holds one if there is one, and skips none in Tab's order. Otherwise the held brick stays. If you lay a winning brick on each turn, you lay the last brick.
-- It finds your slip exactly when you've laid one in the practice and not taken it back, and finds the starting position lost exactly when it is. The player that it finds can win really can.
-- The balance that it works out for a held brick is 0 exactly when that brick wins. Its exact number, and how many bricks would win, are only tested.
+- It finds a slip of yours exactly when you've laid one in the practice and not taken it back. It's also right about whether you began in a lost position, and about who can win now.
+- The balance that a held brick would leave is 0 exactly when that brick wins. Any other balance, and how many bricks would win, are only tested.
 
 Leaving a match:
-- A request to quit or to start another match opens a question exactly when the match has a brick in it and nobody has won three courses. It then changes nothing else. Otherwise it goes ahead at once.
+- Quitting or starting another match asks first exactly when the match has a brick in it and nobody has won three courses. Otherwise it goes ahead at once. Asking changes nothing else. This rule doesn't cover Ctrl-C, or q while the window is too small, which lose the match without asking.
 - A yes goes ahead with what was asked. A no closes the question, and changes nothing else. Which keys mean those is only tested.
 
 Crashes and hangs:
@@ -84,7 +84,7 @@ Crashes and hangs:
 - No index or sum in the program's own code can fail, including the code that draws.
 
 ## Where the proofs stop
-They stop at the screen and the keyboard. They don't say that a key calls the right rule, that the menu shows the choice that it holds, or that the right numbers and colors are drawn. They don't cover the terminal libraries, running out of memory, or how long anything takes.
+They stop at the screen, the keyboard and the clock. For all the rules above, it's only tested that each key does the right thing, that the computer takes its turn after its wait, and that the screen shows what was worked out, with the right names, words, numbers and colors. The proofs don't cover the terminal libraries, running out of memory, or how long anything takes.
 
 Two things are checked at run time, with a panic: that a match has started before its screen is shown, and that a review was opened before its screen is. A test tries every run of three keys that change the screen, and reaches neither panic.
 
