@@ -2,7 +2,7 @@
 // the plain game says about that course.
 import random
 import ./course { Bed }
-import ./driver { Driver, Page, down, initial_of, left, right, sketch, up }
+import ./driver { Driver, Page, down, escape, initial_of, left, right, sketch, up }
 import ./menu { Menu, Rival, WallSize }
 import ./plain_game { PlainGame }
 import ./plain_picture { column_of, covers, is_an_end, middle_of }
@@ -390,4 +390,23 @@ test "in a course with no slips, no page says what came of one" {
   expect screen.look().line(0) == "Review of course 1. Red won it."
   expect screen.look().line(1) == "Bricks [1] 2 3 4 5"
   expect read_sequels(edit screen) == ["", "", "", "", ""]
+}
+
+test "Enter and Space do nothing in the review, so they lay no brick in the next course" {
+  var screen = Driver.garden_review([(13, 17), (0, 2), (9, 13), (4, 8), (2, 4)])
+  _ = screen.press(escape)
+  course_2 = screen.press("\r")
+  held = screen.play().held
+  page = screen.press("r")
+  for key in ["\r", "\r", " ", " "] { expect screen.press(key) == page }
+
+  expect screen.press(escape) == course_2 and course_2.contains("Course 2")
+  expect screen.bricks_laid() == 0 and screen.play().held == held
+}
+
+test "Enter closes the lesson and stops at the review, so it doesn't raise the string" {
+  var screen = Driver.garden_review([(13, 17), (0, 2), (9, 13), (4, 8), (2, 4)])
+  _ = screen.press(escape)
+  page = screen.press("r")
+  expect screen.press("?\r\r\r") == page and screen.play().game.wall.rounds.size == 1
 }
