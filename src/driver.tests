@@ -16,6 +16,17 @@ pub const down = "\x1b[B"
 pub const escape = "\x1b"
 pub const shift_tab = "\x1b[Z"
 
+// Returns every ASCII key but Ctrl-C, and the keys that have names.
+pub fn every_key() -> List<Text> {
+  var keys: List<Text> = [left, right, up, down, shift_tab, "é"]
+  for code in 0..128 {
+    if code != 3 { keys.push("{Char(u8(code))}") }
+  }
+
+  // These are Home, Insert, Delete, End, Page Up, Page Down and F5.
+  keys + [1, 2, 3, 4, 5, 6, 15].map(code => "\x1b[{code}~")
+}
+
 pub data Driver { app: App, session: ui.Session }
 
 // The window is the smallest that README.md allows.

@@ -2,7 +2,7 @@
 // the plain game says about that course.
 import random
 import ./course { Bed }
-import ./driver { Driver, Page, down, escape, initial_of, left, right, sketch, up }
+import ./driver { Driver, Page, down, escape, every_key, initial_of, left, right, sketch, up }
 import ./menu { Menu, Rival, WallSize }
 import ./plain_game { PlainGame }
 import ./plain_picture { column_of, covers, is_an_end, middle_of }
@@ -409,4 +409,36 @@ test "Enter closes the lesson and stops at the review, so it doesn't raise the s
   _ = screen.press(escape)
   page = screen.press("r")
   expect screen.press("?\r\r\r") == page and screen.play().game.wall.rounds.size == 1
+}
+
+// Returns how many courses have been begun, and how many bricks people have laid in them.
+fn progress(played: Game) -> (Int, Int) {
+  var laid = 0
+  for round in played.wall.rounds {
+    for at in 0..round.course.bricks.size {
+      if not played.is_computer(round.layer_of(at)) { laid += 1 }
+    }
+  }
+
+  (played.wall.rounds.size, laid)
+}
+
+test "from the review, no one key, however often it's pressed, lays my brick or raises the string" {
+  set_time_limit(120s)
+  var start = Driver.start(Menu { rival: each(Rival.friend, :master) })
+  while start.play().game.wall.finished_count() == 0 {
+    _ = if start.play().game.is_persons_turn() { start.press("\r") } else { start.wait(1s) }
+  }
+
+  // The string is yet to rise, has just risen, or has risen and Enter has been pressed again.
+  _ = start.press("\r".repeat(each(0..3)) + each("r", "r?", "rp"))
+  before = progress(start.play().game)
+  for key in every_key() {
+    var screen = copy start
+    for _ in 0..5 {
+      _ = screen.press(key)
+      _ = screen.wait(1s)
+      expect (key, progress(screen.play().game)) == (key, before)
+    }
+  }
 }
