@@ -14,6 +14,7 @@
 11. The rules for laying bricks hold in a practice, and the Master wins whenever it can, however often I take back.
 12. What the Master remembers in a practice never reaches the match, or a later practice.
 13. Where I'm winning in a practice, repeating a position shows me every reply that fits before any comes twice.
+14. Starting from the review, no one key, however often I press it, lays a brick of mine in the match or raises the string.
 
 ## Other rules that a player would notice
 - A wall is 18, 24 or 36 long.

@@ -21,7 +21,7 @@ It needs a UTF-8 terminal of at least 78 columns and 22 rows, and saves nothing.
 | ← → or h l | slide the brick | previous or next brick |
 | ↑ ↓ or k j | change its length, as 2, 3 and 4 do | higher or lower course |
 | Tab | next brick that fits (Shift-Tab goes back) | next slip |
-| Enter or Space | lay the brick, or raise the string | back to the wall |
+| Enter or Space | lay the brick, or raise the string | |
 | r | review the finished courses | back to the wall, as Esc does |
 | n | menu, for a new match | |
 | p | | practice from this page |
@@ -94,6 +94,7 @@ Two things are checked at run time, with a panic: that a match has started befor
 - **A practice on the screen.** Random keys on all three walls are compared with a plain version, in src/practice.tests. That covers the bricks and their colors, the held brick, the values, the counts and the messages, and the match must then go on as it would have without the practice. The plain version remembers the Master's replies too, and checks that it goes from the hardest, with ties in Tab's order. Other tests cover the waits, the lesson, that the Master's first reply in a position is chosen as in a match, and that the help does nothing in a match.
 - **The computer's other choices:** that it guesses for as long as it should, that it picks at random, what it lays in a lost course, and that each strength usually beats the one below it. The analysis and the Master are also compared with a search that tries every way to finish a course.
 - **The keys, the menu and the computer's wait,** that each match has a new footing, and that the held brick and the review's better brick are the nearest ones.
+- **That no one key, pressed again and again from the review,** lays a brick of yours in the match or raises the string.
 - **The questions:** that q asks on every screen, that only y goes ahead, that the computer waits, and what Ctrl-C, a signal and a small window do. Random keys check that nothing else loses a match.
 - **That the interface never crashes, hangs or cuts its text short,** with random keys and window sizes. A script plays one course on the built program, and practices it.
 

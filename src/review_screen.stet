@@ -13,7 +13,8 @@ import ./widgets { name_of, style_of }
 const good = Style { color: :numbered(71), bold: true }
 
 pub fn show(edit app: App) {
-  if ui.is_pressed(:escape) or ui.is_pressed(:char('r')) or widgets.is_confirmed() { app.resume() }
+  // A key that goes back may be pressed twice, so it mustn't be one that lays a brick on the wall.
+  if ui.is_pressed(:escape) or ui.is_pressed(:char('r')) { app.resume() }
   if ui.is_pressed(:char('?')) { app.open_lesson() }
   if ui.is_pressed(:char('p')) { app.start_practice() }
   played = (app.play else panic("no match has started")).game

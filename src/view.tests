@@ -331,12 +331,12 @@ test "up and down change the held brick's length by one" {
   expect lengths == [3, 2, 2, 3, 4, 4]
 }
 
-test "Enter, Space, r and Esc each go back from the review" {
+test "r and Esc each go back from the review" {
   var screen = Driver.against_friend()
   while screen.play().game.is_persons_turn() { _ = screen.press("\r") }
 
   before = screen.press("")
-  expect screen.press("r") != before and screen.press(each("\r", " ", "r", escape)) == before
+  expect screen.press("r") != before and screen.press(each("r", escape)) == before
 }
 
 test "Esc does nothing before the first match" {
