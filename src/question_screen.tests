@@ -217,3 +217,69 @@ test "whatever is typed, only y at a question loses a match that's under way" (
     if shown.contains("and lose this") { expect_unchanged(screen.app, before) }
   }
 }
+
+// Two friends have played the ticket's first course on the Garden wall, and are in its review.
+fn garden_review() -> Driver {
+  Driver.garden_review([(13, 17), (0, 2), (9, 13), (4, 8), (2, 4)])
+}
+
+test "q asks in a small window, and the message about size comes back after a no" {
+  var screen = garden_review()
+  at_the_wall = screen.press(escape)
+  screen.session.resize((77, 22))
+  message = screen.press("")
+  expect message.contains("Enlarge")
+  asked = screen.press("q")
+  expect not screen.session.has_quit()
+  expect asked.contains(quit_question) and not asked.contains("Enlarge")
+  expect screen.press("x") == message
+  screen.session.resize((78, 22))
+  expect screen.press("") == at_the_wall
+
+  screen.session.resize((20, 5))
+  wrapped = screen.press("q")
+  expect wrapped.words().list().join(" ").contains(quit_question)
+    and not wrapped.contains(quit_question)
+  _ = screen.press("y")
+  expect screen.session.has_quit()
+}
+
+test "q asks even in a window that has no room for the question" {
+  var screen = garden_review()
+  _ = screen.press(escape)
+  screen.session.resize(each((1, 1), (0, 0)))
+  _ = screen.press("qx")
+  expect not screen.session.has_quit()
+  _ = screen.press("qy")
+  expect screen.session.has_quit()
+}
+
+test "q quits at once in a small window if no match has started" {
+  var screen = Driver.new()
+  screen.session.resize((77, 22))
+  _ = screen.press("q")
+  expect screen.session.has_quit()
+}
+
+test "a question stays when the window shrinks, and the Master waits until it's large again" {
+  var screen = Driver.start(Menu { rival: :master })
+  _ = screen.press("\rq")
+  screen.session.resize((77, 22))
+  expect screen.press("").contains(quit_question)
+  _ = screen.press("x")
+  expect screen.wait(2s).contains("Enlarge") and screen.bricks_laid() == 1
+  screen.session.resize((78, 22))
+  expect screen.press("").contains("Master is sizing up")
+  expect screen.wait(700ms).contains("Your turn") and screen.bricks_laid() == 2
+}
+
+test "y starts a new match in a small window" {
+  var screen = garden_review()
+  _ = screen.press(escape)
+  expect screen.press("n\r").contains(new_match_question)
+  screen.session.resize((60, 20))
+  expect screen.press("").contains(new_match_question)
+  expect screen.press("y").contains("Enlarge")
+  screen.session.resize((78, 22))
+  expect screen.press("").contains("Course 1: Red's turn") and bricks_in_wall(screen) == 0
+}
