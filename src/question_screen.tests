@@ -283,3 +283,29 @@ test "y starts a new match in a small window" {
   screen.session.resize((78, 22))
   expect screen.press("").contains("Course 1: Red's turn") and bricks_in_wall(screen) == 0
 }
+
+test "a small window asks and answers just as a large one does, and takes no other key" (
+  seed: u16,
+  rival: Rival,
+) {
+  set_time_limit(120s)
+  keys = ["q", "q", "y", "n", "p", "r", "?", " ", "\t", escape]
+  sizes = [(78, 22), (78, 22), (78, 22), (200, 60), (77, 22), (78, 21), (20, 5), (1, 1), (0, 0)]
+  var screen = Driver.start(Menu { rival }, seed), large = Driver.start(Menu { rival }, seed)
+  var rng = random.new(seed)
+  for _ in 0..80 {
+    (columns, rows) = sizes[rng.below(sizes.size)]
+    is_large = columns >= 78 and rows >= 22
+    key = if rng.chance(0.4) { "\r" } else { keys[rng.below(keys.size)] }
+    screen.session.resize((columns, rows))
+    _ = screen.press(key)
+    _ = screen.wait(1s)
+    if is_large or key == "q" or large.app.question is not none { _ = large.press(key) }
+    if is_large { _ = large.wait(1s) }
+
+    expect screen.session.has_quit() == large.session.has_quit()
+    expect screen.app.question == large.app.question
+    expect_unchanged(screen.app, large.app)
+    if screen.session.has_quit() { return }
+  }
+}

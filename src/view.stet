@@ -14,6 +14,9 @@ const page_rows = 22
 // This runs again after every key or timer, so change the state only inside a handler, such as
 // `if ui.is_pressed(…)` or `if ui.after(…)`.
 pub fn show(edit app: App) {
+  // No screen ends the program by itself. Only the App does, which asks first.
+  claim (ui.quit called) == app.has_quit
+
   ui.with_size((columns, rows) => {
     if columns < page_columns or rows < page_rows {
       if ui.is_pressed(:char('q')) { ui.quit() }
