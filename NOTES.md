@@ -8,7 +8,7 @@
 5. At full strength, the computer wins every course that can be won from its position.
 6. The review marks only moves that really gave away the course, and the brick that it shows me instead really would have won.
 7. The review says that a slip decided the course only if its player lost that course and never had a winning brick again. It says that the win was handed back only at a brick after which the player who slipped could force a win once more.
-8. In a window that's large enough, no key but y in answer to the question, or Ctrl-C, abandons a match that's under way. Declining changes nothing.
+8. In a window of any size, no key but y in answer to a question, or Ctrl-C, abandons a match that's under way. Declining changes nothing.
 9. Nothing that I do in a practice changes the match or its reviews.
 10. A practice's help is true. w offers every winning brick and no other, and if I lay one of them on each turn, I lay the last brick.
 11. The rules for laying bricks hold in a practice, and the Master wins whenever it can, however often I take back.
@@ -34,7 +34,7 @@
 - While one is under way, q on any screen asks "Quit and lose this match?", and Enter or Space in the menu asks "Start a new match and lose this one?" Otherwise those keys act at once.
 - At a question, y goes ahead. Any other key, even a capital Y, Ctrl-L or Ctrl-Z, closes it and does nothing else. Pasted text, or a key that the terminal library doesn't know, leaves it open.
 - Ctrl-C and signals end the program at once, even during a question.
-- While the window is too small, q quits at once. A question that was open can't be answered, and comes back when the window is large enough.
+- While the window is too small, q asks exactly when it would in a large one, and the other keys do nothing unless a question is open. A question takes the place of the message about size, wrapped, as much of it as fits, and is answered as usual. Its keys are shown if there's a row left for them.
 - A match waits while the menu, the review, a practice or a question is open, or the window is too small. A practice waits for the lesson, a question or a small window. The computer's 0.7 seconds then start again.
 - A practice has the joints of the course under review, and the bricks before that page's brick. I take the side whose turn it was, holding the brick that was really laid. The Master plays the other, whoever the match's opponent is. Bricks keep their colors and numbers, so I may be blue.
 - When no brick fits in a practice, it says who laid the last one, and the string doesn't rise. Enter or Space starts it afresh.

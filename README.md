@@ -40,7 +40,7 @@ In a practice, you move and lay bricks as on the wall, and each brick has its nu
 | ? | what the numbers mean |
 | q | quit |
 
-From a match's first brick until the wall is won, it asks before you quit or start another match. Press y to go ahead, or any other key to go back. Ctrl-C never asks, and nor does q while the window is too small.
+From a match's first brick until the wall is won, it asks before you quit or start another match. Press y to go ahead, or any other key to go back. It asks even in a window that's too small to play in. Ctrl-C never asks.
 
 ## What's proved
 The rules:
@@ -76,7 +76,8 @@ A practice:
 - The balance that a held brick would leave is 0 exactly when that brick wins. Any other balance, and how many bricks would win, are only tested.
 
 Leaving a match:
-- Quitting or starting another match asks first exactly when the match has a brick in it and nobody has won three courses. Otherwise it goes ahead at once. Asking changes nothing else. This rule doesn't cover Ctrl-C, or q while the window is too small, which lose the match without asking.
+- Quitting or starting another match asks first exactly when the match has a brick in it and nobody has won three courses. Otherwise it goes ahead at once. Asking changes nothing else. This rule doesn't cover Ctrl-C or a signal, which never ask.
+- No screen has a way of its own to quit without that rule, in a window of any size.
 - A yes goes ahead with what was asked. A no closes the question, and changes nothing else. Which keys mean those is only tested.
 
 Crashes and hangs:
@@ -95,7 +96,7 @@ Two things are checked at run time, with a panic: that a match has started befor
 - **The computer's other choices:** that it guesses for as long as it should, that it picks at random, what it lays in a lost course, and that each strength usually beats the one below it. The analysis and the Master are also compared with a search that tries every way to finish a course.
 - **The keys, the menu and the computer's wait,** that each match has a new footing, and that the held brick and the review's better brick are the nearest ones.
 - **That no one key, pressed again and again from the review,** lays a brick of yours in the match or raises the string.
-- **The questions:** that q asks on every screen, that only y goes ahead, that the computer waits, and what Ctrl-C, a signal and a small window do. Random keys check that nothing else loses a match.
+- **The questions:** that q asks on every screen, that only y goes ahead, that the computer waits, what Ctrl-C and a signal do, and what a small window shows. Random keys check that nothing else loses a match, and that a small window asks and answers just as a large one does.
 - **That the interface never crashes, hangs or cuts its text short,** with random keys and window sizes. A script plays one course on the built program, and practices it.
 
 The banner, the menu's wording and the lesson's worked sums are tested too. The rest of the lesson's prose isn't.

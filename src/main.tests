@@ -71,14 +71,15 @@ fn resize_after(time: Duration, columns: Int, rows: Int) {
   Signals.after(time, :winch)
 }
 
-test "Ctrl-C ends the program at a question, which y didn't answer in a small window" {
+test "y or Ctrl-C ends the program at a question, which stays in a window of any size" {
   run_as_written()
-  Stdin.after(1s, "\r\rq")
+  (key, code) = each(("y", 0), ("\x03", 130))
+  Stdin.after(1s, "\r\r")
   resize_after(2s, 60, 20)
-  Stdin.after(3s, "y")
-  resize_after(4s, 78, 22)
-  Stdin.after(5s, "\x03")
-  expect main() == 130 and Terminal.mode is :normal
+  Stdin.after(3s, "q")
+  if each(false, true) { resize_after(4s, 78, 22) }
+  Stdin.after(5s, key)
+  expect main() == code and Terminal.mode is :normal
   (_, since_small) = Stdout.out.cut_bytes("Enlarge")
   expect since_small is some(drawn) and drawn.contains("Quit and lose this match?")
 }

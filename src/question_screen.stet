@@ -1,14 +1,17 @@
 // Asks before a match that's under way is lost.
 import extra/term_ui as ui
+import extra/tui { Run }
 import ./app { App, Exit }
 import ./widgets
+
+const answers: List<(Str, Str)> = [("y", "yes"), ("Any other key", "no")]
 
 table wording(exit: Exit) -> Str {
   :quit      => "Quit and lose this match?"
   :new_match => "Start a new match and lose this one?"
 }
 
-pub fn show(edit app: App, exit: Exit) {
+pub fn show(edit app: App, exit: Exit, is_small: Bool) {
   ui.intercept_keys(event => {
     match event {
       :key(:char('c'), :ctrl) => return false  // This has to go on, to end the program.
@@ -20,8 +23,20 @@ pub fn show(edit app: App, exit: Exit) {
     true
   })
 
-  ui.dialog("question", "", gap: 1, () => {
-    ui.label(wording(exit), style: widgets.bold)
-    widgets.key_bar([("y", "yes"), ("Any other key", "no")])
+  if is_small {
+    show_wrapped(wording(exit))
+  } else {
+    ui.dialog("question", "", gap: 1, () => {
+      ui.label(wording(exit), style: widgets.bold)
+      widgets.key_bar(answers)
+    })
+  }
+}
+
+// The keys are shown only if the question leaves a row for them.
+fn show_wrapped(question: Str) {
+  ui.with_size((columns, rows) => {
+    ui.text(question, style: widgets.bold)
+    if tui.wrap([Run { text: question }], columns).size < rows { widgets.key_bar(answers) }
   })
 }

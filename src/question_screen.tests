@@ -125,22 +125,38 @@ test "the computer's first brick gets a match under way too" {
   expect screen.session.has_quit() == not has_laid
 }
 
-test "a question can't be answered in a small window, and comes back in a large one" {
+test "in a small window, any key but y just closes the question" {
   var screen = Driver.against_friend()
-  asked = screen.press("\rq")
+  _ = screen.press("\r")
   screen.session.resize(each((60, 20), (77, 22), (78, 21)))
-  shown = screen.press(each("y", escape, "\r"))
-  expect shown.contains("Enlarge") and not shown.contains("lose this")
-  screen.session.resize((78, 22))
-  expect screen.press("") == asked and not screen.session.has_quit()
+  expect_other_keys_decline(edit screen, "q", quit_question)
 }
 
-test "q quits at once in a small window, even if a question was open" {
+// Returns how many rows some words take, if each row has as many as it can.
+fn rows_for(words: Str, columns: Int) -> Int {
+  var rows = 0, room = 0
+  for word in words.words() {
+    if word.size > room { (rows, room) = (rows + 1, columns) }
+    room -= word.size + 1
+  }
+
+  rows
+}
+
+test "a small window shows the whole question if it fits, and then the keys" {
   var screen = Driver.against_friend()
-  _ = screen.press(each("\r", "\rq"))
-  screen.session.resize(each((60, 20), (1, 1), (0, 0)))
-  _ = screen.press("q")
-  expect screen.session.has_quit()
+  (keys, question) = each(("\rq", quit_question), ("\rn\r", new_match_question))
+  _ = screen.press(keys)
+  for columns in 6..78 {
+    for rows in 1..10 {
+      screen.session.resize((columns, rows))
+      shown = screen.press("").words().list().join(" ")
+      needed = rows_for(question, columns)
+      expect shown.starts_with(question.first_bytes(4))
+      expect shown.starts_with(question) == (rows >= needed)
+      expect shown.contains("y yes") == (rows > needed)
+    }
+  }
 }
 
 test "q asks even if it comes just as the window is enlarged" {

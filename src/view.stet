@@ -18,8 +18,16 @@ pub fn show(edit app: App) {
   claim (ui.quit called) == app.has_quit
 
   ui.with_size((columns, rows) => {
-    if columns < page_columns or rows < page_rows {
-      if ui.is_pressed(:char('q')) { ui.quit() }
+    is_small = columns < page_columns or rows < page_rows
+
+    // A question takes the screen's place, so that the screen's keys and the computer's timer stop.
+    if app.question is some(exit) {
+      question_screen.show(edit app, exit, is_small)
+      return
+    }
+
+    if ui.is_pressed(:char('q')) { app.request(:quit) }
+    if is_small {
       ui.text(
         "The wall needs {page_columns} columns and {page_rows} rows. Enlarge the window, or press q to quit."
       )
@@ -34,13 +42,6 @@ pub fn show(edit app: App) {
 }
 
 fn show_page(edit app: App) {
-  // A question takes the screen's place, so that the screen's keys and the computer's timer stop.
-  if app.question is some(exit) {
-    question_screen.show(edit app, exit)
-    return
-  }
-
-  if ui.is_pressed(:char('q')) { app.request(:quit) }
   match app.screen {
     :menu => menu_screen.show(edit app)
     :lesson => lesson_screen.show(edit app)
