@@ -444,3 +444,24 @@ test "other bricks are another position, even if they leave the same gaps" {
   screen.draw_out(8, 11, brick(4, 8))
   expect screen.reply_to(11, 13) == brick(0, 4)
 }
+
+test "once the wall is won, q asks in a practice and its lesson, but not in the review" {
+  question = "Quit and lose this practice?"
+  var screen = review_at(1)
+  _ = screen.press(escape)
+  expect screen.press("\r".repeat(70)).contains("won the wall")
+  _ = screen.press("r" + down.repeat(4) + left.repeat(4) + "p")
+  expect screen.reply_to(7, 11) == brick(0, 2)
+  practicing = screen.press("")
+  expect screen.press("q").contains(question) and screen.press("x") == practicing
+  lesson = screen.press("?")
+  expect screen.press("q").contains(question) and screen.press("x") == lesson
+
+  screen.session.resize((77, 22))
+  expect screen.press("q").contains(question)
+  screen.session.resize((78, 22))
+  expect screen.press("x") == lesson and screen.press(escape) == practicing
+  expect screen.press("r").contains("Review of course 1.") and not screen.session.has_quit()
+  _ = screen.press("q")
+  expect screen.session.has_quit()
+}
