@@ -60,6 +60,11 @@ pub fn App.request(edit self, exit: Exit) {
     has_gone_ahead(old self, self, exit) and @question == old @question
   }
 
+  // Whatever is asked for, a practice stays on the screen as it was, until there's an answer.
+  claim if old @practice is not none {
+    identical(@practice, old @practice) and @screen == old @screen and @has_quit == old @has_quit
+  }
+
   if @play is some(current) and current.game.wall.is_under_way() {
     @question = exit
   } else {
