@@ -31,7 +31,7 @@
 - A brick is a slip if its player could force a win before it and couldn't after it. It stays marked even if that player went on to win the course.
 - A slip's page names the very next slip in that course, and who made it, as handing the win back. The last slip's page says that it decided the course. Other pages say neither.
 - A match is under way from the moment either player lays its first brick until somebody wins the wall, including the pause between courses.
-- While one is under way, q on any screen asks "Quit and lose this match?", and Enter or Space in the menu asks "Start a new match and lose this one?" Otherwise those keys act at once.
+- While one is under way, q on any screen asks "Quit and lose this match?", and Enter or Space in the menu asks "Start a new match and lose this one?" In a practice of a won wall, or the lesson opened from it, q asks "Quit and lose this practice?" Otherwise those keys act at once, even if a won wall's reviews are lost.
 - At a question, y goes ahead. Any other key, even a capital Y, Ctrl-L or Ctrl-Z, closes it and does nothing else. Pasted text, or a key that the terminal library doesn't know, leaves it open.
 - Ctrl-C and signals end the program at once, even during a question.
 - While the window is too small, q asks exactly when it would in a large one, and the other keys do nothing unless a question is open. A question takes the place of the message about size, wrapped, as much of it as fits, and is answered as usual. Its keys are shown if there's a row left for them.

@@ -40,7 +40,7 @@ In a practice, you move and lay bricks as on the wall, and each brick has its nu
 | ? | what the numbers mean |
 | q | quit |
 
-From a match's first brick until the wall is won, it asks before you quit or start another match. Press y to go ahead, or any other key to go back. It asks even in a window that's too small to play in. Ctrl-C never asks.
+From a match's first brick until the wall is won, it asks before you quit or start another match. In a practice, it asks before you quit even once the wall is won. Press y to go ahead, or any other key to go back. It asks even in a window that's too small to play in. Ctrl-C never asks.
 
 ## What's proved
 The rules:
@@ -75,8 +75,8 @@ A practice:
 - It finds a slip of yours exactly when you've laid one in the practice and not taken it back. It's also right about whether you began in a lost position, and about who can win now.
 - The balance that a held brick would leave is 0 exactly when that brick wins. Any other balance, and how many bricks would win, are only tested.
 
-Leaving a match:
-- Quitting or starting another match asks first exactly when the match has a brick in it and nobody has won three courses. Otherwise it goes ahead at once. Asking changes nothing else. This rule doesn't cover Ctrl-C or a signal, which never ask.
+Leaving a match or a practice:
+- Quitting or starting another match asks first exactly when a practice is open, or the match has a brick in it and nobody has won three courses. Otherwise it goes ahead at once. Asking changes nothing else. This rule doesn't cover Ctrl-C or a signal, which never ask.
 - No screen has a way of its own to quit without that rule, in a window of any size.
 - A yes goes ahead with what was asked. A no closes the question, and changes nothing else. Which keys mean those is only tested.
 

@@ -28,8 +28,8 @@ pub fn App.new(seed: u64) -> App {
   App { screen: :menu, menu: Menu {}, play: none, replay: none, next_seed: seed }
 }
 
-spec fn has_match_to_lose(app: App) -> Bool {
-  app.play is some(current) and current.game.wall.is_under_way()
+spec fn has_something_to_lose(app: App) -> Bool {
+  app.practice is not none or (app.play is some(current) and current.game.wall.is_under_way())
 }
 
 // The screen has the match that the menu describes, with no brick laid.
@@ -50,11 +50,15 @@ spec fn has_gone_ahead(before: App, after: App, exit: Exit) -> Bool {
   }
 }
 
-// Asks first if there's a match to lose.
+pub fn App.is_match_under_way(self) -> Bool {
+  @play is some(current) and current.game.wall.is_under_way()
+}
+
+// Asks first if there's a match or a practice to lose.
 pub fn App.request(edit self, exit: Exit) {
   claim never panics
   claim terminates
-  claim if has_match_to_lose(old self) {
+  claim if has_something_to_lose(old self) {
     identical(self, App { ..old self, question: exit })
   } else {
     has_gone_ahead(old self, self, exit) and @question == old @question
@@ -65,11 +69,7 @@ pub fn App.request(edit self, exit: Exit) {
     identical(@practice, old @practice) and @screen == old @screen and @has_quit == old @has_quit
   }
 
-  if @play is some(current) and current.game.wall.is_under_way() {
-    @question = exit
-  } else {
-    @leave(exit)
-  }
+  if @is_match_under_way() or @practice is not none { @question = exit } else { @leave(exit) }
 }
 
 pub fn App.answer(edit self, is_yes: Bool) {

@@ -294,7 +294,7 @@ test "w does nothing during the Master's wait, or after the last brick" {
   expect screen.wait(1s) == screen.press("w")
 }
 
-test "the help fits on every page of a Castle's fifth course, where q doesn't ask" {
+test "the help fits on every page of a Castle's fifth course, where y quits from the last" {
   var screen = Driver.start(Menu { rival: :friend, size: :castle }, 0)
   expect screen.press("\r".repeat(100)).contains("won the wall, by 3 courses to 2")
   pages = screen.bricks_laid()
@@ -308,7 +308,7 @@ test "the help fits on every page of a Castle's fifth course, where q doesn't as
 
     expect not shown.contains("…")
     expect ["would win.", "wins here.", "No other brick fits."].any(hint => shown.contains(hint))
-    _ = screen.press(if page < pages { "r" + right } else { "q" })
+    _ = screen.press(if page < pages { "r" + right } else { "qy" })
   }
 
   expect screen.session.has_quit()

@@ -1,4 +1,4 @@
-// Asks before a match that's under way is lost.
+// Asks before a match that's under way, or a practice, is lost.
 import extra/term_ui as ui
 import extra/tui { Run }
 import ./app { App, Exit }
@@ -6,9 +6,10 @@ import ./widgets
 
 const answers: List<(Str, Str)> = [("y", "yes"), ("Any other key", "no")]
 
-table wording(exit: Exit) -> Str {
-  :quit      => "Quit and lose this match?"
-  :new_match => "Start a new match and lose this one?"
+table wording(exit: Exit, is_match_under_way: Bool) -> Str {
+  :quit      | true  => "Quit and lose this match?"
+  :quit      | false => "Quit and lose this practice?"
+  :new_match | _     => "Start a new match and lose this one?"
 }
 
 pub fn show(edit app: App, exit: Exit, is_small: Bool) {
@@ -23,11 +24,12 @@ pub fn show(edit app: App, exit: Exit, is_small: Bool) {
     true
   })
 
+  question = wording(exit, app.is_match_under_way())
   if is_small {
-    show_wrapped(wording(exit))
+    show_wrapped(question)
   } else {
     ui.dialog("question", "", gap: 1, () => {
-      ui.label(wording(exit), style: widgets.bold)
+      ui.label(question, style: widgets.bold)
       widgets.key_bar(answers)
     })
   }

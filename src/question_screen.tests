@@ -224,7 +224,12 @@ test "whatever is typed, only y at a question loses a match that's under way" (
     shown = screen.press(key)
 
     is_lost = screen.session.has_quit() or bricks_in_wall(screen) < laid
-    if is_under_way { expect is_lost == (was_asked and key == "y") } else { expect not was_asked }
+    if is_under_way or before.practice is not none {
+      expect is_lost == (was_asked and key == "y")
+    } else {
+      expect not was_asked
+    }
+
     if was_asked and key != "y" { expect_unchanged(screen.app, before) }
     if screen.session.has_quit() { return }
 
