@@ -62,8 +62,9 @@ pub fn Driver.garden_review(spans: List<(Place, Place)>) -> Driver {
   screen
 }
 
+// As in main, Alt and a letter are read as Esc and then that letter.
 fn Driver.frame_after(edit self, keys: Str) -> Frame {
-  @session.send_keys(keys)
+  @session.send_keys(keys, uses_alt: false)
   @session.render((edit provider) => with ui.View = edit provider { view.show(edit @app) })
 }
 

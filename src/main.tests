@@ -92,3 +92,15 @@ test "a signal ends the program at a question" {
   expect Terminal.mode is :normal and Signals.exit_signal == :term
   expect Stdout.out.contains("Quit and lose this match?")
 }
+
+test "a practice outlasts Alt-w, and an arrow key whose bytes come 60 ms apart" {
+  run_as_written()
+  Stdin.after(1s, "h" + "\r".repeat(70) + "rp")
+  Stdin.after(2s, "\x1bw")
+  Stdin.after(3s, "\x1b")
+  Stdin.after(3s + 60ms, "[")
+  Stdin.after(3s + 120ms, "C")
+  Stdin.after(4s, "q")
+  Stdin.after(5s, "y")
+  expect main() == 0 and Stdout.out.contains("Quit and lose this practice?")
+}

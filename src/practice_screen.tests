@@ -465,3 +465,36 @@ test "once the wall is won, q asks in a practice and its lesson, but not in the 
   _ = screen.press("q")
   expect screen.session.has_quit()
 }
+
+test "Alt-w and a slow arrow key leave the practice as it was, and the Master remembers" {
+  var screen = practice_from(1)
+  expect screen.reply_to(7, 11) == brick(0, 2)
+  before = screen.press("")
+  expect screen.press(escape + "w") == before
+
+  _ = screen.press(escape)
+  _ = screen.wait(100ms)
+  expect screen.press("[C") == before
+  _ = screen.press("u")
+  expect screen.reply_to(7, 11) == brick(2, 4)
+}
+
+test "Esc asks before it leaves a practice, while the Master waits, and r doesn't ask" {
+  var screen = review_at(1)
+  page_1 = screen.press("")
+  wall = screen.play().game.wall
+  _ = screen.press("p")
+  waiting = screen.lay(7, 11)
+  asked = screen.press(escape)
+  expect asked.contains("Leave this practice?") and screen.wait(2s) == asked
+  expect screen.press(escape) == waiting and screen.wait(699ms) == waiting
+  _ = screen.wait(1ms)
+  expect screen.practice_bricks() == [brick(7, 11), brick(0, 2)]
+
+  expect screen.press(escape) == asked
+  expect screen.press("y") == page_1 and screen.play().game.wall == wall
+  _ = screen.press("p")
+  expect screen.reply_to(7, 11) == brick(0, 2)
+  expect screen.press("q").contains("Quit and lose this match?")
+  expect screen.press("x").contains("Practice") and screen.press("r") == page_1
+}
