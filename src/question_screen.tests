@@ -1,6 +1,6 @@
 // These tests type at the whole interface, to see when it asks and what each answer does.
 import random
-import ./driver { Driver, down, escape, left, right }
+import ./driver { Driver, down, escape, every_key, left, right }
 import ./menu { Menu, Rival }
 import ./wall { Player }
 
@@ -328,5 +328,62 @@ test "a small window asks and answers just as a large one does, and takes no oth
     expect screen.app.question == large.app.question
     expect_unchanged(screen.app, large.app)
     if screen.session.has_quit() { return }
+  }
+}
+
+// A practice of course 1, in which the Master has replied once.
+fn practice_in_progress(is_wall_won: Bool) -> Driver {
+  var screen = garden_review()
+  if is_wall_won {
+    _ = screen.press("r" + "\r".repeat(70) + "r" + down.repeat(4) + left.repeat(4))
+  }
+
+  _ = screen.press("pw\r")
+  expect screen.wait(1s).contains("Brick 3: Your turn")
+  expect screen.app.is_match_under_way() == not is_wall_won
+  screen
+}
+
+fn has_left_practice(screen: Driver) -> Bool {
+  screen.session.has_quit() or screen.app.practice is none
+}
+
+test "no key but r, or y at a question, takes me out of a practice, and declining changes nothing" {
+  set_time_limit(120s)
+  var start = practice_in_progress(is_wall_won: each(false, true))
+
+  // It's my turn or the Master's, or the lesson is open, and then a question may be too.
+  (keys, opener) = each(("", ""), ("\r", ""), ("?", ""), ("", "q"), ("?", "q"), ("\r", escape))
+  columns = each(78, 77)
+  before = start.press(keys)
+  _ = start.press(opener)
+  start.session.resize((columns, 22))
+  takes_r = keys != "?" and columns == 78
+  for key in every_key() {
+    var screen = copy start
+    _ = screen.press(key)
+    expect has_left_practice(screen)
+      == if opener == "" { key == "r" and takes_r } else { key == "y" }
+    if opener != "" and key != "y" {
+      screen.session.resize((78, 22))
+      expect screen.press("") == before
+      expect_unchanged(screen.app, start.app)
+    }
+  }
+}
+
+test "on the practice's screen, Alt-y leaves, and Alt with any other key changes nothing" {
+  var start = practice_in_progress(is_wall_won: each(false, true))
+  before = start.press("")
+
+  // After Esc, these two begin the code of a key such as an arrow.
+  for key in every_key().filter(key => key != "[" and key != "O") {
+    var screen = copy start
+    shown = screen.press(escape + key)
+    expect has_left_practice(screen) == (key == "y")
+    if key != "y" {
+      expect shown == before
+      expect_unchanged(screen.app, start.app)
+    }
   }
 }
