@@ -15,6 +15,7 @@
 12. What the Master remembers in a practice never reaches the match, or a later practice.
 13. Where I'm winning in a practice, repeating a position shows me every reply that fits before any comes twice.
 14. Starting from the review, no one key, however often I press it, lays a brick of mine in the match or raises the string.
+15. No key but r, y in answer to a question, or Ctrl-C takes me out of a practice for good. Declining changes nothing.
 
 ## Other rules that a player would notice
 - A wall is 18, 24 or 36 long.
@@ -41,7 +42,7 @@
 - In a practice, the Master remembers the replies that it has laid in each position, and lays one that it hasn't tried there. With none left, it forgets that position's replies and goes round again. A position is the bricks in the course, whatever their order or color, so 0–4 isn't the same as 0–2 and 2–4.
 - Where the Master can win a practice, it goes round its winning replies alone, at random, so a new round may begin with the reply that ended the last. Elsewhere it goes round all that fit, from the one that leaves me the lowest share of winning bricks, with ties in Tab's order.
 - A reply counts as tried once it's laid, so u during the Master's wait tries nothing, and nor do the real course's bricks count. The Master remembers through u, the lesson and starting afresh, and forgets when I leave the practice.
-- Esc or r forgets a practice without asking, and goes back to the same page of the review. The lesson goes back to the practice, and n opens no menu there.
+- On a practice's screen, Esc always asks "Leave this practice?" A y there, or r without asking, forgets the practice and goes back to the same page of the review. Esc in the lesson just goes back to the practice, and n opens no menu in either.
 - u takes back my latest brick and any reply, and I then hold that brick. It works at any time, back to where the practice began.
 - v shows or hides each gap's value, the balance and who can win, at any time. While I hold a brick that fits, they include its two pieces, left first, and the balance that it leaves. They're hidden whenever a practice starts, even afresh.
 - On my turn, w holds the next winning brick in Tab's order, and says how many would win, or that no other fits. If none wins, it says so and the held brick stays. Any key clears that message, even one that does nothing else, unless the window is too small.

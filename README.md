@@ -36,11 +36,14 @@ In a practice, you move and lay bricks as on the wall, and each brick has its nu
 | v | show or hide the values |
 | w | hold the next winning brick |
 | Enter or Space | lay the brick, or start again once none fits |
-| Esc or r | back to the review |
+| r | back to the review |
+| Esc | the same, but it asks first |
 | ? | what the numbers mean |
 | q | quit |
 
 From a match's first brick until the wall is won, it asks before you quit or start another match. In a practice, it asks before you quit even once the wall is won. Press y to go ahead, or any other key to go back. It asks even in a window that's too small to play in. Ctrl-C never asks.
+
+Alt with a letter, or a slow arrow key, can count as Esc followed by other keys. So Alt-y leaves a practice. The same goes for Alt with Enter or Space, which leaves the review and then acts on the wall.
 
 ## What's proved
 The rules:
@@ -78,6 +81,7 @@ A practice:
 Leaving a match or a practice:
 - Quitting or starting another match asks first exactly when a practice is open, or the match has a brick in it and nobody has won three courses. Otherwise it goes ahead at once. Asking changes nothing else. This rule doesn't cover Ctrl-C or a signal, which never ask.
 - No screen has a way of its own to quit without that rule, in a window of any size.
+- Asking to leave a practice always waits for an answer, and a yes then ends the practice and changes nothing else. That Esc asks, and r doesn't, is only tested.
 - A yes goes ahead with what was asked. A no closes the question, and changes nothing else. Which keys mean those is only tested.
 
 Crashes and hangs:
@@ -96,7 +100,7 @@ Two things are checked at run time, with a panic: that a match has started befor
 - **The computer's other choices:** that it guesses for as long as it should, that it picks at random, what it lays in a lost course, and that each strength usually beats the one below it. The analysis and the Master are also compared with a search that tries every way to finish a course.
 - **The keys, the menu and the computer's wait,** that each match has a new footing, and that the held brick and the review's better brick are the nearest ones.
 - **That no one key, pressed again and again from the review,** lays a brick of yours in the match or raises the string.
-- **The questions:** that q asks on every screen, that only y goes ahead, that the computer waits, what Ctrl-C and a signal do, and what a small window shows. Random keys check that nothing else loses a match, and that a small window asks and answers just as a large one does.
+- **The questions:** that q asks on every screen, that only y goes ahead, that the computer waits, what Ctrl-C and a signal do, and what a small window shows. Random keys check that nothing else loses a match, and that a small window asks and answers just as a large one does. Each key is tried in a practice, its lesson and its questions, to check that nothing else ends it.
 - **That the interface never crashes, hangs or cuts its text short,** with random keys and window sizes. A script plays one course on the built program, and practices it.
 
 The banner, the menu's wording and the lesson's worked sums are tested too. The rest of the lesson's prose isn't.

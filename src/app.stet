@@ -7,8 +7,8 @@ import ./replay { Replay, is_of_wall }
 
 pub type Screen = menu | play | review | lesson
 
-// The ways to leave a match, each of which loses it.
-pub type Exit = quit | new_match
+// The ways to leave a match or a practice, each of which loses it.
+pub type Exit = quit | new_match | leave_practice
 
 // `play` is none until the first match starts, and `replay` until the first review. `question` is
 // the exit that's waiting for a yes or a no, and `screen` is then the one to go back to. While
@@ -47,6 +47,7 @@ spec fn has_gone_ahead(before: App, after: App, exit: Exit) -> Bool {
   after.menu == before.menu and match exit {
     :quit => after.has_quit
     :new_match => is_at_new_match(after) and after.has_quit == before.has_quit
+    :leave_practice => identical(after, App { ..before, practice: none, question: after.question })
   }
 }
 
@@ -88,6 +89,7 @@ fn App.leave(edit self, exit: Exit) {
   match exit {
     :quit => @has_quit = true
     :new_match => @start_match()
+    :leave_practice => @end_practice()
   }
 }
 

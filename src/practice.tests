@@ -223,7 +223,7 @@ test "whatever is typed, a practice follows the rules, its help is true, and the
   practice_at_random(edit screen, first, edit rng)
 
   // The computer's next choices show that the practice used none of the match's random numbers.
-  expect screen.press(escape) == undisturbed.press(right.repeat(first))
+  expect screen.press(escape + "y") == undisturbed.press(right.repeat(first))
   for key in ["\t", escape, "\r", "\r", "\r", "\r"] {
     expect screen.press(key) == undisturbed.press(key) and screen.wait(1s) == undisturbed.wait(1s)
   }

@@ -11,7 +11,9 @@ pub fn show(edit app: App) {
   // Nothing that's done here changes the match or its review.
   claim identical(app.play, old app.play) and identical(app.replay, old app.replay)
 
-  if ui.is_pressed(:escape) or ui.is_pressed(:char('r')) { app.end_practice() }
+  // Esc asks first, since Alt or a slow arrow key can send one.
+  if ui.is_pressed(:escape) { app.request(:leave_practice) }
+  if ui.is_pressed(:char('r')) { app.end_practice() }
   if ui.is_pressed(:char('?')) { app.open_lesson() }
   edit current = app.practice else return
   handle_events(edit current)
@@ -150,7 +152,7 @@ fn show_keys(current: Practice) {
     ("u", "take back"),
     ("v", "values"),
     ("?", "what the numbers mean"),
-    ("Esc", "back"),
+    ("r", "back"),
     ("q", "quit"),
   ])
 }

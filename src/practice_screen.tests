@@ -59,7 +59,7 @@ test "winning a practice leaves the review and the match as they were" {
   expect screen.look().color_at(5, 4 * reply.start + 1) == 'R'
   expect screen.press("\r").contains("You laid the last brick.")
 
-  expect screen.press(each(escape, "r")) == page_4 and screen.app.practice is none
+  expect screen.press(each(escape + "y", "r")) == page_4 and screen.app.practice is none
   expect page_4.contains("[4✗]") and page_4.contains("Laid at 4–8")
   expect screen.look(escape).words(0).ends_with("Red ★·· Blue ···")
   expect screen.press("\r").contains("Course 2: Blue's turn")
@@ -80,7 +80,7 @@ test "once no brick fits, Enter or Space starts the same practice afresh" {
   var screen = practice_from(4)
   start = screen.press("")
   expect screen.look().words(20) == "←→ slide ↑↓ length Tab next fit Enter lay w winning brick"
-  expect screen.look().words(21) == "u take back v values ? what the numbers mean Esc back q quit"
+  expect screen.look().words(21) == "u take back v values ? what the numbers mean r back q quit"
   _ = screen.lay(2, 4)
   expect screen.wait(1s).contains("Master laid the last brick.")
   expect screen.look().words(20) == "Enter start again"
@@ -98,7 +98,8 @@ test "a practice waits for the lesson, a question and a small window" {
   var screen = practice_from(1)
   before = screen.press("\r")
   _ = screen.wait(699ms)
-  (columns, open, close) = each((78, "?", "?"), (78, "?", "\r"), (78, "q", "r"), (77, "", ""))
+  (columns, open, close) =
+    each((78, "?", "?"), (78, "?", "\r"), (78, "q", "r"), (78, escape, "r"), (77, "", ""))
   screen.session.resize((columns, 22))
   expect screen.press(open) != before
   _ = screen.wait(1h)
@@ -134,7 +135,7 @@ test "the match waits behind a practice, in which the Master stands in for the A
   expect screen.practice_bricks().size == 3
   expect screen.press("?").contains("Each gap is a game") and screen.press(escape) == replied
 
-  _ = screen.press(escape)
+  _ = screen.press(escape + "y")
   expect screen.press(escape) == course_2
   my_turn = screen.wait(2s)
   expect my_turn.contains("Your turn") and screen.bricks_laid() == laid + 1
@@ -229,7 +230,7 @@ test "v shows the gaps' values, and what the held brick would do to them" {
   refused = screen.hold(4, 6)
   expect refused.contains("would end above the joint at 6.") and not refused.contains("cut its gap")
   expect screen.press("\r") == refused and screen.practice_bricks() == first_three
-  _ = screen.press(escape)
+  _ = screen.press(escape + "y")
   expect screen.press("p") == hidden and screen.press("vv") == hidden
 }
 
@@ -282,6 +283,7 @@ test "w's message lasts until my next key, whatever that is" {
     ("x", ""),
     ("?", escape),
     ("q", "n"),
+    (escape, "n"),
   )
   _ = screen.press(key)
   shown = screen.press(back)
@@ -350,7 +352,7 @@ test "the Master remembers when I start afresh, and forgets when I leave" {
   expect screen.lay(2, 4).contains("You laid the last brick.")
   _ = screen.press(afresh)
   expect screen.reply_to(4, 7) == brick(2, 4)
-  _ = screen.press(each(escape, "r"))
+  _ = screen.press(each(escape + "y", "r"))
   _ = screen.press("p")
   expect screen.reply_to(4, 7) == brick(2, 4)
 }
@@ -393,7 +395,7 @@ test "the only reply that fits is laid every time" {
 test "the Master remembers through the lesson and a question" {
   var screen = practice_from(1)
   expect screen.replies_to(7, 11, 1) == [brick(0, 2)]
-  _ = screen.press(each("??", "qn"))
+  _ = screen.press(each("??", "qn", escape + "n"))
   expect screen.reply_to(7, 11) == brick(2, 4)
 }
 
@@ -416,7 +418,7 @@ test "back at the wall, the Master lays the brick that it would have without the
   held = screen.practice().held
   expect Set.of(screen.replies_to(held.start, held.end, 4)).size > 1
 
-  _ = screen.press(escape)
+  _ = screen.press(escape + "y")
   _ = screen.press(escape)
   expect screen.wait(1s) == undisturbed.wait(1s) and screen.bricks_laid() == laid + 1
   expect screen.play().game.wall == undisturbed.play().game.wall

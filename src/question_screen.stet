@@ -7,9 +7,10 @@ import ./widgets
 const answers: List<(Str, Str)> = [("y", "yes"), ("Any other key", "no")]
 
 table wording(exit: Exit, is_match_under_way: Bool) -> Str {
-  :quit      | true  => "Quit and lose this match?"
-  :quit      | false => "Quit and lose this practice?"
-  :new_match | _     => "Start a new match and lose this one?"
+  :quit           | true  => "Quit and lose this match?"
+  :quit           | false => "Quit and lose this practice?"
+  :new_match      | _     => "Start a new match and lose this one?"
+  :leave_practice | _     => "Leave this practice?"
 }
 
 pub fn show(edit app: App, exit: Exit, is_small: Bool) {

@@ -352,7 +352,7 @@ test "no way through the screens shows a match or a review before there is one" 
   while stage == 2 and screen.play().game.is_persons_turn() { _ = screen.press("\r") }
 
   for _ in 0..3 {
-    _ = screen.press(each("\r", "\ry", escape, "n", "p", "q", "r", "?"))
+    _ = screen.press(each("\r", "\ry", escape, escape + "y", "n", "p", "q", "r", "?"))
     expect screen.app.screen is :menu or screen.app.play is not none
     if screen.app.screen is :review | :lesson {
       expect screen.app.replay?.review.round == screen.play().game.wall.rounds[0]

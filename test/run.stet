@@ -69,6 +69,12 @@ fn main() {
     edit screen,
     shown => shown.contains("Brick 1: Your turn") and shown.contains("can win"),
   )
+
+  // Decline to leave the practice, and then quit from it.
+  terminal.add("\x1b".bytes)
+  _ = wait_for(terminal, edit screen, shown => shown.contains("Leave this practice?"))
+  terminal.add("n".bytes)
+  _ = wait_for(terminal, edit screen, shown => shown.contains("Brick 1: Your turn"))
   terminal.add("q".bytes)
   _ = wait_for(terminal, edit screen, shown => shown.contains("Quit and lose this match?"))
   terminal.add("y".bytes)
