@@ -80,7 +80,7 @@ A practice:
 
 Leaving a match or a practice:
 - Quitting or starting another match asks first exactly when a practice is open, or the match has a brick in it and nobody has won three courses. Otherwise it goes ahead at once. Asking changes nothing else. This rule doesn't cover Ctrl-C or a signal, which never ask.
-- No screen has a way of its own to quit without that rule, in a window of any size.
+- In a window of any size, the game has no other way to quit.
 - Asking to leave a practice always waits for an answer, and a yes then ends the practice and changes nothing else. That Esc asks, and r doesn't, is only tested.
 - A yes goes ahead with what was asked. A no closes the question, and changes nothing else. Which keys mean those is only tested.
 

@@ -23,6 +23,8 @@ pub type App {
   pub practice: Practice? = none,
   next_seed: u64,
 }
+  // There's no way to quit but a request, or the answer to its question.
+  claim every method except [request, answer, leave] { @has_quit == old @has_quit }
 
 pub fn App.new(seed: u64) -> App {
   App { screen: :menu, menu: Menu {}, play: none, replay: none, next_seed: seed }
