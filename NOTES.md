@@ -21,7 +21,7 @@
 - A wall is 18, 24 or 36 long.
 - Only the two ends of a brick make joints, including an end that touches rubble. Rubble has none of its own.
 - The first course is laid on a random footing, which has joints. On bare ground, the starter could always win by taking the middle and then mirroring.
-- The footing favors nobody, so a course may be lost from the start against the Master. If the starter could always win the first course, the Master would win every first course that it started.
+- The footing is drawn without regard to who starts. The starter can force a win in about six first courses in seven, on every wall, so a course may be lost from the start against the Master.
 - The menu sets who starts the first course. After that, the loser of a course starts the next.
 - In a match against the computer, the person is red and the computer is blue.
 - The Apprentice plays at random until at most 3 bricks fit, and the Journeyman until at most 9 do. From there they play like the Master.

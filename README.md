@@ -4,6 +4,8 @@ A wall game for two bricklayers, in a terminal. Play a friend, or the computer a
 
 Take turns to lay a brick of length 2, 3 or 4 anywhere in the course under the string. A brick may not end above a joint (`╎`), except at the ends of the wall. Whoever lays the last brick that fits wins the course. Then the gaps are filled with rubble, the string rises, and the joints that you've just made restrict the next course. The first to win three courses wins the wall.
 
+The first course is laid on a random footing, and its starter usually has a forced win: about six times in seven, on every wall. So against the Master, it matters who starts, which you choose in the menu.
+
 After a course, the review shows the value of each gap, marks each brick that let a win slip, and shows one that would have kept it. Each slip's page also says where the win was handed back, or that this slip decided the course.
 
 From any page of the review, you can practice: take the side whose turn it was, and play the course out against the Master. There you can take bricks back, see the values and ask for a winning brick. The match waits, and nothing in it changes.
@@ -98,7 +100,7 @@ Two things are checked at run time, with a panic: that a match has started befor
 - **The review on the screen.** Every page of whole matches, between friends and against each strength, is compared with a plain version of the game, in src/plain_game.tests. That covers the marks, the diagrams and their joints, the gaps' values, the counts, the explanations, what came of each slip and which brick it opens at.
 - **A practice on the screen.** Random keys on all three walls are compared with a plain version, in src/practice.tests. That covers the bricks and their colors, the held brick, the values, the counts and the messages, and the match must then go on as it would have without the practice. The plain version remembers the Master's replies too, and checks that it goes from the hardest, with ties in Tab's order. Other tests cover the waits, the lesson, that the Master's first reply in a position is chosen as in a match, and that the help does nothing in a match.
 - **The computer's other choices:** that it guesses for as long as it should, that it picks at random, what it lays in a lost course, and that each strength usually beats the one below it. The analysis and the Master are also compared with a search that tries every way to finish a course.
-- **The keys, the menu and the computer's wait,** that each match has a new footing, and that the held brick and the review's better brick are the nearest ones.
+- **The keys, the menu and the computer's wait,** that each match has a new footing, drawn without regard to who starts, how often the starter can force a win on it, and that the held brick and the review's better brick are the nearest ones.
 - **That no one key, pressed again and again from the review,** lays a brick of yours in the match or raises the string.
 - **The questions:** that q asks on every screen, that only y goes ahead, that the computer waits, what Ctrl-C and a signal do, and what a small window shows. Random keys check that nothing else loses a match, and that a small window asks and answers just as a large one does. Each key is tried in a practice, its lesson and its questions, to check that nothing else ends it.
 - **That the interface never crashes, hangs or cuts its text short,** with random keys and window sizes. A script plays one course on the built program, and practices it.

@@ -30,3 +30,5 @@ For the owner to decide, besides the three above, which are still open:
 1. **Should the first course be even?** NOTES.md says that the footing "favors nobody". It's drawn without regard to who starts, but the starter can usually force a win. In 1,000 new matches on each wall, they could in 871 on the Garden, 889 on the House and 839 on the Castle. So a Master that starts takes about six first courses in seven, whatever you play. Either the footing could be chosen to even that out, or the note could say so.
 2. **Should Enter leave the review?** Finish a course between friends, raise the string, press r, and then press Enter twice. The first goes back to the wall, and the second lays the held brick, which a match can't take back. Both keys do what README.md says, but the review's key bar names only Esc.
 3. **Should one Esc end a practice without asking?** This adds to the third question above. If an arrow key's bytes arrive 60 ms apart, as they can on a poor connection, the first counts as Esc, and the practice is forgotten. At 30 ms apart the arrow works.
+
+The owner has since settled all six questions, and NOTES.md has the rules as they now stand.

@@ -80,3 +80,19 @@ test "in a match, the computer's guesses fall all along the wall" {
     expect guesses.any(turn => 3 * turn.choice / turn.ways == third)
   }
 }
+
+test "the footing is drawn without regard to who starts, and the starter can usually force a win" {
+  set_time_limit(120s)
+  width: Width = each(18, 24, 36)
+  var winnable = 0
+  for seed in 0..350 {
+    red = Game.new(Settings { computer: :master, width, starter: :red }, u64(seed))
+    blue = Game.new(Settings { computer: :master, width, starter: :blue }, u64(seed))
+    expect red.wall.footing == blue.wall.footing
+    row = red.wall.top().course
+    if Analysis.new(row.bed).is_winnable(row) { winnable += 1 }
+  }
+
+  // README.md says about six in seven, which would be 300.
+  expect 280 <= winnable <= 320
+}
