@@ -1,5 +1,8 @@
 # Notes
 
+## Open question
+- Is Alt with Enter or Space "one key" for rule 14? It arrives as Esc and then that key, so from the review it goes back to the wall and lays the held brick, or raises the string. I took it as two keys, like Alt with a letter, and README.md gives the limit.
+
 ## Rules that must always hold
 1. Bricks never overlap, and never stick out of the wall.
 2. No brick ends above a joint of the course below, except at the wall's ends.
