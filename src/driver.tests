@@ -6,6 +6,7 @@ import ./course { Brick, Place }
 import ./menu { Menu }
 import ./play { Play }
 import ./practice { Practice }
+import ./samples { Spans }
 import ./view
 import ./wall { Player }
 
@@ -48,17 +49,26 @@ pub fn Driver.start(choices: Menu, seed: u64 = 1) -> Driver {
   screen
 }
 
-// Plays a first course between friends on the Garden wall, and opens its review at brick 1.
-pub fn Driver.garden_review(spans: List<(Place, Place)>) -> Driver {
+// Plays a first course between friends on the Garden wall. The string is yet to rise.
+pub fn Driver.garden_wall(spans: Spans) -> Driver {
   var screen = Driver.start(Menu { rival: :friend }, 248)
-  bed = screen.play().game.wall.top().course.bed
-  joints = List.filled_by(18, place => place).filter(place => bed.has_joint(place))
-  expect joints == [1, 3, 5, 6, 10, 12, 14, 16]
-  for (start, end) in spans {
-    _ = screen.press(screen.keys_to_hold(Brick { start, end }) + "\r")
-  }
+  expect screen.joints() == [1, 3, 5, 6, 10, 12, 14, 16]
+  for (start, end) in spans { _ = screen.lay(start, end) }
 
-  _ = screen.press("r" + left.repeat(spans.size))
+  screen
+}
+
+// The same, and then opens that course's review at this page.
+pub fn Driver.garden_review(spans: Spans, page: Int = 1) -> Driver {
+  var screen = Driver.garden_wall(spans)
+  _ = screen.press("r" + left.repeat(spans.size) + right.repeat(page - 1))
+  screen
+}
+
+// The same, and then starts a practice from there.
+pub fn Driver.garden_practice(spans: Spans, page: Int = 1) -> Driver {
+  var screen = Driver.garden_review(spans, page)
+  _ = screen.press("p")
   screen
 }
 
@@ -86,10 +96,25 @@ pub fn Driver.practice(self) -> Practice { @app.practice else panic("no practice
 
 pub fn Driver.bricks_laid(self) -> Int { @play().game.wall.top().course.bricks.size }
 
+// Returns the places where a brick may not end in the match's top course.
+pub fn Driver.joints(self) -> List<Int> {
+  bed = @play().game.wall.top().course.bed
+  List.filled_by(bed.width, place => place).filter(place => bed.has_joint(place))
+}
+
 // Returns the keys that turn the held brick into this one.
 pub fn Driver.keys_to_hold(self, brick: Brick) -> Text {
   distance = brick.start - (@app.practice?.held else @play().held).start
   "2" + (if distance < 0 { left } else { right }).repeat(distance.abs()) + "{brick.length()}"
+}
+
+pub fn Driver.hold(edit self, start: Place, end: Place) -> Text {
+  @press(@keys_to_hold(Brick { start, end }))
+}
+
+pub fn Driver.lay(edit self, start: Place, end: Place) -> Text {
+  _ = @hold(start, end)
+  @press("\r")
 }
 
 data Cell { mark: Char, style: Style }

@@ -4,6 +4,7 @@ import ./driver { Driver, Page, escape, initial_of, left, right, shift_tab }
 import ./menu { Menu, Rival, WallSize }
 import ./plain_game { PlainGame }
 import ./plain_picture { column_of }
+import ./samples { two_slips }
 
 // `real` has the course as it was played, and the practice began after `first` of its bricks.
 // `mine` has the position of each brick that I've laid and not taken back. `tried` has each reply
@@ -252,8 +253,7 @@ test "however I lay, take back and start afresh, each reply is one that the Mast
 }
 
 test "the Master picks among its winning replies at random, afresh or in a new practice" {
-  var screen = Driver.garden_review([(13, 17), (0, 2), (9, 13), (4, 8), (2, 4)])
-  _ = screen.press(right + right + "p")
+  var screen = Driver.garden_practice(two_slips, page: 3)
   again = each("\r", "rp")
   var replies = Set<Int>()
   for _ in 0..12 {

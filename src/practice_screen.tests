@@ -2,36 +2,15 @@
 import ./course { Brick, Place }
 import ./driver { Driver, down, escape, left, right }
 import ./menu { Menu }
-import ./samples { brick }
+import ./samples { brick, six_slips, two_slips }
 
+// These begin `two_slips`.
 const first_three: List<Brick> = [brick(13, 17), brick(0, 2), brick(9, 13)]
-
-// Red won this course, in which bricks 1 and 4 were slips.
-fn review_at(page: Int) -> Driver {
-  var screen = Driver.garden_review([(13, 17), (0, 2), (9, 13), (4, 8), (2, 4)])
-  _ = screen.press(right.repeat(page - 1))
-  screen
-}
-
-fn practice_from(page: Int) -> Driver {
-  var screen = review_at(page)
-  _ = screen.press("p")
-  screen
-}
-
-fn Driver.hold(edit self, start: Place, end: Place) -> Text {
-  @press(@keys_to_hold(brick(start, end)))
-}
-
-fn Driver.lay(edit self, start: Place, end: Place) -> Text {
-  _ = @hold(start, end)
-  @press("\r")
-}
 
 fn Driver.practice_bricks(self) -> List<Brick> { @practice().round.course.bricks }
 
 test "a practice begins before that page's brick, which I hold in its player's color" {
-  var screen = review_at(4)
+  var screen = Driver.garden_review(two_slips, page: 4)
   expect screen.look().words(21)
     == "←→ brick Tab slip ↑↓ course p practice ? what the numbers mean Esc back"
 
@@ -49,7 +28,7 @@ test "a practice begins before that page's brick, which I hold in its player's c
 }
 
 test "winning a practice leaves the review and the match as they were" {
-  var screen = review_at(4)
+  var screen = Driver.garden_review(two_slips, page: 4)
   page_4 = screen.press("")
   _ = screen.press("p")
   expect screen.lay(4, 7).contains("Master is sizing up")
@@ -63,13 +42,11 @@ test "winning a practice leaves the review and the match as they were" {
   expect page_4.contains("[4✗]") and page_4.contains("Laid at 4–8")
   expect screen.look(escape).words(0).ends_with("Red ★·· Blue ···")
   expect screen.press("\r").contains("Course 2: Blue's turn")
-  bed = screen.play().game.wall.top().course.bed
-  expect List.filled_by(18, place => place).filter(place => bed.has_joint(place))
-    == [2, 4, 8, 9, 13, 17]
+  expect screen.joints() == [2, 4, 8, 9, 13, 17]
 }
 
 test "a practice refuses a brick that doesn't fit, and says why" {
-  var screen = practice_from(4)
+  var screen = Driver.garden_practice(two_slips, page: 4)
   expect screen.hold(4, 6).contains("This brick would end above the joint at 6.")
   expect screen.lay(4, 6).contains("Your turn")
   expect screen.lay(7, 11).contains("This brick would overlap another.")
@@ -77,7 +54,7 @@ test "a practice refuses a brick that doesn't fit, and says why" {
 }
 
 test "once no brick fits, Enter or Space starts the same practice afresh" {
-  var screen = practice_from(4)
+  var screen = Driver.garden_practice(two_slips, page: 4)
   start = screen.press("")
   expect screen.look().words(20) == "←→ slide ↑↓ length Tab next fit Enter lay w winning brick"
   expect screen.look().words(21) == "u take back v values ? what the numbers mean r back q quit"
@@ -88,14 +65,14 @@ test "once no brick fits, Enter or Space starts the same practice afresh" {
 }
 
 test "the Master waits 0.7 seconds, and nobody can lay its brick for it" {
-  var screen = practice_from(1)
+  var screen = Driver.garden_practice(two_slips, page: 1)
   _ = screen.press("\r\r\t\r")
   expect screen.wait(699ms).contains("Brick 2: Master's turn")
   expect screen.wait(1ms).contains("Brick 3: Your turn")
 }
 
 test "a practice waits for the lesson, a question and a small window" {
-  var screen = practice_from(1)
+  var screen = Driver.garden_practice(two_slips, page: 1)
   before = screen.press("\r")
   _ = screen.wait(699ms)
   (columns, open, close) =
@@ -109,7 +86,7 @@ test "a practice waits for the lesson, a question and a small window" {
 }
 
 test "n does nothing in a practice" {
-  var screen = practice_from(4)
+  var screen = Driver.garden_practice(two_slips, page: 4)
   expect screen.press("") == screen.press("n")
 }
 
@@ -143,7 +120,7 @@ test "the match waits behind a practice, in which the Master stands in for the A
 }
 
 test "a slip is named at once, and u takes it back with or without the reply" {
-  var screen = practice_from(4)
+  var screen = Driver.garden_practice(two_slips, page: 4)
   holding = screen.hold(2, 4)
   expect not holding.contains("slip") and not holding.contains("last brick")
   expect screen.press("\r").contains("You let the win slip at brick 4.")
@@ -160,15 +137,14 @@ test "a slip is named at once, and u takes it back with or without the reply" {
 }
 
 test "u takes back my own last brick of the course, and no more" {
-  var screen = practice_from(4)
+  var screen = Driver.garden_practice(two_slips, page: 4)
   _ = screen.lay(4, 7)
   before = screen.wait(1s)
   expect screen.press("\r").contains("You laid the last brick.") and screen.press("u") == before
 }
 
 test "a slip stays named until that very brick is taken back" {
-  var screen = Driver.garden_review([(7, 9), (13, 17), (9, 11), (11, 13), (4, 7), (0, 2), (2, 4)])
-  _ = screen.press(right + "p")
+  var screen = Driver.garden_practice(six_slips, page: 2)
   _ = screen.lay(13, 17)
   _ = screen.wait(1s)
   _ = screen.lay(0, 4)
@@ -184,7 +160,7 @@ test "a slip stays named until that very brick is taken back" {
 }
 
 test "a position that can't be won says so throughout, and names no slip" {
-  var screen = practice_from(3)
+  var screen = Driver.garden_practice(two_slips, page: 3)
   expect screen.look().words(0).ends_with("You (Red) Master (Blue)")
   var shown: List<Text> = [screen.press(""), screen.press("\r"), screen.wait(1s)]
   expect screen.practice_bricks()[..3] == first_three
@@ -202,7 +178,7 @@ test "a position that can't be won says so throughout, and names no slip" {
 }
 
 test "the Master's wait starts again for a brick that's taken back and laid at once" {
-  var screen = practice_from(1)
+  var screen = Driver.garden_practice(two_slips, page: 1)
   _ = screen.press("\r")
   _ = screen.wait(699ms)
   _ = screen.press("u\r")
@@ -211,7 +187,7 @@ test "the Master's wait starts again for a brick that's taken back and laid at o
 }
 
 test "v shows the gaps' values, and what the held brick would do to them" {
-  var screen = practice_from(4)
+  var screen = Driver.garden_practice(two_slips, page: 4)
   hidden = screen.press("")
   expect not hidden.contains("balance")
     and not hidden.contains("╰")
@@ -235,7 +211,7 @@ test "v shows the gaps' values, and what the held brick would do to them" {
 }
 
 test "v works during the Master's wait and after the last brick, and a fresh start hides the values" {
-  var screen = practice_from(4)
+  var screen = Driver.garden_practice(two_slips, page: 4)
   start = screen.press("")
   _ = screen.lay(2, 4)
   expect screen.look("v").line(8) == "balance 2  Master can win"
@@ -246,7 +222,7 @@ test "v works during the Master's wait and after the last brick, and a fresh sta
 }
 
 test "w goes round the winning bricks, and following it wins the course" {
-  var screen = practice_from(1)
+  var screen = Driver.garden_practice(two_slips, page: 1)
   expect screen.practice().held == brick(13, 17)
   for offered in [brick(7, 11), brick(8, 11), brick(11, 15), brick(7, 11)] {
     expect screen.press("w").contains("3 of 16 bricks would win.")
@@ -261,17 +237,17 @@ test "w goes round the winning bricks, and following it wins the course" {
 }
 
 test "w says so if no brick wins, or no other fits" {
-  var screen = practice_from(3)
+  var screen = Driver.garden_practice(two_slips, page: 3)
   expect screen.press("w").contains("No brick wins here.")
     and screen.practice().held == brick(9, 13)
 
-  screen = practice_from(5)
+  screen = Driver.garden_practice(two_slips, page: 5)
   expect screen.press(right + "w").contains("No other brick fits.")
   expect screen.practice().held == brick(2, 4)
 }
 
 test "w's message lasts until my next key, whatever that is" {
-  var screen = practice_from(1)
+  var screen = Driver.garden_practice(two_slips, page: 1)
   hinted = screen.press("w")
   expect screen.wait(1h) == hinted
   (key, back) = each(
@@ -291,7 +267,7 @@ test "w's message lasts until my next key, whatever that is" {
 }
 
 test "w does nothing during the Master's wait, or after the last brick" {
-  var screen = practice_from(4)
+  var screen = Driver.garden_practice(two_slips, page: 4)
   expect screen.lay(2, 4) == screen.press("w")
   expect screen.wait(1s) == screen.press("w")
 }
@@ -337,13 +313,13 @@ fn Driver.replies_to(edit self, start: Place, end: Place, times: Int) -> List<Br
 }
 
 test "where I'm winning, the Master works down through every reply, and then goes round again" {
-  var screen = practice_from(1)
+  var screen = Driver.garden_practice(two_slips, page: 1)
   expect screen.replies_to(7, 11, 11).map(reply => "{reply.start}–{reply.end}").join(" ")
     == "0–2 2–4 11–13 15–17 15–18 11–15 13–17 0–4 13–15 4–7 0–2"
 }
 
 test "the Master remembers when I start afresh, and forgets when I leave" {
-  var screen = practice_from(4)
+  var screen = Driver.garden_practice(two_slips, page: 4)
   afresh = each("\r", " ")
   expect screen.reply_to(4, 7) == brick(2, 4)
   expect screen.lay(7, 9).contains("You laid the last brick.")
@@ -358,7 +334,7 @@ test "the Master remembers when I start afresh, and forgets when I leave" {
 }
 
 test "each position has its own replies" {
-  var screen = practice_from(1)
+  var screen = Driver.garden_practice(two_slips, page: 1)
   expect screen.reply_to(7, 11) == brick(0, 2)
   expect screen.replies_to(13, 15, 2) == [brick(2, 4), brick(4, 7)]
   _ = screen.press("u")
@@ -366,7 +342,7 @@ test "each position has its own replies" {
 }
 
 test "a reply counts only once it's laid, and only in its own position" {
-  var screen = practice_from(1)
+  var screen = Driver.garden_practice(two_slips, page: 1)
   for _ in 0..3 {
     _ = screen.lay(7, 11)
     _ = screen.wait(699ms)
@@ -379,7 +355,7 @@ test "a reply counts only once it's laid, and only in its own position" {
 }
 
 test "where the Master is winning, it goes round its winning replies, and lays no other" {
-  var screen = practice_from(1)
+  var screen = Driver.garden_practice(two_slips, page: 1)
   for _ in 0..3 {
     expect Set.of(screen.replies_to(13, 17, 4))
       == Set.of([brick(0, 2), brick(2, 4), brick(4, 8), brick(9, 13)])
@@ -387,13 +363,12 @@ test "where the Master is winning, it goes round its winning replies, and lays n
 }
 
 test "the only reply that fits is laid every time" {
-  var screen = Driver.garden_review([(7, 9), (13, 17), (9, 11), (11, 13), (4, 7), (0, 2), (2, 4)])
-  _ = screen.press(right.repeat(5) + "p")
+  var screen = Driver.garden_practice(six_slips, page: 6)
   expect screen.replies_to(0, 2, 2) == [brick(2, 4), brick(2, 4)]
 }
 
 test "the Master remembers through the lesson and a question" {
-  var screen = practice_from(1)
+  var screen = Driver.garden_practice(two_slips, page: 1)
   expect screen.replies_to(7, 11, 1) == [brick(0, 2)]
   _ = screen.press(each("??", "qn", escape + "n"))
   expect screen.reply_to(7, 11) == brick(2, 4)
@@ -430,7 +405,7 @@ fn Driver.draw_out(edit self, start: Place, end: Place, wanted: Brick) {
 }
 
 test "the same bricks are one position, whatever their order or color" {
-  var screen = practice_from(1)
+  var screen = Driver.garden_practice(two_slips, page: 1)
   screen.draw_out(7, 11, brick(0, 2))
   expect screen.reply_to(13, 15) == brick(2, 4)
   _ = screen.press("uu")
@@ -439,7 +414,7 @@ test "the same bricks are one position, whatever their order or color" {
 }
 
 test "other bricks are another position, even if they leave the same gaps" {
-  var screen = practice_from(1)
+  var screen = Driver.garden_practice(two_slips, page: 1)
   screen.draw_out(7, 11, brick(4, 7))
   expect screen.reply_to(11, 13) == brick(0, 4)
   _ = screen.press("uu")
@@ -449,7 +424,7 @@ test "other bricks are another position, even if they leave the same gaps" {
 
 test "once the wall is won, q asks in a practice and its lesson, but not in the review" {
   question = "Quit and lose this practice?"
-  var screen = review_at(1)
+  var screen = Driver.garden_review(two_slips, page: 1)
   _ = screen.press(escape)
   expect screen.press("\r".repeat(70)).contains("won the wall")
   _ = screen.press("r" + down.repeat(4) + left.repeat(4) + "p")
@@ -469,7 +444,7 @@ test "once the wall is won, q asks in a practice and its lesson, but not in the 
 }
 
 test "Alt-w and a slow arrow key leave the practice as it was, and the Master remembers" {
-  var screen = practice_from(1)
+  var screen = Driver.garden_practice(two_slips, page: 1)
   expect screen.reply_to(7, 11) == brick(0, 2)
   before = screen.press("")
   expect screen.press(escape + "w") == before
@@ -482,7 +457,7 @@ test "Alt-w and a slow arrow key leave the practice as it was, and the Master re
 }
 
 test "Esc asks before it leaves a practice, while the Master waits, and r doesn't ask" {
-  var screen = review_at(1)
+  var screen = Driver.garden_review(two_slips, page: 1)
   page_1 = screen.press("")
   wall = screen.play().game.wall
   _ = screen.press("p")

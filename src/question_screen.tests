@@ -2,6 +2,7 @@
 import random
 import ./driver { Driver, down, escape, every_key, left, right }
 import ./menu { Menu, Rival }
+import ./samples { two_slips }
 import ./wall { Player }
 
 const quit_question = "Quit and lose this match?"
@@ -239,14 +240,9 @@ test "whatever is typed, only y at a question loses a match that's under way" (
   }
 }
 
-// Two friends have played the ticket's first course on the Garden wall, and are in its review.
-fn garden_review() -> Driver {
-  Driver.garden_review([(13, 17), (0, 2), (9, 13), (4, 8), (2, 4)])
-}
-
 test "q asks in a small window, and the message about size comes back after a no" {
-  var screen = garden_review()
-  at_the_wall = screen.press(escape)
+  var screen = Driver.garden_wall(two_slips)
+  at_the_wall = screen.press("")
   screen.session.resize((77, 22))
   message = screen.press("")
   expect message.contains("Enlarge")
@@ -266,8 +262,7 @@ test "q asks in a small window, and the message about size comes back after a no
 }
 
 test "q asks even in a window that has no room for the question" {
-  var screen = garden_review()
-  _ = screen.press(escape)
+  var screen = Driver.garden_wall(two_slips)
   screen.session.resize(each((1, 1), (0, 0)))
   _ = screen.press("qx")
   expect not screen.session.has_quit()
@@ -295,8 +290,7 @@ test "a question stays when the window shrinks, and the Master waits until it's 
 }
 
 test "y starts a new match in a small window" {
-  var screen = garden_review()
-  _ = screen.press(escape)
+  var screen = Driver.garden_wall(two_slips)
   expect screen.press("n\r").contains(new_match_question)
   screen.session.resize((60, 20))
   expect screen.press("").contains(new_match_question)
@@ -333,7 +327,7 @@ test "a small window asks and answers just as a large one does, and takes no oth
 
 // A practice of course 1, in which the Master has replied once.
 fn practice_in_progress(is_wall_won: Bool) -> Driver {
-  var screen = garden_review()
+  var screen = Driver.garden_review(two_slips)
   if is_wall_won {
     _ = screen.press("r" + "\r".repeat(70) + "r" + down.repeat(4) + left.repeat(4))
   }

@@ -6,7 +6,7 @@ import ./driver { Driver, Page, down, escape, every_key, initial_of, left, right
 import ./menu { Menu, Rival, WallSize }
 import ./plain_game { PlainGame }
 import ./plain_picture { column_of, covers, is_an_end, middle_of }
-import ./samples { course_of }
+import ./samples { course_of, no_slips, one_slip, six_slips, two_slips }
 import ./wall { Player, Wall }
 
 data Titles { red: Text, blue: Text }
@@ -356,7 +356,7 @@ fn read_sequels(edit screen: Driver) -> List<Text> {
 }
 
 test "the winner's slip was handed back, and the loser's decided the course" {
-  var screen = Driver.garden_review([(13, 17), (0, 2), (9, 13), (4, 8), (2, 4)])
+  var screen = Driver.garden_review(two_slips)
   expect screen.look().line(0) == "Review of course 1. Red won it."
   expect screen.look().line(1) == "Bricks [1✗] 2 3 4✗ 5"
   expect read_sequels(edit screen)
@@ -364,14 +364,14 @@ test "the winner's slip was handed back, and the loser's decided the course" {
 }
 
 test "a course's only slip decided it" {
-  var screen = Driver.garden_review([(9, 13), (0, 4), (4, 8), (13, 17)])
+  var screen = Driver.garden_review(one_slip)
   expect screen.look().line(0) == "Review of course 1. Blue won it."
   expect screen.look().line(1) == "Bricks [1✗] 2 3 4"
   expect read_sequels(edit screen) == ["This slip decided the course.", "", "", ""]
 }
 
 test "in a run of slips, each names the very next, and only the last decided the course" {
-  var screen = Driver.garden_review([(7, 9), (13, 17), (9, 11), (11, 13), (4, 7), (0, 2), (2, 4)])
+  var screen = Driver.garden_review(six_slips)
   expect screen.look().line(0) == "Review of course 1. Red won it."
   expect screen.look().line(1) == "Bricks [1✗] 2✗ 3✗ 4✗ 5✗ 6✗ 7"
   expect read_sequels(edit screen) == [
@@ -386,15 +386,14 @@ test "in a run of slips, each names the very next, and only the last decided the
 }
 
 test "in a course with no slips, no page says what came of one" {
-  var screen = Driver.garden_review([(11, 15), (4, 8), (0, 4), (9, 11), (15, 18)])
+  var screen = Driver.garden_review(no_slips)
   expect screen.look().line(0) == "Review of course 1. Red won it."
   expect screen.look().line(1) == "Bricks [1] 2 3 4 5"
   expect read_sequels(edit screen) == ["", "", "", "", ""]
 }
 
 test "Enter and Space do nothing in the review, so they lay no brick in the next course" {
-  var screen = Driver.garden_review([(13, 17), (0, 2), (9, 13), (4, 8), (2, 4)])
-  _ = screen.press(escape)
+  var screen = Driver.garden_wall(two_slips)
   course_2 = screen.press("\r")
   held = screen.play().held
   page = screen.press("r")
@@ -405,8 +404,7 @@ test "Enter and Space do nothing in the review, so they lay no brick in the next
 }
 
 test "Enter closes the lesson and stops at the review, so it doesn't raise the string" {
-  var screen = Driver.garden_review([(13, 17), (0, 2), (9, 13), (4, 8), (2, 4)])
-  _ = screen.press(escape)
+  var screen = Driver.garden_wall(two_slips)
   page = screen.press("r")
   expect screen.press("?\r\r\r") == page and screen.play().game.wall.rounds.size == 1
 }
