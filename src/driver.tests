@@ -2,13 +2,13 @@
 import extra/term_ui as ui
 import extra/tui { Color, Frame, Style }
 import ./app { App }
-import ./course { Brick, Place }
-import ./menu { Menu }
+import ./course { Brick, Place, Width, min_length }
+import ./menu { Menu, Rival }
 import ./play { Play }
 import ./practice { Practice }
 import ./samples { Spans }
 import ./view
-import ./wall { Player }
+import ./wall { Player, max_courses }
 
 pub const left = "\x1b[D"
 pub const right = "\x1b[C"
@@ -26,6 +26,12 @@ pub fn every_key() -> List<Text> {
 
   // These are Home, Insert, Delete, End, Page Up, Page Down and F5.
   keys + [1, 2, 3, 4, 5, 6, 15].map(code => "\x1b[{code}~")
+}
+
+// Returns enough presses of Enter to finish any match between friends on a wall this wide. Each one
+// lays the held brick or raises the string, and those that are left over do nothing.
+pub fn keys_to_finish_wall(width: Width) -> Text {
+  "\r".repeat(max_courses * (width / min_length + 1))
 }
 
 pub data Driver { app: App, session: ui.Session }
@@ -46,6 +52,23 @@ pub fn Driver.start(choices: Menu, seed: u64 = 1) -> Driver {
   var screen = Driver.new(seed)
   screen.app.menu = choices
   _ = screen.press("\r")
+  screen
+}
+
+// Two friends have finished the first course, and the string is yet to rise.
+pub fn Driver.after_first_course() -> Driver {
+  var screen = Driver.against_friend()
+  _ = screen.finish_course()
+  screen
+}
+
+// Plays the computer as far as my first brick in course 2, to which it has yet to reply.
+pub fn Driver.awaiting_reply(rival: Rival, seed: u64 = 1) -> Driver {
+  var screen = Driver.start(Menu { rival }, seed)
+  _ = screen.finish_course()
+  _ = screen.press("\r")
+  if screen.play().game.is_computers_turn() { _ = screen.wait(1s) }
+  expect screen.press("\r").contains("Course 2: {rival.title()}'s turn")
   screen
 }
 
@@ -115,6 +138,21 @@ pub fn Driver.hold(edit self, start: Place, end: Place) -> Text {
 pub fn Driver.lay(edit self, start: Place, end: Place) -> Text {
   _ = @hold(start, end)
   @press("\r")
+}
+
+// Plays to the end of the match's top course, by typing these keys on each person's turn and
+// waiting on the computer's. Returns what's then on the screen.
+pub fn Driver.finish_course(edit self, keys: Str = "\r") -> Text {
+  while @play().game.wall.top().winner() is none {
+    _ = if @play().game.is_persons_turn() { @press(keys) } else { @wait(1s) }
+  }
+
+  @press("")
+}
+
+// Plays a match between friends to its end, and returns what's then on the screen.
+pub fn Driver.finish_wall(edit self) -> Text {
+  @press(keys_to_finish_wall(@play().game.wall.footing.bed.width))
 }
 
 data Cell { mark: Char, style: Style }

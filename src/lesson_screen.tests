@@ -1,9 +1,7 @@
 import ./driver { Driver, escape }
 
 fn in_review() -> Driver {
-  var screen = Driver.against_friend()
-  while screen.play().game.is_persons_turn() { _ = screen.press("\r") }
-
+  var screen = Driver.after_first_course()
   _ = screen.press("r")
   screen
 }

@@ -2,6 +2,7 @@
 import sockets { FakeSignals }
 import system { FakeEnv, FakeLog, FakeStdin, FakeStdout }
 import unix { FakeTerminal }
+import ./driver { keys_to_finish_wall }
 
 with Env = FakeEnv.new(),
   Log = FakeLog.new(),
@@ -95,7 +96,7 @@ test "a signal ends the program at a question" {
 
 test "a practice outlasts Alt-w, and an arrow key whose bytes come 60 ms apart" {
   run_as_written()
-  Stdin.after(1s, "h" + "\r".repeat(70) + "rp")
+  Stdin.after(1s, "h\r" + keys_to_finish_wall(18) + "rp")
   Stdin.after(2s, "\x1bw")
   Stdin.after(3s, "\x1b")
   Stdin.after(3s + 60ms, "[")

@@ -179,10 +179,7 @@ fn PlainPractice.expect_page(edit self, page: Page) {
 // Plays until the first course is finished, and opens its review.
 fn review_of_first_course(choices: Menu, seed: u64) -> Driver {
   var screen = Driver.start(choices, seed)
-  while screen.play().game.wall.finished_count() == 0 {
-    _ = if screen.play().game.is_persons_turn() { screen.press("\t\r") } else { screen.wait(1s) }
-  }
-
+  _ = screen.finish_course("\t\r")
   _ = screen.press("r" + left.repeat(18))
   screen
 }

@@ -91,15 +91,8 @@ test "n does nothing in a practice" {
 }
 
 test "the match waits behind a practice, in which the Master stands in for the Apprentice" {
-  var screen = Driver.start(Menu {})
-  while screen.play().game.wall.rounds.size < 2 or not screen.play().game.is_persons_turn() {
-    _ = screen.wait(1s)
-    if not screen.play().game.is_computers_turn() and screen.play().game.wall.rounds.size < 2 {
-      _ = screen.press("\r")
-    }
-  }
-
-  course_2 = screen.press("\r")
+  var screen = Driver.awaiting_reply(:apprentice)
+  course_2 = screen.press("")
   laid = screen.bricks_laid()
   expect course_2.contains("Course 2: Apprentice's turn")
   expect screen.look("r" + left.repeat(9) + right + "p").words(0)
@@ -274,7 +267,7 @@ test "w does nothing during the Master's wait, or after the last brick" {
 
 test "the help fits on every page of a Castle's fifth course, where y quits from the last" {
   var screen = Driver.start(Menu { rival: :friend, size: :castle }, 0)
-  expect screen.press("\r".repeat(100)).contains("won the wall, by 3 courses to 2")
+  expect screen.finish_wall().contains("won the wall, by 3 courses to 2")
   pages = screen.bricks_laid()
   _ = screen.press("r" + left.repeat(pages))
   for page in 1..=pages {
@@ -374,20 +367,10 @@ test "the Master remembers through the lesson and a question" {
   expect screen.reply_to(7, 11) == brick(2, 4)
 }
 
-// Lays my first brick in course 2 of a match against the Master, which has yet to reply.
-fn match_awaiting_reply(seed: u64) -> Driver {
-  var screen = Driver.start(Menu { rival: :master }, seed)
-  while screen.play().game.wall.rounds.size < 2 or not screen.play().game.is_persons_turn() {
-    _ = if screen.play().game.is_computers_turn() { screen.wait(1s) } else { screen.press("\r") }
-  }
-
-  expect screen.press("\r").contains("Course 2: Master's turn")
-  screen
-}
-
 test "back at the wall, the Master lays the brick that it would have without the practice" {
   seed = u64(each(1..5))
-  var screen = match_awaiting_reply(seed), undisturbed = match_awaiting_reply(seed)
+  var screen = Driver.awaiting_reply(:master, seed)
+  var undisturbed = Driver.awaiting_reply(:master, seed)
   laid = screen.bricks_laid()
   _ = screen.press("r" + left.repeat(9) + "pw")
   held = screen.practice().held
@@ -426,7 +409,7 @@ test "once the wall is won, q asks in a practice and its lesson, but not in the 
   question = "Quit and lose this practice?"
   var screen = Driver.garden_review(two_slips, page: 1)
   _ = screen.press(escape)
-  expect screen.press("\r".repeat(70)).contains("won the wall")
+  expect screen.finish_wall().contains("won the wall")
   _ = screen.press("r" + down.repeat(4) + left.repeat(4) + "p")
   expect screen.reply_to(7, 11) == brick(0, 2)
   practicing = screen.press("")

@@ -1,6 +1,6 @@
 // These tests type at the whole interface, to see when it asks and what each answer does.
 import random
-import ./driver { Driver, down, escape, every_key, left, right }
+import ./driver { Driver, down, escape, every_key, keys_to_finish_wall, left, right }
 import ./menu { Menu, Rival }
 import ./samples { two_slips }
 import ./wall { Player }
@@ -28,14 +28,6 @@ const other_keys = [
   "\x1a",
 ]
 
-// Two friends have finished the first course, and the string hasn't risen yet.
-fn after_first_course() -> Driver {
-  var screen = Driver.against_friend()
-  while screen.play().game.is_persons_turn() { _ = screen.press("\r") }
-
-  screen
-}
-
 fn expect_unchanged(now: App, before: App) {
   expect now.screen == before.screen and now.menu == before.menu and now.replay == before.replay
   expect now.play?.game.wall == before.play?.game.wall and now.play?.held == before.play?.held
@@ -47,12 +39,10 @@ test "the Master waits at the question, and only y quits" {
   var screen = Driver.start(Menu { rival: :master })
   asked = screen.press("\rq")
   expect asked.contains(quit_question) and asked.contains("y yes  Any other key no")
-  screen.session.advance(2s)
-  expect screen.press("") == asked
+  expect screen.wait(2s) == asked
 
   expect screen.press("\r").contains("Master is sizing up") and screen.bricks_laid() == 1
-  screen.session.advance(2s)
-  my_turn = screen.press("")
+  my_turn = screen.wait(2s)
   expect my_turn.contains("Your turn") and screen.bricks_laid() == 2
 
   expect screen.press("q ") == my_turn and screen.bricks_laid() == 2
@@ -64,13 +54,11 @@ test "the Master waits at the question, and only y quits" {
 test "the computer's wait starts again after a question" {
   var screen = Driver.start(Menu {})
   _ = screen.press("\r")
-  screen.session.advance(699ms)
+  _ = screen.wait(699ms)
   _ = screen.press("q")
   _ = screen.press("n")
-  screen.session.advance(699ms)
-  expect screen.press("").contains("sizing up")
-  screen.session.advance(1ms)
-  expect screen.press("").contains("Your turn")
+  expect screen.wait(699ms).contains("sizing up")
+  expect screen.wait(1ms).contains("Your turn")
 }
 
 // Opens the question again and again, and closes it with each kind of key.
@@ -85,7 +73,7 @@ fn expect_other_keys_decline(edit screen: Driver, opener: Str, question: Str) {
 }
 
 test "q asks on every screen, and any key but y just goes back to it" {
-  var screen = after_first_course()
+  var screen = Driver.after_first_course()
   _ = screen.press(each("", "\r\t\t", "njl", "r" + left, "r?", "rpv", "rp?"))
   expect_other_keys_decline(edit screen, "q", quit_question)
 }
@@ -102,7 +90,7 @@ test "q quits at once at the first menu, before the first brick, and once the wa
   stages: List<(Text, Str)> = [
     ("", "Opponent"),
     (left + "\r", "Course 1: Red's turn"),
-    (left + "\r".repeat(70), "won the wall"),
+    (left + "\r" + keys_to_finish_wall(18), "won the wall"),
   ]
 
   (keys, words) = stages[each(0..3)]
@@ -112,7 +100,7 @@ test "q quits at once at the first menu, before the first brick, and once the wa
 }
 
 test "q asks when the string has just been raised" {
-  var screen = after_first_course()
+  var screen = Driver.after_first_course()
   expect screen.press("\r").contains("Course 2") and screen.bricks_laid() == 0
   expect screen.press("q").contains(quit_question) and not screen.session.has_quit()
 }
@@ -120,8 +108,7 @@ test "q asks when the string has just been raised" {
 test "the computer's first brick gets a match under way too" {
   var screen = Driver.start(Menu { starter: :blue })
   has_laid = each(false, true)
-  if has_laid { screen.session.advance(1s) }
-  _ = screen.press("")
+  if has_laid { _ = screen.wait(1s) }
   _ = screen.press("q")
   expect screen.session.has_quit() == not has_laid
 }
@@ -170,13 +157,13 @@ test "q asks even if it comes just as the window is enlarged" {
 }
 
 test "Enter and Space ask in the menu, and any key but y just goes back to it" {
-  var screen = after_first_course()
+  var screen = Driver.after_first_course()
   _ = screen.press("n" + down + right)
   expect_other_keys_decline(edit screen, each("\r", " "), new_match_question)
 }
 
 test "a match outlasts questions in the review and the menu, until y starts another" {
-  var screen = after_first_course()
+  var screen = Driver.after_first_course()
   at_the_wall = screen.press("")
   expect at_the_wall.contains("Red ★··")
   _ = screen.press("r" + left.repeat(9) + right)
@@ -195,9 +182,7 @@ test "a match outlasts questions in the review and the menu, until y starts anot
 
 test "a match starts at once before the last one's first brick, and once its wall is won" {
   var screen = Driver.against_friend()
-  if each(false, true) {
-    expect screen.press("\r".repeat(70)).contains("won the wall")
-  }
+  if each(false, true) { expect screen.finish_wall().contains("won the wall") }
 
   expect screen.press("n" + right + each("\r", " ")).contains("Course 1: Red's turn")
   expect screen.play().game.wall.footing.bed.width == 36
@@ -234,8 +219,7 @@ test "whatever is typed, only y at a question loses a match that's under way" (
     if was_asked and key != "y" { expect_unchanged(screen.app, before) }
     if screen.session.has_quit() { return }
 
-    screen.session.advance(400ms)
-    shown = screen.press("")
+    shown = screen.wait(400ms)
     if shown.contains("and lose this") { expect_unchanged(screen.app, before) }
   }
 }
@@ -329,7 +313,7 @@ test "a small window asks and answers just as a large one does, and takes no oth
 fn practice_in_progress(is_wall_won: Bool) -> Driver {
   var screen = Driver.garden_review(two_slips)
   if is_wall_won {
-    _ = screen.press("r" + "\r".repeat(70) + "r" + down.repeat(4) + left.repeat(4))
+    _ = screen.press("r" + keys_to_finish_wall(18) + "r" + down.repeat(4) + left.repeat(4))
   }
 
   _ = screen.press("pw\r")

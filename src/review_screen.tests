@@ -55,8 +55,7 @@ fn play_match(edit screen: Driver, titles: Titles, edit rng: random.Rng) -> List
     while rng.choice(laid.plain.moves(laid.bricks)) is some(brick) {
       laid.layers.push(screen.play().game.wall.top().turn())
       if screen.play().game.is_computers_turn() {
-        screen.session.advance(1s)
-        _ = screen.press("")
+        _ = screen.wait(1s)
         laid.bricks.push(screen.play().game.wall.top().course.bricks[laid.bricks.size])
       } else {
         _ = screen.press(screen.keys_to_hold(brick) + "\r")
@@ -328,17 +327,14 @@ test "a position's title is whole even with nine gaps to add up, and the longest
 
 test "a better brick that would have ended the course doesn't make its player the winner" {
   var screen = Driver.start(Menu { rival: :friend }, 2)
-  while screen.play().game.is_persons_turn() { _ = screen.press("\r") }
-
+  _ = screen.finish_course()
   page = screen.look("r")
   expect page.words(0) == "Review of course 1. Red won it."
   expect page.words(11) == "Better: 13–17 balance 0 Blue would have won"
 }
 
 test "a page that says who can win doesn't also say that nobody can" {
-  var screen = Driver.against_friend()
-  while screen.play().game.is_persons_turn() { _ = screen.press("\r") }
-
+  var screen = Driver.after_first_course()
   page = screen.look("r" + right)
   expect page.words(7) == "Laid at 16–19 balance 0 Red can win"
   expect page.line(12) == "Blue had no winning reply, since this brick left a balance of 0."
@@ -424,9 +420,7 @@ fn progress(played: Game) -> (Int, Int) {
 test "from the review, no one key, however often it's pressed, lays my brick or raises the string" {
   set_time_limit(120s)
   var start = Driver.start(Menu { rival: each(Rival.friend, :master) })
-  while start.play().game.wall.finished_count() == 0 {
-    _ = if start.play().game.is_persons_turn() { start.press("\r") } else { start.wait(1s) }
-  }
+  _ = start.finish_course()
 
   // The string is yet to rise, has just risen, or has risen and Enter has been pressed again.
   _ = start.press("\r".repeat(each(0..3)) + each("r", "r?", "rp"))

@@ -43,8 +43,7 @@ test "a finished course gets rubble, and the string rises" {
   before = screen.press(right + right + "3\t\r\t\t\r").lines().map(line => "{line}")
   expect before[10].starts_with("├───")
   expect before[12].starts_with("│     ╎  ╎   █████ █████•█████ ░░░░░░░░   ╎  ╎        ╎     ╎")
-  while screen.play().game.is_persons_turn() { _ = screen.press("\r") }
-  after = screen.press("")
+  after = screen.finish_course()
   expect after.contains("Blue laid the last brick, and won course 1.")
     and after.contains("Blue ★··")
   expect after.lines()[12].starts_with("│∴∴ ███★████ █████ ███████████ ")
@@ -54,7 +53,7 @@ test "a finished course gets rubble, and the string rises" {
 
 test "a match can be played to its end" (seed: u8) {
   var screen = Driver.against_friend(seed)
-  expect screen.press("\r".repeat(70)).contains("won the wall, by 3 courses to")
+  expect screen.finish_wall().contains("won the wall, by 3 courses to")
 }
 
 test "a small window asks for more room, and takes no moves" {
@@ -79,8 +78,7 @@ test "the computer answers after a moment, and nobody can lay its brick for it" 
   expect screen.press("\r").contains("Your turn")
   expect screen.press("\r\r\t\r").contains("Apprentice is sizing up the gaps")
   expect screen.play().game.wall.top().course.bricks.size == 1
-  screen.session.advance(1s)
-  expect screen.press("").contains("Your turn")
+  expect screen.wait(1s).contains("Your turn")
   expect screen.play().game.wall.top().course.bricks.size == 2
 }
 
@@ -94,8 +92,7 @@ test "a match waits behind the menu until another is started" {
 }
 
 test "the review explains the slip that lost the course" {
-  var screen = Driver.against_friend()
-  while screen.play().game.is_persons_turn() { _ = screen.press("\r") }
+  var screen = Driver.after_first_course()
   expect screen.press("").contains("Blue let the win slip at brick 6.")
   shown = screen.press("r")
   for part in [
@@ -120,7 +117,7 @@ test "the review explains the slip that lost the course" {
 test "a course can't be reviewed until it's finished" {
   var screen = Driver.against_friend()
   expect not screen.press("\rr").contains("eview")
-  while screen.play().game.is_persons_turn() { _ = screen.press("\r") }
+  _ = screen.finish_course()
   before = screen.press("\r\r")
   expect before.contains("Course 2")
   expect screen.press("r" + up).contains("Review of course 1.")
@@ -128,15 +125,8 @@ test "a course can't be reviewed until it's finished" {
 }
 
 test "the review marks just the real slips, and its text always fits" (seed: u8, size: WallSize) {
-  var screen = Driver.new(seed)
-  screen.app.menu = Menu { rival: :journeyman, size }
-  _ = screen.press("\r")
-  while screen.play().game.wall.top().winner() is none {
-    screen.session.advance(1s)
-    _ = screen.press(
-      if screen.play().game.is_persons_turn() { "\t".repeat(seed % 7) + "\r" } else { "" }
-    )
-  }
+  var screen = Driver.start(Menu { rival: :journeyman, size }, seed)
+  _ = screen.finish_course("\t".repeat(seed % 7) + "\r")
 
   row = screen.play().game.wall.top().course
   values = Analysis.new(row.bed)
@@ -152,8 +142,7 @@ test "the review marks just the real slips, and its text always fits" (seed: u8,
 }
 
 test "the lesson fits on the screen, and goes back to the same place in the review" {
-  var screen = Driver.against_friend()
-  while screen.play().game.is_persons_turn() { _ = screen.press("\r") }
+  var screen = Driver.after_first_course()
   before = screen.press("r" + left)
   expect before.contains("? what the numbers mean  Esc back")
   lesson = screen.press("?")
@@ -167,7 +156,7 @@ test "no keys or window size make it panic or cut its text short" (seed: u16) {
   for _ in 0..150 {
     events = screen.session.active_events()
     screen.session.send_event(events[rng.below(events.size)])
-    screen.session.advance(400ms)
+    screen.session.advance(400ms)  // With no frame here, the event, a timer and Enter come at once.
 
     // Enter is what moves a match along, so it's pressed more often than the other keys.
     shown = screen.press(if rng.chance(0.4) { "\r" } else { "" })
@@ -180,7 +169,7 @@ test "no keys or window size make it panic or cut its text short" (seed: u16) {
 
 test "the review can go back through every course of a match" {
   var screen = Driver.against_friend()
-  expect screen.press("\r".repeat(70)).contains("won the wall")
+  expect screen.finish_wall().contains("won the wall")
   courses = screen.play().game.wall.rounds.size
   expect screen.press("r" + up).contains("Review of course {courses}.")
   for level in reverse 1..courses {
@@ -229,54 +218,37 @@ test "each match has a footing of its own, with joints" {
 test "the computer waits 0.7 seconds before each brick" {
   var screen = Driver.start(Menu { size: :castle, starter: :blue })
   for laid in [0, 2] {
-    screen.session.advance(699ms)
-    _ = screen.press("")
+    _ = screen.wait(699ms)
     expect screen.bricks_laid() == laid
-    screen.session.advance(1ms)
-    _ = screen.press("")
+    _ = screen.wait(1ms)
     expect screen.bricks_laid() == laid + 1
     _ = screen.press("\r")
   }
 }
 
-// Plays until the first course is finished, and the computer has the turn in the second.
-fn computer_to_move() -> Driver {
-  var screen = Driver.start(Menu { rival: :master })
-  while screen.play().game.wall.rounds.size < 2 or not screen.play().game.is_computers_turn() {
-    screen.session.advance(1s)
-    _ = screen.press("")
-    _ = screen.press("\r")
-  }
-
-  screen
-}
-
 test "the computer waits while the menu, the review or the lesson is open" {
-  var screen = computer_to_move()
+  var screen = Driver.awaiting_reply(:master)
   before = screen.play()
   (open, close) = each(("n", escape), ("r", "r"), ("r?", "?r"))
   _ = screen.press(open)
-  screen.session.advance(1h)
-  _ = screen.press("")
+  _ = screen.wait(1h)
   expect screen.press(close).contains("sizing up") and screen.play().game.wall == before.game.wall
-  screen.session.advance(1s)
-  expect screen.press("").contains("Your turn")
+  expect screen.wait(1s).contains("Your turn")
 }
 
 test "the computer waits while the window is a column or a row too small" {
   var screen = Driver.start(Menu { starter: :blue })
   screen.session.resize(each((77, 22), (78, 21)))
   _ = screen.press("")
-  screen.session.advance(1h)
-  expect screen.press("").contains("needs 78 columns and 22 rows") and screen.bricks_laid() == 0
+  expect screen.wait(1h).contains("needs 78 columns and 22 rows") and screen.bricks_laid() == 0
 }
 
 test "a new match doesn't review the last one's courses" {
   var screen = Driver.against_friend()
-  expect screen.press("\r".repeat(70) + "r").contains("Review of course")
+  _ = screen.finish_wall()
+  expect screen.press("r").contains("Review of course")
   expect not screen.press("rn\rr").contains("eview")
-  while screen.play().game.is_persons_turn() { _ = screen.press("\r") }
-
+  _ = screen.finish_course()
   expect screen.press("r").contains("Review of course 1.")
   expect screen.app.replay?.review.round == screen.play().game.wall.top()
 }
@@ -305,10 +277,10 @@ test "a refused brick casts no shadow, and the joint in its way is drawn up to i
 test "the keys at the bottom are those that work now" {
   var screen = Driver.against_friend()
   expect screen.look().words(21) == "←→ slide ↑↓ length Tab next fit Enter lay n new q quit"
-  while screen.play().game.is_persons_turn() { _ = screen.press("\r") }
-
+  _ = screen.finish_course()
   expect screen.look().words(21) == "Enter raise the string r review n new q quit"
-  expect screen.look("\r".repeat(70)).words(21) == "r review n new q quit"
+  _ = screen.finish_wall()
+  expect screen.look().words(21) == "r review n new q quit"
 }
 
 test "the letters and Space do what the arrows and Enter do" (seed: u8) {
@@ -332,9 +304,7 @@ test "up and down change the held brick's length by one" {
 }
 
 test "r and Esc each go back from the review" {
-  var screen = Driver.against_friend()
-  while screen.play().game.is_persons_turn() { _ = screen.press("\r") }
-
+  var screen = Driver.after_first_course()
   before = screen.press("")
   expect screen.press("r") != before and screen.press(each("r", escape)) == before
 }
@@ -349,7 +319,7 @@ test "no way through the screens shows a match or a review before there is one" 
   var screen = Driver.new()
   stage = each(0..3)
   if stage > 0 { _ = screen.press(left + "\r") }
-  while stage == 2 and screen.play().game.is_persons_turn() { _ = screen.press("\r") }
+  if stage == 2 { _ = screen.finish_course() }
 
   for _ in 0..3 {
     _ = screen.press(each("\r", "\ry", escape, escape + "y", "n", "p", "q", "r", "?"))
