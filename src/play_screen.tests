@@ -4,38 +4,26 @@ import random
 import ./course { Bed, Brick }
 import ./driver { Driver, Page, initial_of, sketch }
 import ./menu { Menu, WallSize }
-import ./plain_game { PlainGame }
 import ./plain_picture { column_of, covers, is_an_end, middle_of }
-
-// `layers` has who laid each brick.
-data Record {
-  bed: Bed,
-  bricks: List<Brick> = [],
-  layers: List<Player> = [],
-  winner: Player? = none,
-}
+import ./record { Record }
 
 const footing_row = 14
 const message_row = 17
 
 fn row_of(level: Int) -> Int { footing_row - 2 * (level + 1) }
 
-table title_of(player: Player) -> Str {
-  :red  => "Red"
-  :blue => "Blue"
-}
-
 // `held` is the brick that someone is holding over this course, which fits.
 fn expected_course(laid: Record, held: (Brick, Player)?) -> Text {
   bed = laid.bed
+  is_finished = laid.winner() is not none
   sketch(75, column => {
     if column == 0 or column == 72 { return '│' }
     if column > 72 {
-      return if column == 74 and laid.winner is not none { '★' } else { ' ' }
+      return if column == 74 and is_finished { '★' } else { ' ' }
     }
 
     if laid.bricks.last() is some(last) and column == middle_of(bed, last.start, last.end) {
-      return if laid.winner is none { '•' } else { '★' }
+      return if is_finished { '★' } else { '•' }
     }
 
     if laid.bricks.find_where(brick => covers(bed, brick, column)) is some(at) {
@@ -47,13 +35,7 @@ fn expected_course(laid: Record, held: (Brick, Player)?) -> Text {
     }
 
     if is_an_end(bed, laid.bricks, column) { return ' ' }
-    if laid.winner is not none {
-      '∴'
-    } else if is_an_end(bed, bed.below, column) {
-      '╎'
-    } else {
-      ' '
-    }
+    if is_finished { '∴' } else if is_an_end(bed, bed.below, column) { '╎' } else { ' ' }
   })
 }
 
@@ -71,7 +53,7 @@ fn expect_wall(page: Page, courses: [Record], held: (Brick, Player)?) {
       if mark == '∴' { expect upper_half[column] == '.' }
     }
 
-    if laid.winner is some(winner) { expect page.color_at(row, 74) == initial_of(winner) }
+    if laid.winner() is some(winner) { expect page.color_at(row, 74) == initial_of(winner) }
   }
 
   expect page.line(row_of(top) - 2) == "├{"─".repeat(71)}┤"
@@ -93,7 +75,7 @@ fn expected_hand(bed: Bed, held: (Brick, Player)?) -> Text {
 }
 
 fn score_of(courses: [Record], player: Player) -> Int {
-  courses.count(laid => laid.winner == player)
+  courses.count(laid => laid.winner() == player)
 }
 
 fn stars(courses: [Record], player: Player) -> Str {
@@ -101,7 +83,8 @@ fn stars(courses: [Record], player: Player) -> Str {
 }
 
 fn expect_result(page: Page, courses: [Record], winner: Player) {
-  name = title_of(winner)
+  var laid = copy courses[courses.size - 1]
+  name = laid.title_of(winner)
   expect page.color_of(message_row, name) == initial_of(winner)
   expect page.line(message_row)
     == if score_of(courses, winner) == 3 {
@@ -110,15 +93,10 @@ fn expect_result(page: Page, courses: [Record], winner: Player) {
       "{name} laid the last brick, and won course {courses.size}."
     }
 
-  laid = courses[courses.size - 1]
-  loser = title_of(winner.other())
-  var plain = PlainGame.new(laid.bed), advice = "{loser} never had a winning brick to lay."
-  for at, layer in laid.layers {
-    if layer != winner
-        and plain.mover_wins(laid.bricks[..at])
-        and plain.mover_wins(laid.bricks[..at + 1]) {
-      advice = "{loser} let the win slip at brick {at + 1}."
-    }
+  loser = laid.title_of(winner.other())
+  advice = match laid.slips().last_where(at => laid.layers[at] != winner) {
+    some(at) => "{loser} let the win slip at brick {at + 1}."
+    none => "{loser} never had a winning brick to lay."
   }
 
   expect page.line(message_row + 1) == "{advice} Press r to see why."
@@ -130,26 +108,22 @@ test "the wall shows each brick where it was laid, in the color of whoever laid 
   var screen = Driver.start(Menu { rival: :friend, size, starter: turn }, rng.next())
   var courses = List<Record>(), below = copy screen.play().game.wall.footing.bricks
   while Player.all.all(player => score_of(courses, player) < 3) {
-    bed = Bed { width: size.width, below }
-    plain = PlainGame.new(bed)
-    courses.push(Record { bed })
-    top = courses.size - 1
-    while rng.choice(plain.moves(courses[top].bricks)) is some(brick) {
+    top = courses.size
+    courses.push(Record.new(top, Bed { width: size.width, below }))
+    while rng.choice(courses[top].moves()) is some(brick) {
       page = screen.look(screen.keys_to_hold(brick))
       expect_wall(page, courses, (brick, turn))
-      ways = plain.moves(courses[top].bricks).size.with_noun("way", "ways")
+      ways = courses[top].moves().size.with_noun("way", "ways")
       expect page.line(message_row)
-        == "Course {top + 1}: {title_of(turn)}'s turn, with {ways} to lay a brick."
+        == "Course {top + 1}: {courses[top].title_of(turn)}'s turn, with {ways} to lay a brick."
       expect page.color_of(message_row, "Course") == initial_of(turn)
       expect page.line(message_row + 1) == "This brick fits, from {brick.start} to {brick.end}."
 
       _ = screen.press("\r")
-      courses[top].bricks.push(brick)
-      courses[top].layers.push(turn)
+      courses[top].add(brick, turn)
       turn = turn.other()
     }
 
-    courses[top].winner = turn.other()
     finished = screen.look()
     expect_wall(finished, courses, none)
     expect_result(finished, courses, turn.other())
@@ -176,6 +150,6 @@ test "no brick is held while the computer thinks" {
   var screen = Driver.start(Menu { starter: :blue })
   bed = screen.play().game.wall.top().course.bed
   page = screen.look()
-  expect page.line(row_of(0)) == expected_course(Record { bed }, none)
+  expect page.line(row_of(0)) == expected_course(Record.new(0, bed), none)
   expect page.line(row_of(0) - 3) == expected_hand(bed, none)
 }

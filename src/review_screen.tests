@@ -4,62 +4,24 @@ import random
 import ./course { Bed }
 import ./driver { Driver, Page, down, escape, every_key, initial_of, left, right, sketch, up }
 import ./menu { Menu, Rival, WallSize }
-import ./plain_game { PlainGame }
 import ./plain_picture { column_of, covers, is_an_end, middle_of }
+import ./record { Record, Titles }
 import ./samples { course_of, no_slips, one_slip, six_slips, two_slips }
 import ./wall { Player, Wall }
-
-data Titles { red: Text, blue: Text }
-
-// A finished course, as the test saw it being played. `layers` has who laid each brick.
-data Record {
-  titles: Titles,
-  level: Int,
-  bed: Bed,
-  bricks: List<Brick>,
-  layers: List<Player>,
-  plain: PlainGame,
-}
-
-fn Record.title_of(self, player: Player) -> Text {
-  if player is :red { @titles.red } else { @titles.blue }
-}
-
-fn Record.is_slip(edit self, at: Int) -> Bool {
-  @plain.mover_wins(@bricks[..at]) and @plain.mover_wins(@bricks[..at + 1])
-}
-
-fn Record.slips(edit self) -> List<Int> {
-  var found = List<Int>()
-  for at in 0..@bricks.size {
-    if @is_slip(at) { found.push(at) }
-  }
-
-  found
-}
 
 // Plays a match, in which people lay their bricks at random, and returns its courses.
 fn play_match(edit screen: Driver, titles: Titles, edit rng: random.Rng) -> List<Record> {
   var courses = List<Record>()
   while screen.play().game.wall.winner() is none {
-    bed = copy screen.play().game.wall.top().course.bed
-    var laid = Record {
-      titles,
-      level: courses.size,
-      bed,
-      bricks: [],
-      layers: [],
-      plain: PlainGame.new(bed),
-    }
-
-    while rng.choice(laid.plain.moves(laid.bricks)) is some(brick) {
-      laid.layers.push(screen.play().game.wall.top().turn())
+    var laid = Record.new(courses.size, screen.play().game.wall.top().course.bed, titles)
+    while rng.choice(laid.moves()) is some(brick) {
+      layer = screen.play().game.wall.top().turn()
       if screen.play().game.is_computers_turn() {
         _ = screen.wait(1s)
-        laid.bricks.push(screen.play().game.wall.top().course.bricks[laid.bricks.size])
+        laid.add(screen.play().game.wall.top().course.bricks[laid.bricks.size], layer)
       } else {
-        _ = screen.press(screen.keys_to_hold(brick) + "\r")
-        laid.bricks.push(brick)
+        _ = screen.lay(brick.start, brick.end)
+        laid.add(brick, layer)
       }
     }
 
@@ -287,7 +249,7 @@ fn expect_true_review(choices: Menu, titles: Titles, seed: u64) {
 test "every page of a match's review is true of the course that it names" {
   set_time_limit(120s)
   choices = Menu { rival: :friend, size: each(WallSize.all) }
-  expect_true_review(choices, Titles { red: "Red", blue: "Blue" }, u64(each(0..3)))
+  expect_true_review(choices, Titles {}, u64(each(0..3)))
 }
 
 test "against the computer, every page puts each brick down to whoever laid it" {
