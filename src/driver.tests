@@ -41,7 +41,8 @@ pub fn Driver.new(seed: u64 = 1) -> Driver {
   Driver { app: App.new(seed), session: ui.Session.new((78, 22)) }
 }
 
-// Starts a match between two people, on a wall of 24.
+// Starts a match between two people, on a wall of 24. With seed 1, the footing has joints at 2, 3,
+// 7, 8, 12, 14, 15, 18, 20 and 23.
 pub fn Driver.against_friend(seed: u64 = 1) -> Driver {
   var screen = Driver.new(seed)
   _ = screen.press(left + down + right + "\r")

@@ -1,4 +1,4 @@
-import ./driver { Driver, escape }
+import ./driver { Driver, escape, left }
 
 fn in_review() -> Driver {
   var screen = Driver.after_first_course()
@@ -31,4 +31,13 @@ test "Enter, Space, ? and Esc each go back from the lesson" {
   var screen = in_review()
   before = screen.press("")
   expect screen.press("?") != before and screen.press(each("\r", " ", "?", escape)) == before
+}
+
+test "the lesson fits on the screen, and goes back to the same place in the review" {
+  var screen = Driver.after_first_course()
+  before = screen.press("r" + left)
+  expect before.contains("? what the numbers mean  Esc back")
+  lesson = screen.press("?")
+  expect lesson.contains("left 0, and didn't.") and not lesson.contains("…")
+  expect screen.press(escape) == before
 }

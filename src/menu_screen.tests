@@ -1,6 +1,7 @@
 import ./course { max_length, min_length }
-import ./driver { Driver, down, right, up }
-import ./wall { courses_to_win }
+import ./driver { Driver, down, escape, left, right, up }
+import ./opponent { Strength }
+import ./wall { Player, courses_to_win }
 
 const first_choice_row = 12
 const about_row = 16
@@ -55,4 +56,62 @@ test "the banner names the game, and has no joint above another" {
     upper = ends_in(lines[row])
     expect not upper.is_empty() and not ends_in(lines[row + 2]).any(column => upper.has(column))
   }
+}
+
+test "the menu sets up the match" {
+  var screen = Driver.new()
+  expect screen.press(right + right).contains("wins every course that can be won")
+  expect screen.press(down + left).contains("Each course is 36 long.")
+  expect screen.press(down + right + "\r").contains("Master's turn")
+  expect screen.play().game.computer == :master and screen.play().game.wall.footing.bed.width == 36
+}
+
+test "each choice in the menu is the match that starts" {
+  rivals: List<(Str, Strength?)> = [
+    ("Apprentice", :apprentice),
+    ("Journeyman", :journeyman),
+    ("Master", :master),
+    ("A friend", none),
+  ]
+
+  sizes: List<(Str, Int)> = [("Garden", 18), ("House", 24), ("Castle", 36)]
+  (rival, size, starter) = (each(0..4), each(0..3), each(0..2))
+  (rival_title, strength) = rivals[rival]
+  (size_title, width) = sizes[size]
+  starters = if strength is none { ["Red", "Blue"] } else { ["You", "Computer"] }
+
+  var screen = Driver.new()
+  shown =
+    screen.press(right.repeat(rival) + down + right.repeat(size) + down + right.repeat(starter))
+  for title in [rival_title, size_title, starters[starter]] { expect shown.contains("[{title}]") }
+
+  score = screen.look("\r").words(0)
+  expect score.ends_with(
+    if strength is none { "Red ··· Blue ···" } else { "You ··· {rival_title} ···" }
+  )
+  started = screen.play().game
+  expect started.computer == strength and started.wall.top().course.bed.width == width
+  expect started.wall.top().turn() == [Player.red, :blue][starter]
+}
+
+test "each match has a footing of its own, with joints" {
+  var screen = Driver.against_friend()
+  first = screen.play().game.wall.footing
+  _ = screen.press("n\r")
+  second = screen.play().game.wall.footing
+  expect first.bricks != second.bricks and first.bricks.size > 1 and second.bricks.size > 1
+}
+
+test "a match waits behind the menu until another is started" {
+  var screen = Driver.against_friend()
+  before = screen.press("\r")
+  expect screen.press("n" + up + right).contains("back to your match")
+  expect screen.press(escape) == before
+  expect screen.press("n\ry").contains("Your turn")
+  expect screen.play().game.wall.top().course.bricks.is_empty()
+}
+
+test "Esc does nothing before the first match" {
+  var screen = Driver.new()
+  expect screen.press("") == screen.press(escape)
 }

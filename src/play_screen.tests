@@ -1,9 +1,10 @@
-// These tests play whole matches with the keys, keep their own record of who laid what, and compare
-// the screen with that after every brick.
+// These tests play on the wall with the keys. The first plays whole matches, keeps its own record
+// of who laid what, and compares the screen with that after every brick.
 import random
 import ./course { Bed, Brick }
-import ./driver { Driver, Page, initial_of, sketch }
+import ./driver { Driver, Page, down, initial_of, left, right, shift_tab, sketch, up }
 import ./menu { Menu, WallSize }
+import ./plain_game { PlainGame }
 import ./plain_picture { column_of, covers, is_an_end, middle_of }
 import ./record { Record }
 
@@ -152,4 +153,117 @@ test "no brick is held while the computer thinks" {
   page = screen.look()
   expect page.line(row_of(0)) == expected_course(Record.new(0, bed), none)
   expect page.line(row_of(0) - 3) == expected_hand(bed, none)
+}
+
+test "a refused brick casts no shadow, and the joint in its way is drawn up to it" {
+  var screen = Driver.against_friend()
+  page = screen.look("3")
+  expect page.line(9).starts_with("│▒▒▒×▒▒▒▒╎ ") and page.line(12).starts_with("│     ╎  ╎ ")
+  expect page.line(10).starts_with("├────────╎─") and page.line(11).starts_with("│        ╎ ")
+}
+
+test "a finished course gets rubble, and the string rises" {
+  var screen = Driver.against_friend()
+  before = screen.press(right + right + "3\t\r\t\t\r").lines().map(line => "{line}")
+  expect before[10].starts_with("├───")
+  expect before[12].starts_with("│     ╎  ╎   █████ █████•█████ ░░░░░░░░   ╎  ╎        ╎     ╎")
+  after = screen.finish_course()
+  expect after.contains("Blue laid the last brick, and won course 1.")
+    and after.contains("Blue ★··")
+  expect after.lines()[12].starts_with("│∴∴ ███★████ █████ ███████████ ")
+  expect screen.press("\r").lines()[8].starts_with("├───")
+  expect screen.press("").contains("Course 2: Red's turn")
+}
+
+test "the keys at the bottom are those that work now" {
+  var screen = Driver.against_friend()
+  expect screen.look().words(21) == "←→ slide ↑↓ length Tab next fit Enter lay n new q quit"
+  _ = screen.finish_course()
+  expect screen.look().words(21) == "Enter raise the string r review n new q quit"
+  _ = screen.finish_wall()
+  expect screen.look().words(21) == "r review n new q quit"
+}
+
+// Moving and laying bricks.
+
+test "a brick is refused above a joint, and the screen says why" {
+  var screen = Driver.against_friend()
+  expect screen.press("").contains("This brick fits, from 0 to 4.")
+  expect screen.press(down).contains("would end above the joint at 3.")
+  expect screen.press("\r").contains("Red's turn")
+    and screen.play().game.wall.top().course.bricks.is_empty()
+  expect screen.press(right + "\r").contains("Blue's turn")
+  expect screen.press("2" + left.repeat(30)).contains("would overlap another.")
+}
+
+test "the held brick stays within the wall" {
+  var screen = Driver.against_friend()
+  expect screen.press("2" + right.repeat(30)).contains("from 22 to 24.")
+  expect screen.press(up.repeat(5)).contains("the joint at 20.") and screen.play().held.end == 24
+}
+
+test "up and down change the held brick's length by one" {
+  var screen = Driver.against_friend()
+  var lengths = List<Int>()
+  for key in [down, down, down, up, up, up] {
+    _ = screen.press(key)
+    lengths.push(screen.play().held.length())
+  }
+
+  expect lengths == [3, 2, 2, 3, 4, 4]
+}
+
+test "Tab visits every brick that fits, and Shift-Tab goes back" {
+  var screen = Driver.against_friend()
+  moves = screen.play().game.wall.top().course.moves()
+  for brick in moves {
+    expect screen.play().held == brick
+    _ = screen.press("\t")
+  }
+
+  for brick in moves.reversed() {
+    _ = screen.press(shift_tab)
+    expect screen.play().held == brick
+  }
+}
+
+test "at each turn, the held brick moves to the nearest that fits" {
+  var screen = Driver.against_friend(u64(each(0..5)))
+  while screen.play().game.wall.winner() is none {
+    before = screen.play().held
+    _ = screen.press("\r")
+    row = screen.play().game.wall.top().course
+    held = screen.play().held
+    for other in PlainGame.new(row.bed).moves(row.bricks) {
+      expect (held.start - before.start).abs() + (held.end - before.end).abs()
+        <= (other.start - before.start).abs() + (other.end - before.end).abs()
+    }
+  }
+}
+
+test "a match can be played to its end" (seed: u8) {
+  var screen = Driver.against_friend(seed)
+  expect screen.finish_wall().contains("won the wall, by 3 courses to")
+}
+
+// The computer's turn.
+
+test "the computer answers after a moment, and nobody can lay its brick for it" {
+  var screen = Driver.new()
+  expect screen.press("\r").contains("Your turn")
+  expect screen.press("\r\r\t\r").contains("Apprentice is sizing up the gaps")
+  expect screen.play().game.wall.top().course.bricks.size == 1
+  expect screen.wait(1s).contains("Your turn")
+  expect screen.play().game.wall.top().course.bricks.size == 2
+}
+
+test "the computer waits 0.7 seconds before each brick" {
+  var screen = Driver.start(Menu { size: :castle, starter: :blue })
+  for laid in [0, 2] {
+    _ = screen.wait(699ms)
+    expect screen.bricks_laid() == laid
+    _ = screen.wait(1ms)
+    expect screen.bricks_laid() == laid + 1
+    _ = screen.press("\r")
+  }
 }

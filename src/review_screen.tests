@@ -1,5 +1,6 @@
-// These tests review every brick of whole matches, and compare each line on the screen with what
-// the plain game says about that course.
+// These tests type at the review. The first ones go through every brick of whole matches, and
+// compare each line on the screen with what the plain game says about that course. Later ones read
+// particular pages, and try the review's keys.
 import random
 import ./course { Bed }
 import ./driver { Driver, Page, down, escape, every_key, initial_of, left, right, sketch, up }
@@ -265,6 +266,48 @@ test "against the computer, every page puts each brick down to whoever laid it" 
   expect_true_review(choices, Titles { red: "You", blue: title }, 0)
 }
 
+test "the review marks just the real slips, and its text always fits" (seed: u8, size: WallSize) {
+  var screen = Driver.start(Menu { rival: :journeyman, size }, seed)
+  _ = screen.finish_course("\t".repeat(seed % 7) + "\r")
+
+  row = screen.play().game.wall.top().course
+  values = Analysis.new(row.bed)
+  _ = screen.press("r" + left.repeat(row.bricks.size))
+  for at in 0..row.bricks.size {
+    shown = screen.press(if at == 0 { "" } else { right })
+    is_slip = values.is_winnable(row.rewound(at)) and values.is_winnable(row.rewound(at + 1))
+    expect shown.contains("Before brick {at + 1} ") and not shown.contains("…")
+    for mark in ["[{at + 1}✗]", "let the win slip", "Better:"] {
+      expect shown.contains(mark) == is_slip
+    }
+  }
+}
+
+// What particular pages say.
+
+test "the review explains the slip that lost the course" {
+  var screen = Driver.after_first_course()
+  expect screen.press("").contains("Blue let the win slip at brick 6.")
+  shown = screen.press("r")
+  for part in [
+    "Bricks  1✗ 2✗ 3 4 5✗[6✗] 7 8 9",
+    "balance 2  Blue can win",
+    "balance 3  Red can win",
+    "╰──────────3──────────╯",
+    "1 ⊕ 1 = 0  Blue can win",
+    "✗ Blue let the win slip here. 1 of 9 bricks would have won.",
+    "The gap at 13–24 was worth 2, and the rest of the course was worth 0.",
+    "A brick at 17–21 cuts that gap to 1 ⊕ 1 = 0, which matches the rest.",
+  ] {
+    expect shown.contains(part)
+  }
+
+  expect screen.press(right).contains("✓ Red kept the win.")
+  expect screen.press(right).contains("Blue had no winning brick here")
+  expect screen.press(right.repeat(5)).contains("balance 0  Red won")
+  expect screen.press("\t").contains("[1✗]") and screen.press("\t").contains("[2✗]")
+}
+
 test "a position's title is whole even with nine gaps to add up, and the longest name" {
   // The joints are all at odd places, and the first nine bricks leave nine gaps of 2.
   footing = course_of(36, [], List.filled_by(17, at => samples.brick(2 * at + 1, 2 * at + 3)))
@@ -348,6 +391,46 @@ test "in a course with no slips, no page says what came of one" {
   expect screen.look().line(0) == "Review of course 1. Red won it."
   expect screen.look().line(1) == "Bricks [1] 2 3 4 5"
   expect read_sequels(edit screen) == ["", "", "", "", ""]
+}
+
+// Opening the review, moving through it and leaving it.
+
+test "a course can't be reviewed until it's finished" {
+  var screen = Driver.against_friend()
+  expect not screen.press("\rr").contains("eview")
+  _ = screen.finish_course()
+  before = screen.press("\r\r")
+  expect before.contains("Course 2")
+  expect screen.press("r" + up).contains("Review of course 1.")
+  expect screen.press(escape) == before
+}
+
+test "a new match doesn't review the last one's courses" {
+  var screen = Driver.against_friend()
+  _ = screen.finish_wall()
+  expect screen.press("r").contains("Review of course")
+  expect not screen.press("rn\rr").contains("eview")
+  _ = screen.finish_course()
+  expect screen.press("r").contains("Review of course 1.")
+  expect screen.app.replay?.review.round == screen.play().game.wall.top()
+}
+
+test "the review can go back through every course of a match" {
+  var screen = Driver.against_friend()
+  expect screen.finish_wall().contains("won the wall")
+  courses = screen.play().game.wall.rounds.size
+  expect screen.press("r" + up).contains("Review of course {courses}.")
+  for level in reverse 1..courses {
+    expect screen.press(down).contains("Review of course {level}.")
+  }
+
+  expect screen.press(down).contains("Review of course 1.")
+}
+
+test "r and Esc each go back from the review" {
+  var screen = Driver.after_first_course()
+  before = screen.press("")
+  expect screen.press("r") != before and screen.press(each("r", escape)) == before
 }
 
 test "Enter and Space do nothing in the review, so they lay no brick in the next course" {
