@@ -120,6 +120,8 @@ pub fn Driver.practice(self) -> Practice { @app.practice else panic("no practice
 
 pub fn Driver.bricks_laid(self) -> Int { @play().game.wall.top().course.bricks.size }
 
+pub fn Driver.practice_bricks(self) -> List<Brick> { @practice().round.course.bricks }
+
 // Returns the places where a brick may not end in the match's top course.
 pub fn Driver.joints(self) -> List<Int> {
   bed = @play().game.wall.top().course.bed
@@ -139,6 +141,15 @@ pub fn Driver.hold(edit self, start: Place, end: Place) -> Text {
 pub fn Driver.lay(edit self, start: Place, end: Place) -> Text {
   _ = @hold(start, end)
   @press("\r")
+}
+
+// Lays a brick in a practice, and returns the Master's reply to it.
+pub fn Driver.reply_to(edit self, start: Place, end: Place) -> Brick {
+  laid = @practice_bricks().size
+  _ = @lay(start, end)
+  _ = @wait(1s)
+  expect @practice_bricks().size == laid + 2 and @practice_bricks()[laid] == Brick { start, end }
+  @practice_bricks()[laid + 1]
 }
 
 // Plays to the end of the match's top course, by typing these keys on each person's turn and

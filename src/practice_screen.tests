@@ -1,13 +1,12 @@
-// These tests type at the whole interface, to practice courses from its review.
+// These tests type at the whole interface, to practice courses from its review. The tests of what
+// asks before a practice is lost are in question_screen.tests.
 import ./course { Brick, Place }
-import ./driver { Driver, down, escape, left, right }
+import ./driver { Driver, escape, left, right }
 import ./menu { Menu }
 import ./samples { brick, six_slips, two_slips }
 
 // These begin `two_slips`.
 const first_three: List<Brick> = [brick(13, 17), brick(0, 2), brick(9, 13)]
-
-fn Driver.practice_bricks(self) -> List<Brick> { @practice().round.course.bricks }
 
 test "a practice begins before that page's brick, which I hold in its player's color" {
   var screen = Driver.garden_review(two_slips, page: 4)
@@ -285,15 +284,6 @@ test "the help fits on every page of a Castle's fifth course, where y quits from
   expect screen.session.has_quit()
 }
 
-// Lays a brick, and returns the Master's reply to it.
-fn Driver.reply_to(edit self, start: Place, end: Place) -> Brick {
-  laid = @practice_bricks().size
-  _ = @lay(start, end)
-  _ = @wait(1s)
-  expect @practice_bricks().size == laid + 2 and @practice_bricks()[laid] == brick(start, end)
-  @practice_bricks()[laid + 1]
-}
-
 // Lays a brick and takes it back this many times, and returns the replies.
 fn Driver.replies_to(edit self, start: Place, end: Place, times: Int) -> List<Brick> {
   var replies = List<Brick>()
@@ -355,6 +345,23 @@ test "where the Master is winning, it goes round its winning replies, and lays n
   }
 }
 
+test "the Master picks among its winning replies at random, afresh or in a new practice" {
+  var screen = Driver.garden_practice(two_slips, page: 3)
+  again = each("\r", "rp")
+  var replies = Set<Int>()
+  for _ in 0..12 {
+    while screen.practice().is_persons_turn() {
+      _ = screen.press("\r")
+      _ = screen.wait(1s)
+    }
+
+    replies.add(screen.practice().round.course.bricks[3].start)
+    _ = screen.press(again)
+  }
+
+  expect replies == Set.of([4, 7])
+}
+
 test "the only reply that fits is laid every time" {
   var screen = Driver.garden_practice(six_slips, page: 6)
   expect screen.replies_to(0, 2, 2) == [brick(2, 4), brick(2, 4)]
@@ -403,58 +410,4 @@ test "other bricks are another position, even if they leave the same gaps" {
   _ = screen.press("uu")
   screen.draw_out(8, 11, brick(4, 8))
   expect screen.reply_to(11, 13) == brick(0, 4)
-}
-
-test "once the wall is won, q asks in a practice and its lesson, but not in the review" {
-  question = "Quit and lose this practice?"
-  var screen = Driver.garden_review(two_slips, page: 1)
-  _ = screen.press(escape)
-  expect screen.finish_wall().contains("won the wall")
-  _ = screen.press("r" + down.repeat(4) + left.repeat(4) + "p")
-  expect screen.reply_to(7, 11) == brick(0, 2)
-  practicing = screen.press("")
-  expect screen.press("q").contains(question) and screen.press("x") == practicing
-  lesson = screen.press("?")
-  expect screen.press("q").contains(question) and screen.press("x") == lesson
-
-  screen.session.resize((77, 22))
-  expect screen.press("q").contains(question)
-  screen.session.resize((78, 22))
-  expect screen.press("x") == lesson and screen.press(escape) == practicing
-  expect screen.press("r").contains("Review of course 1.") and not screen.session.has_quit()
-  _ = screen.press("q")
-  expect screen.session.has_quit()
-}
-
-test "Alt-w and a slow arrow key leave the practice as it was, and the Master remembers" {
-  var screen = Driver.garden_practice(two_slips, page: 1)
-  expect screen.reply_to(7, 11) == brick(0, 2)
-  before = screen.press("")
-  expect screen.press(escape + "w") == before
-
-  _ = screen.press(escape)
-  _ = screen.wait(100ms)
-  expect screen.press("[C") == before
-  _ = screen.press("u")
-  expect screen.reply_to(7, 11) == brick(2, 4)
-}
-
-test "Esc asks before it leaves a practice, while the Master waits, and r doesn't ask" {
-  var screen = Driver.garden_review(two_slips, page: 1)
-  page_1 = screen.press("")
-  wall = screen.play().game.wall
-  _ = screen.press("p")
-  waiting = screen.lay(7, 11)
-  asked = screen.press(escape)
-  expect asked.contains("Leave this practice?") and screen.wait(2s) == asked
-  expect screen.press(escape) == waiting and screen.wait(699ms) == waiting
-  _ = screen.wait(1ms)
-  expect screen.practice_bricks() == [brick(7, 11), brick(0, 2)]
-
-  expect screen.press(escape) == asked
-  expect screen.press("y") == page_1 and screen.play().game.wall == wall
-  _ = screen.press("p")
-  expect screen.reply_to(7, 11) == brick(0, 2)
-  expect screen.press("q").contains("Quit and lose this match?")
-  expect screen.press("x").contains("Practice") and screen.press("r") == page_1
 }

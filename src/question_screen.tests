@@ -1,8 +1,9 @@
-// These tests type at the whole interface, to see when it asks and what each answer does.
+// These tests type at the whole interface, to see when it asks before a match or a practice is
+// lost, and what each answer does.
 import random
 import ./driver { Driver, down, escape, every_key, keys_to_finish_wall, left, right }
 import ./menu { Menu, Rival }
-import ./samples { two_slips }
+import ./samples { brick, two_slips }
 import ./wall { Player }
 
 const quit_question = "Quit and lose this match?"
@@ -307,6 +308,62 @@ test "a small window asks and answers just as a large one does, and takes no oth
     expect_unchanged(screen.app, large.app)
     if screen.session.has_quit() { return }
   }
+}
+
+// Leaving a practice.
+
+test "Esc asks before it leaves a practice, while the Master waits, and r doesn't ask" {
+  var screen = Driver.garden_review(two_slips, page: 1)
+  page_1 = screen.press("")
+  wall = screen.play().game.wall
+  _ = screen.press("p")
+  waiting = screen.lay(7, 11)
+  asked = screen.press(escape)
+  expect asked.contains("Leave this practice?") and screen.wait(2s) == asked
+  expect screen.press(escape) == waiting and screen.wait(699ms) == waiting
+  _ = screen.wait(1ms)
+  expect screen.practice_bricks() == [brick(7, 11), brick(0, 2)]
+
+  expect screen.press(escape) == asked
+  expect screen.press("y") == page_1 and screen.play().game.wall == wall
+  _ = screen.press("p")
+  expect screen.reply_to(7, 11) == brick(0, 2)
+  expect screen.press("q").contains("Quit and lose this match?")
+  expect screen.press("x").contains("Practice") and screen.press("r") == page_1
+}
+
+test "Alt-w and a slow arrow key leave the practice as it was, and the Master remembers" {
+  var screen = Driver.garden_practice(two_slips, page: 1)
+  expect screen.reply_to(7, 11) == brick(0, 2)
+  before = screen.press("")
+  expect screen.press(escape + "w") == before
+
+  _ = screen.press(escape)
+  _ = screen.wait(100ms)
+  expect screen.press("[C") == before
+  _ = screen.press("u")
+  expect screen.reply_to(7, 11) == brick(2, 4)
+}
+
+test "once the wall is won, q asks in a practice and its lesson, but not in the review" {
+  question = "Quit and lose this practice?"
+  var screen = Driver.garden_review(two_slips, page: 1)
+  _ = screen.press(escape)
+  expect screen.finish_wall().contains("won the wall")
+  _ = screen.press("r" + down.repeat(4) + left.repeat(4) + "p")
+  expect screen.reply_to(7, 11) == brick(0, 2)
+  practicing = screen.press("")
+  expect screen.press("q").contains(question) and screen.press("x") == practicing
+  lesson = screen.press("?")
+  expect screen.press("q").contains(question) and screen.press("x") == lesson
+
+  screen.session.resize((77, 22))
+  expect screen.press("q").contains(question)
+  screen.session.resize((78, 22))
+  expect screen.press("x") == lesson and screen.press(escape) == practicing
+  expect screen.press("r").contains("Review of course 1.") and not screen.session.has_quit()
+  _ = screen.press("q")
+  expect screen.session.has_quit()
 }
 
 // A practice of course 1, in which the Master has replied once.
