@@ -1,4 +1,5 @@
-import ./driver { Driver, escape, left }
+import ./driver { Driver, down, escape, left, up }
+import ./samples { two_slips }
 
 fn in_review() -> Driver {
   var screen = Driver.after_first_course()
@@ -40,4 +41,20 @@ test "the lesson fits on the screen, and goes back to the same place in the revi
   lesson = screen.press("?")
   expect lesson.contains("left 0, and didn't.") and not lesson.contains("…")
   expect screen.press(escape) == before
+}
+
+test "the lesson takes no other screen's keys, and goes back to the practice or the review that it came from" {
+  var screen = Driver.garden_wall(two_slips)
+  at_the_wall = screen.press("")
+  page_4 = screen.press("r")
+  expect page_4.contains("Before brick 4 ")
+  practicing = screen.press("p" + down + down + up)
+  expect practicing.contains("This brick fits, from 4 to 7.")
+
+  lesson = screen.press("?")
+  for key in ["r", "p", "n", "u"] { expect screen.press(key) == lesson }
+
+  expect screen.press(" ") == practicing and screen.press("r") == page_4
+  expect screen.press("?") == lesson and screen.press(" ") == page_4
+  expect screen.press("r") == at_the_wall
 }

@@ -1,6 +1,7 @@
 import ./course { max_length, min_length }
 import ./driver { Driver, down, escape, left, right, up }
 import ./opponent { Strength }
+import ./samples { two_slips }
 import ./wall { Player, courses_to_win }
 
 const first_choice_row = 12
@@ -114,4 +115,16 @@ test "a match waits behind the menu until another is started" {
 test "Esc does nothing before the first match" {
   var screen = Driver.new()
   expect screen.press("") == screen.press(escape)
+}
+
+test "the menu takes no other screen's keys, and keeps its choices without touching the match" {
+  var screen = Driver.garden_wall(two_slips)
+  at_the_wall = screen.press("")
+  opened = screen.press("n")
+  expect opened.contains("[A friend]")
+  for key in ["r", "p", "?", "n"] { expect screen.press(key) == opened }
+
+  expect screen.press(right).contains("[Apprentice]")
+  expect screen.press(escape) == at_the_wall and screen.press("r").contains("Red won it.")
+  expect screen.press("rn").contains("[Apprentice]")
 }

@@ -1,7 +1,7 @@
 // These tests type at the whole interface, to practice courses from its review. The tests of what
 // asks before a practice is lost are in question_screen.tests.
 import ./course { Brick, Place }
-import ./driver { Driver, escape, left, right }
+import ./driver { Driver, down, escape, left, right, up }
 import ./menu { Menu }
 import ./samples { brick, six_slips, two_slips }
 
@@ -42,6 +42,14 @@ test "winning a practice leaves the review and the match as they were" {
   expect screen.look(escape).words(0).ends_with("Red ★·· Blue ···")
   expect screen.press("\r").contains("Course 2: Blue's turn")
   expect screen.joints() == [2, 4, 8, 9, 13, 17]
+}
+
+test "up and down change the held brick's length in a practice" {
+  var screen = Driver.garden_practice(two_slips, page: 4)
+  expect screen.practice().held == brick(4, 8)
+  expect screen.press(down).contains("This brick fits, from 4 to 7.")
+  expect screen.press(down).contains("This brick would end above the joint at 6.")
+  expect screen.press(up).contains("This brick fits, from 4 to 7.")
 }
 
 test "a practice refuses a brick that doesn't fit, and says why" {

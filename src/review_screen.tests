@@ -3,7 +3,9 @@
 // particular pages, and try the review's keys.
 import random
 import ./course { Bed }
-import ./driver { Driver, Page, down, escape, every_key, initial_of, left, right, sketch, up }
+import ./driver {
+  Driver, Page, down, escape, every_key, initial_of, left, right, shift_tab, sketch, up,
+}
 import ./menu { Menu, Rival, WallSize }
 import ./plain_picture { column_of, covers, is_an_end, middle_of }
 import ./record { Record, Titles }
@@ -431,6 +433,28 @@ test "r and Esc each go back from the review" {
   var screen = Driver.after_first_course()
   before = screen.press("")
   expect screen.press("r") != before and screen.press(each("r", escape)) == before
+}
+
+test "keys that lead nowhere leave the page as it is, and the review opens again at its last slip" {
+  var screen = Driver.garden_review(two_slips, page: 2)
+  page_2 = screen.press("")
+  expect page_2.contains("Before brick 2 ")
+  for key in [up, down, shift_tab, "n", "u", "v", "w"] { expect screen.press(key) == page_2 }
+
+  expect screen.press("rr").contains("Before brick 4 ")
+}
+
+test "in a course with no slips, Tab does nothing, and the review opens at the first brick" {
+  var screen = Driver.garden_review(no_slips, page: 3)
+  page_3 = screen.press("")
+  expect page_3.contains("Before brick 3 ") and screen.press("\t") == page_3
+  expect screen.press("r").contains("Blue never had a winning brick to lay.")
+  expect screen.press("r").contains("Before brick 1 ")
+}
+
+test "Alt-Enter is two keys, so it leaves the review and raises the string" {
+  var screen = Driver.garden_review(two_slips)
+  expect screen.press(escape + "\r").contains("Course 2: Blue's turn") and screen.bricks_laid() == 0
 }
 
 test "Enter and Space do nothing in the review, so they lay no brick in the next course" {

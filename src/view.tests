@@ -3,6 +3,7 @@
 import random
 import ./driver { Driver, down, escape, left, right, up }
 import ./menu { Menu }
+import ./samples { two_slips }
 
 test "a small window asks for more room, and takes no moves" {
   var screen = Driver.against_friend()
@@ -11,6 +12,14 @@ test "a small window asks for more room, and takes no moves" {
     and screen.play().game.wall.top().course.bricks.is_empty()
   _ = screen.press("q")
   expect screen.session.has_quit()
+}
+
+test "a larger window has the same text in its middle" {
+  var screen = Driver.garden_wall(two_slips)
+  smallest = screen.press(each("n", "", "r", "rp", "r?"))
+  screen.session.resize((100, 30))
+  moved = smallest.lines().map(line => if line.is_empty() { "" } else { " ".repeat(11) + line })
+  expect screen.press("").trim_end() == "\n".repeat(4) + moved.join("\n").trim_end()
 }
 
 test "no keys or window size make it panic or cut its text short" (seed: u16) {
