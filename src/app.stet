@@ -5,39 +5,58 @@ import ./play { Play }
 import ./practice { Practice, has_tried_nothing, is_fresh }
 import ./replay { Replay, is_of_wall }
 
-pub type Screen = menu | play | review | lesson
+// What's showing. Each screen holds the match, and whatever else it shows or goes back to. A
+// practice goes back to the page of the review that it began from.
+pub type Screen =
+  | menu(Play?)  // holds none until the first match starts
+  | play(Play)
+  | review(Play, Replay)
+  | review_lesson(Play, Replay)
+  | practice(Play, Practice)
+  | practice_lesson(Play, Practice)
 
 // The ways to leave a match or a practice, each of which loses it.
 pub type Exit = quit | new_match | leave_practice
 
-// `play` is none until the first match starts, and `replay` until the first review. `question` is
-// the exit that's waiting for a yes or a no, and `screen` is then the one to go back to. While
-// there's a `practice`, it takes the review's place.
+// `question` is the exit that's waiting for a yes or a no, and `screen` is then the one to go back
+// to.
 pub type App {
-  pub readonly screen: Screen,
+  pub screen: Screen = :menu(none),
   pub readonly question: Exit? = none,
   pub readonly has_quit: Bool = false,
-  pub menu: Menu,
-  pub play: Play?,
-  pub replay: Replay?,
-  pub practice: Practice? = none,
+  pub menu: Menu = Menu {},
   next_seed: u64,
 }
   // There's no way to quit but a request, or the answer to its question.
   claim every method except [request, answer, leave] { @has_quit == old @has_quit }
 
-pub fn App.new(seed: u64) -> App {
-  App { screen: :menu, menu: Menu {}, play: none, replay: none, next_seed: seed }
+pub fn App.new(seed: u64) -> App { App { next_seed: seed } }
+
+// Returns the match, whether it's showing or waiting behind another screen.
+pub fn App.play(self) -> read Play? {
+  match @screen {
+    :menu(some(current)) | :play(current) => current
+    :review(current, _) | :review_lesson(current, _) => current
+    :practice(current, _) | :practice_lesson(current, _) => current
+    :menu(none) => none
+  }
+}
+
+// Returns the practice, whether it's showing or waiting behind the lesson.
+pub fn App.practice(self) -> read Practice? {
+  match @screen {
+    :practice(_, begun) | :practice_lesson(_, begun) => begun
+    :menu(_) | :play(_) | :review(_, _) | :review_lesson(_, _) => none
+  }
 }
 
 spec fn has_something_to_lose(app: App) -> Bool {
-  app.practice is not none or (app.play is some(current) and current.game.wall.is_under_way())
+  app.practice() is not none or (app.play() is some(current) and current.game.wall.is_under_way())
 }
 
 // The screen has the match that the menu describes, with no brick laid.
 spec fn is_at_new_match(app: App) -> Bool {
-  app.screen is :play
-    and app.play is some(current)
+  app.screen is :play(current)
     and current.game.computer == app.menu.rival.strength
     and current.game.wall.footing.bed.width == app.menu.size.width
     and current.game.wall.top().turn() == app.menu.starter
@@ -45,16 +64,29 @@ spec fn is_at_new_match(app: App) -> Bool {
     and current.game.wall.top().course.bricks.is_empty()
 }
 
+// The match goes from screen to screen as it is.
+spec fn keeps_match(before: App, after: App) -> Bool { identical(after.play(), before.play()) }
+
+// Any practice is over, and its page of the review is showing. Nothing else has changed.
+spec fn has_left_practice(before: App, after: App) -> Bool {
+  identical(after, App { ..before, screen: after.screen })
+    and keeps_match(before, after)
+    and match before.practice() {
+      some(left) => after.screen is :review(_, page) and page == left.origin
+      none => identical(after.screen, before.screen)
+    }
+}
+
 spec fn has_gone_ahead(before: App, after: App, exit: Exit) -> Bool {
   after.menu == before.menu and match exit {
     :quit => after.has_quit
     :new_match => is_at_new_match(after) and after.has_quit == before.has_quit
-    :leave_practice => identical(after, App { ..before, practice: none, question: after.question })
+    :leave_practice => has_left_practice(App { ..before, question: after.question }, after)
   }
 }
 
 pub fn App.is_match_under_way(self) -> Bool {
-  @play is some(current) and current.game.wall.is_under_way()
+  @play() is some(current) and current.game.wall.is_under_way()
 }
 
 // Asks first if there's a match or a practice to lose.
@@ -67,12 +99,7 @@ pub fn App.request(edit self, exit: Exit) {
     has_gone_ahead(old self, self, exit) and @question == old @question
   }
 
-  // Whatever is asked for, a practice stays on the screen as it was, until there's an answer.
-  claim if old @practice is not none {
-    identical(@practice, old @practice) and @screen == old @screen and @has_quit == old @has_quit
-  }
-
-  if @is_match_under_way() or @practice is not none { @question = exit } else { @leave(exit) }
+  if @is_match_under_way() or @practice() is not none { @question = exit } else { @leave(exit) }
 }
 
 pub fn App.answer(edit self, is_yes: Bool) {
@@ -100,58 +127,89 @@ fn App.start_match(edit self) {
   claim terminates
   claim is_at_new_match(self)
 
-  @play = Play.new(Game.new(@menu.settings(), @next_seed))
+  @screen = :play(Play.new(Game.new(@menu.settings(), @next_seed)))
   @next_seed = @next_seed +% 1
-  @screen = :play
 }
 
-pub fn App.open_menu(edit self) { @screen = :menu }
+pub fn App.open_menu(edit self) {
+  claim keeps_match(old self, self)
+
+  @screen = :menu(@play())
+}
+
+// Goes back to the wall, if a match has started.
+pub fn App.resume(edit self) {
+  claim keeps_match(old self, self)
+
+  @screen = :play(@play() else return)
+}
 
 // Reviews the latest course that's finished, if there is one. A course in play is never shown,
 // since its values would give the answer away.
 pub fn App.open_review(edit self) {
   claim never panics
   claim terminates
-  claim @play == old @play
-  claim if @play is some(current) and current.game.wall.finished_count() > 0 {
-    @screen is :review
-      and @replay is some(place)
-      and place.level == current.game.wall.finished_count() - 1
-      and is_of_wall(place, current.game.wall)
+  claim keeps_match(old self, self)
+  claim if @play() is some(current) and current.game.wall.finished_count() > 0 {
+    @screen is :review(_, page)
+      and page.level == current.game.wall.finished_count() - 1
+      and is_of_wall(page, current.game.wall)
   } else {
-    @screen == old @screen
+    identical(@screen, old @screen)
   }
 
-  built = (@play else return).game.wall
+  current = @play() else return
+  built = current.game.wall
   if built.finished_count() == 0 { return }
-  @replay = Replay.new(built, built.finished_count() - 1)
-  @screen = :review
+  @screen = :review(current, Replay.new(built, built.finished_count() - 1))
 }
 
 // Takes up the course at the page that the review is on.
 pub fn App.start_practice(edit self) {
   claim never panics
   claim terminates
-  claim identical(self, App { ..old self, practice: @practice, next_seed: @next_seed })
-  claim if @replay is some(place) {
-    @practice is some(begun)
-      and begun.origin == place
+  claim keeps_match(old self, self)
+  claim identical(self, App { ..old self, screen: @screen, next_seed: @next_seed })
+  claim if old @screen is :review(_, page) {
+    @screen is :practice(_, begun)
+      and begun.origin == page
       and is_fresh(begun)
       and has_tried_nothing(begun)
+  } else {
+    identical(self, old self)
   }
 
-  @practice = Practice.new(@replay else return, @next_seed)
+  :review(current, page) = @screen else return
+  @screen = :practice(current, Practice.new(page, @next_seed))
   @next_seed = @next_seed +% 1
 }
 
 pub fn App.end_practice(edit self) {
-  claim identical(self, App { ..old self, practice: none })
+  claim has_left_practice(old self, self)
 
-  @practice = none
+  match @screen {
+    :practice(current, left) => @screen = :review(current, left.origin)
+    :practice_lesson(current, left) => @screen = :review(current, left.origin)
+    else => {}
+  }
 }
 
-pub fn App.open_lesson(edit self) { @screen = :lesson }
+pub fn App.open_lesson(edit self) {
+  claim keeps_match(old self, self) and identical(@practice(), (old self).practice())
 
-pub fn App.close_lesson(edit self) { @screen = :review }
+  match @screen {
+    :review(current, page) => @screen = :review_lesson(current, page)
+    :practice(current, begun) => @screen = :practice_lesson(current, begun)
+    else => {}
+  }
+}
 
-pub fn App.resume(edit self) { @screen = :play }
+pub fn App.close_lesson(edit self) {
+  claim keeps_match(old self, self) and identical(@practice(), (old self).practice())
+
+  match @screen {
+    :review_lesson(current, page) => @screen = :review(current, page)
+    :practice_lesson(current, begun) => @screen = :practice(current, begun)
+    else => {}
+  }
+}

@@ -114,9 +114,9 @@ pub fn Driver.wait(edit self, time: Duration) -> Text {
   @press("")
 }
 
-pub fn Driver.play(self) -> Play { @app.play else panic("no match has started") }
+pub fn Driver.play(self) -> Play { @app.play() else panic("no match has started") }
 
-pub fn Driver.practice(self) -> Practice { @app.practice else panic("no practice has started") }
+pub fn Driver.practice(self) -> Practice { @app.practice() else panic("no practice has started") }
 
 pub fn Driver.bricks_laid(self) -> Int { @play().game.wall.top().course.bricks.size }
 
@@ -130,7 +130,7 @@ pub fn Driver.joints(self) -> List<Int> {
 
 // Returns the keys that turn the held brick into this one.
 pub fn Driver.keys_to_hold(self, brick: Brick) -> Text {
-  distance = brick.start - (@app.practice?.held else @play().held).start
+  distance = brick.start - (@app.practice()?.held else @play().held).start
   "2" + (if distance < 0 { left } else { right }).repeat(distance.abs()) + "{brick.length()}"
 }
 

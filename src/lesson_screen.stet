@@ -33,11 +33,13 @@ const sections: List<(Str, Str)> = [
   ),
 ]
 
-pub fn show(edit app: App) {
+pub fn navigate(edit app: App) {
   if ui.is_pressed(:escape) or ui.is_pressed(:char('?')) or widgets.is_confirmed() {
     app.close_lesson()
   }
+}
 
+pub fn show() {
   ui.column(
     height: :fill,
     gap: 1,

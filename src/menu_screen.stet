@@ -13,21 +13,24 @@ const rules = """
   The first to win three courses wins the wall.
   """
 
-pub fn show(edit app: App) {
-  if widgets.vertical_step() is some(step) { app.menu.change_line(-step) }
-  if widgets.horizontal_step() is some(step) { app.menu.change_choice(step) }
+pub fn navigate(edit app: App) {
   if widgets.is_confirmed() { app.request(:new_match) }
-  if app.play is not none and ui.is_pressed(:escape) { app.resume() }
+  if app.play() is not none and ui.is_pressed(:escape) { app.resume() }
+}
+
+pub fn show(edit choices: Menu, has_match: Bool) {
+  if widgets.vertical_step() is some(step) { choices.change_line(-step) }
+  if widgets.horizontal_step() is some(step) { choices.change_choice(step) }
 
   ui.column(height: :fill, gap: 1, () => {
     ui.canvas(height: :fixed(masonry.banner_rows), (edit frame) => masonry.draw_banner(edit frame))
     ui.text(rules)
-    ui.column(() => for line in Line.all { show_line(app.menu, line) })
-    ui.label(about(app.menu), style: masonry.faint)
+    ui.column(() => for line in Line.all { show_line(choices, line) })
+    ui.label(about(choices), style: masonry.faint)
   })
 
   var keys: List<(Str, Str)> = [("↑↓←→", "choose"), ("Enter", "start")]
-  if app.play is not none { keys.push(("Esc", "back to your match")) }
+  if has_match { keys.push(("Esc", "back to your match")) }
   keys.push(("q", "quit"))
   widgets.key_bar(keys)
 }

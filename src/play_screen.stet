@@ -8,10 +8,12 @@ import ./review { Review }
 import ./wall { Player, courses_to_win }
 import ./widgets { name_of, style_of }
 
-pub fn show(edit app: App) {
+pub fn navigate(edit app: App) {
   if ui.is_pressed(:char('n')) { app.open_menu() }
   if ui.is_pressed(:char('r')) { app.open_review() }
-  edit current = app.play else panic("no match has started")
+}
+
+pub fn show(edit current: Play) {
   handle_events(edit current)
 
   show_score(current.game)

@@ -23,6 +23,8 @@ pub type Practice {
   tried: Map<Position, List<Brick>> = Map(),
   rng: random.Rng,
 }
+  // The page to go back to never changes.
+  claim every method { @origin == old @origin }
   // It keeps the real course's joints, colors and earlier bricks, however much is taken back.
   claim @round.course.bed == @origin.review.round.course.bed
   claim @round.starter == @origin.review.round.starter
@@ -117,7 +119,7 @@ pub fn Practice.new(origin: Replay, seed: u64) -> Practice {
 pub fn Practice.restart(edit self) {
   claim never panics
   claim terminates
-  claim @origin == old @origin and is_fresh(self)
+  claim is_fresh(self)
 
   self = Practice { ..Practice.new(@origin, @rng.next()), tried: @tried }
 }
@@ -140,7 +142,6 @@ pub fn Practice.lay(edit self) {
   spec row = (old self).round.course
   claim never panics
   claim terminates
-  claim @origin == old @origin
   claim if can_lay(row.bed, row.bricks, old @held) {
     @round.course.bricks == row.bricks + [old @held] and is_ready(@round.course, @held)
   } else {
@@ -158,7 +159,7 @@ pub fn Practice.let_master_lay(edit self) {
   spec tried_before = tried_in(old self, row.position())
   claim never panics
   claim terminates
-  claim @origin == old @origin and is_ready(@round.course, @held)
+  claim is_ready(@round.course, @held)
   claim @round.course.bricks.size == (old @round).course.bricks.size + 1
   claim @round.course.bricks[..@round.course.bricks.size - 1] == (old @round).course.bricks
   claim is_next_reply(
@@ -190,7 +191,7 @@ pub fn Practice.take_back(edit self) {
   spec before = (old self).round.course.bricks
   claim never panics
   claim terminates
-  claim @origin == old @origin and @is_persons_turn()
+  claim @is_persons_turn()
   claim if before.size == @origin.at {
     identical(self, old self)
   } else {
@@ -211,7 +212,7 @@ pub fn Practice.give_hint(edit self) {
   spec row = (old self).round.course
   claim never panics
   claim terminates
-  claim @origin == old @origin and @round == old @round
+  claim @round == old @round
   claim @hint is some(told) and (told.winning > 0) == can_win(row.bed, row.bricks)
   claim if can_win(row.bed, row.bricks) { is_winning_move(row, @held) } else { @held == old @held }
   claim every other: Brick {

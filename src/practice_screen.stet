@@ -7,15 +7,14 @@ import ./practice { Hint, Practice }
 import ./wall { Player }
 import ./widgets { style_of }
 
-pub fn show(edit app: App) {
-  // Nothing that's done here changes the match or its review.
-  claim identical(app.play, old app.play) and identical(app.replay, old app.replay)
-
+pub fn navigate(edit app: App) {
   // Esc asks first, since Alt or a slow arrow key can send one.
   if ui.is_pressed(:escape) { app.request(:leave_practice) }
   if ui.is_pressed(:char('r')) { app.end_practice() }
   if ui.is_pressed(:char('?')) { app.open_lesson() }
-  edit current = app.practice else return
+}
+
+pub fn show(edit current: Practice) {
   handle_events(edit current)
 
   ui.column(height: :fill, gap: 1, () => {

@@ -37,7 +37,7 @@ test "winning a practice leaves the review and the match as they were" {
   expect screen.look().color_at(5, 4 * reply.start + 1) == 'R'
   expect screen.press("\r").contains("You laid the last brick.")
 
-  expect screen.press(each(escape + "y", "r")) == page_4 and screen.app.practice is none
+  expect screen.press(each(escape + "y", "r")) == page_4 and screen.app.practice() is none
   expect page_4.contains("[4✗]") and page_4.contains("Laid at 4–8")
   expect screen.look(escape).words(0).ends_with("Red ★·· Blue ···")
   expect screen.press("\r").contains("Course 2: Blue's turn")

@@ -1,8 +1,10 @@
 // These tests type at the whole interface, to see when it asks before a match or a practice is
 // lost, and what each answer does.
 import random
+import ./app { Screen }
 import ./driver { Driver, down, escape, every_key, keys_to_finish_wall, left, right }
 import ./menu { Menu, Rival }
+import ./replay { Replay }
 import ./samples { brick, two_slips }
 import ./wall { Player }
 
@@ -29,11 +31,25 @@ const other_keys = [
   "\x1a",
 ]
 
+// Returns which screen this is, and the review's page if that's open. Whole screens can't be
+// compared, since they hold random number generators.
+fn outline(screen: Screen) -> (Text, Replay?) {
+  match screen {
+    :menu(_) => ("menu", none)
+    :play(_) => ("play", none)
+    :review(_, page) => ("review", page)
+    :review_lesson(_, page) => ("review's lesson", page)
+    :practice(_, begun) => ("practice", begun.origin)
+    :practice_lesson(_, begun) => ("practice's lesson", begun.origin)
+  }
+}
+
 fn expect_unchanged(now: App, before: App) {
-  expect now.screen == before.screen and now.menu == before.menu and now.replay == before.replay
-  expect now.play?.game.wall == before.play?.game.wall and now.play?.held == before.play?.held
-  expect now.practice?.round == before.practice?.round
-    and now.practice?.held == before.practice?.held
+  expect outline(now.screen) == outline(before.screen) and now.menu == before.menu
+  expect now.play()?.game.wall == before.play()?.game.wall
+    and now.play()?.held == before.play()?.held
+  expect now.practice()?.round == before.practice()?.round
+    and now.practice()?.held == before.practice()?.held
 }
 
 test "the Master waits at the question, and only y quits" {
@@ -211,7 +227,7 @@ test "whatever is typed, only y at a question loses a match that's under way" (
     shown = screen.press(key)
 
     is_lost = screen.session.has_quit() or bricks_in_wall(screen) < laid
-    if is_under_way or before.practice is not none {
+    if is_under_way or before.practice() is not none {
       expect is_lost == (was_asked and key == "y")
     } else {
       expect not was_asked
@@ -380,7 +396,7 @@ fn practice_in_progress(is_wall_won: Bool) -> Driver {
 }
 
 fn has_left_practice(screen: Driver) -> Bool {
-  screen.session.has_quit() or screen.app.practice is none
+  screen.session.has_quit() or screen.app.practice() is none
 }
 
 test "no key but r, or y at a question, takes me out of a practice, and declining changes nothing" {

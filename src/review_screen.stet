@@ -12,13 +12,14 @@ import ./widgets { name_of, style_of }
 
 const good = Style { color: :numbered(71), bold: true }
 
-pub fn show(edit app: App) {
+pub fn navigate(edit app: App) {
   // A key that goes back may be pressed twice, so it mustn't be one that lays a brick on the wall.
   if ui.is_pressed(:escape) or ui.is_pressed(:char('r')) { app.resume() }
   if ui.is_pressed(:char('?')) { app.open_lesson() }
   if ui.is_pressed(:char('p')) { app.start_practice() }
-  played = (app.play else panic("no match has started")).game
-  edit place = app.replay else panic("no review was opened")
+}
+
+pub fn show(played: Game, edit place: Replay) {
   if widgets.horizontal_step() is some(step) { place.step(step) }
   if widgets.vertical_step() is some(step) { place.change_course(played.wall, step) }
   if ui.is_pressed(:tab) { place.go_to_next_slip() }

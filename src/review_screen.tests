@@ -414,7 +414,8 @@ test "a new match doesn't review the last one's courses" {
   expect not screen.press("rn\rr").contains("eview")
   _ = screen.finish_course()
   expect screen.press("r").contains("Review of course 1.")
-  expect screen.app.replay?.review.round == screen.play().game.wall.top()
+  expect screen.app.screen is :review(_, page)
+    and page.review.round == screen.play().game.wall.top()
 }
 
 test "the review can go back through every course of a match" {

@@ -1,11 +1,12 @@
 // Chooses a screen, and has the keys that work on all of them.
 import extra/term_ui as ui
-import ./app { App }
+import ./app { App, Screen }
 import ./lesson_screen
 import ./menu_screen
 import ./play_screen
 import ./practice_screen
 import ./question_screen
+import ./replay { Replay }
 import ./review_screen
 
 const page_columns = 78
@@ -41,12 +42,43 @@ pub fn show(edit app: App) {
   if app.has_quit { ui.quit() }
 }
 
+// The review's page that's showing, or that a practice or the lesson goes back to.
+spec fn open_page(screen: Screen) -> Replay? {
+  match screen {
+    :review(_, page) | :review_lesson(_, page) => page
+    :practice(_, begun) | :practice_lesson(_, begun) => begun.origin
+    :menu(_) | :play(_) => none
+  }
+}
+
+// A screen's `show` is given just the state that it may change, and its `navigate` has the keys
+// that lead to other screens.
 fn show_page(edit app: App) {
-  match app.screen {
-    :menu => menu_screen.show(edit app)
-    :lesson => lesson_screen.show(edit app)
-    :review if app.practice is not none => practice_screen.show(edit app)
-    :review => review_screen.show(edit app)
-    :play => play_screen.show(edit app)
+  // Nothing that's done in a practice changes the match or its review.
+  claim if old app.screen is :practice(_, _) {
+    identical(app.play(), (old app).play()) and open_page(app.screen) == open_page(old app.screen)
+  }
+
+  match edit app.screen {
+    :menu(waiting) => {
+      menu_screen.show(edit app.menu, has_match: waiting is not none)
+      menu_screen.navigate(edit app)
+    }
+    :play(current) => {
+      play_screen.show(edit current)
+      play_screen.navigate(edit app)
+    }
+    :review(current, page) => {
+      review_screen.show(current.game, edit page)
+      review_screen.navigate(edit app)
+    }
+    :practice(_, begun) => {
+      practice_screen.show(edit begun)
+      practice_screen.navigate(edit app)
+    }
+    :review_lesson(_, _) | :practice_lesson(_, _) => {
+      lesson_screen.show()
+      lesson_screen.navigate(edit app)
+    }
   }
 }

@@ -74,9 +74,12 @@ test "no way through the screens shows a match or a review before there is one" 
 
   for _ in 0..3 {
     _ = screen.press(each("\r", "\ry", escape, escape + "y", "n", "p", "q", "r", "?"))
-    expect screen.app.screen is :menu or screen.app.play is not none
-    if screen.app.screen is :review | :lesson {
-      expect screen.app.replay?.review.round == screen.play().game.wall.rounds[0]
+    reviewed = match screen.app.screen {
+      :review(_, page) | :review_lesson(_, page) => copy page.review.round
+      :practice(_, begun) | :practice_lesson(_, begun) => copy begun.origin.review.round
+      :menu(_) | :play(_) => continue
     }
+
+    expect reviewed == screen.play().game.wall.rounds[0]
   }
 }
