@@ -18,11 +18,27 @@ pub type Screen =
 // The ways to leave a match or a practice, each of which loses it.
 pub type Exit = quit | new_match | leave_practice
 
-// `question` is the exit that's waiting for a yes or a no, and `screen` is then the one to go back
-// to.
+// What's asked before an exit. Quitting is asked about in two ways, by what it would lose.
+pub table Question | exit: Exit {
+  quit_match       | :quit
+  quit_practice    | :quit
+  new_match        | :new_match
+  leave_practice   | :leave_practice
+}
+
+// With nothing to lose, there's nothing to ask.
+table question_before(exit: Exit, is_match_under_way: Bool, is_practicing: Bool) -> Question? {
+  _               | false | false => none
+  :quit           | true  | _     => :quit_match
+  :quit           | _     | true  => :quit_practice
+  :new_match      | _     | _     => :new_match
+  :leave_practice | _     | _     => :leave_practice
+}
+
+// While a `question` is waiting for a yes or a no, `screen` is the one to go back to.
 pub type App {
   pub screen: Screen = :menu(none),
-  pub readonly question: Exit? = none,
+  pub readonly question: Question? = none,
   pub readonly has_quit: Bool = false,
   pub menu: Menu = Menu {},
   next_seed: u64,
@@ -94,24 +110,27 @@ pub fn App.request(edit self, exit: Exit) {
   claim never panics
   claim terminates
   claim if has_something_to_lose(old self) {
-    identical(self, App { ..old self, question: exit })
+    @question?.exit == exit and identical(self, App { ..old self, question: @question })
   } else {
     has_gone_ahead(old self, self, exit) and @question == old @question
   }
 
-  if @is_match_under_way() or @practice() is not none { @question = exit } else { @leave(exit) }
+  match question_before(exit, @is_match_under_way(), @practice() is not none) {
+    some(asked) => @question = asked
+    none => @leave(exit)
+  }
 }
 
 pub fn App.answer(edit self, is_yes: Bool) {
   claim never panics
   claim terminates
-  claim if is_yes and old @question is some(exit) {
-    has_gone_ahead(old self, self, exit) and @question is none
+  claim if is_yes and old @question is some(asked) {
+    has_gone_ahead(old self, self, asked.exit) and @question is none
   } else {
     identical(self, App { ..old self, question: none })
   }
 
-  if @question.take() is some(exit) and is_yes { @leave(exit) }
+  if @question.take() is some(asked) and is_yes { @leave(asked.exit) }
 }
 
 fn App.leave(edit self, exit: Exit) {

@@ -1,19 +1,19 @@
 // Asks before a match that's under way, or a practice, is lost.
 import extra/term_ui as ui
 import extra/tui { Run }
-import ./app { App, Exit }
+import ./app { App, Question }
 import ./widgets
 
 const answers: List<(Str, Str)> = [("y", "yes"), ("Any other key", "no")]
 
-table wording(exit: Exit, is_match_under_way: Bool) -> Str {
-  :quit           | true  => "Quit and lose this match?"
-  :quit           | false => "Quit and lose this practice?"
-  :new_match      | _     => "Start a new match and lose this one?"
-  :leave_practice | _     => "Leave this practice?"
+table wording(asked: Question) -> Str {
+  :quit_match     => "Quit and lose this match?"
+  :quit_practice  => "Quit and lose this practice?"
+  :new_match      => "Start a new match and lose this one?"
+  :leave_practice => "Leave this practice?"
 }
 
-pub fn show(edit app: App, exit: Exit, is_small: Bool) {
+pub fn show(edit app: App, asked: Question, is_small: Bool) {
   ui.intercept_keys(event => {
     match event {
       :key(:char('c'), :ctrl) => return false  // This has to go on, to end the program.
@@ -25,7 +25,7 @@ pub fn show(edit app: App, exit: Exit, is_small: Bool) {
     true
   })
 
-  question = wording(exit, app.is_match_under_way())
+  question = wording(asked)
   if is_small {
     show_wrapped(question)
   } else {

@@ -22,8 +22,8 @@ pub fn show(edit app: App) {
     is_small = columns < page_columns or rows < page_rows
 
     // A question takes the screen's place, so that the screen's keys and the computer's timer stop.
-    if app.question is some(exit) {
-      question_screen.show(edit app, exit, is_small)
+    if app.question is some(asked) {
+      question_screen.show(edit app, asked, is_small)
       return
     }
 
