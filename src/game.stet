@@ -2,49 +2,31 @@
 import random
 import ./analysis { can_win }
 import ./course { Brick, Width, can_lay, is_full }
+import ./lead { lead_lasts, never_slipped, was_ahead }
 import ./opponent { Strength, choose_brick, is_guessing }
-import ./wall { Player, Round, Wall, gains_brick, has_won, random_footing }
+import ./wall { Player, Wall, gains_brick, has_won, random_footing }
 
 // `computer` is none if two people play.
 pub data Settings { computer: Strength?, width: Width, starter: Player }
 
-// Whether Blue could force a win once this many bricks had been laid, whoever's turn that was.
-spec fn was_blue_ahead(round: Round, laid: Int) -> Bool {
-  require 0 <= laid <= round.course.bricks.size
-
-  can_win(round.course.bed, round.course.bricks[..laid]) == (round.layer_of(laid) is :blue)
-}
-
-spec fn blue_keeps_its_lead(round: Round) -> Bool {
-  every laid in 0..round.course.bricks.size {
-    if was_blue_ahead(round, laid) { was_blue_ahead(round, round.course.bricks.size) }
-  }
-}
-
 pub type Game { pub readonly computer: Strength?, pub readonly wall: Wall, rng: random.Rng }
+  // The master never slips.
   claim if @computer == some(:master) {
-    every round in @wall.rounds { blue_keeps_its_lead(round) }
+    every round in @wall.rounds { never_slipped(round, :blue, 0, round.course.bricks.size) }
   }
 
 // If the master could have forced a win at any point in a course, then the master wins that course.
 pub proof fn master_never_lets_a_win_slip(game: Game, index: Int, laid: Int) {
   require game.computer == some(:master), 0 <= index < game.wall.rounds.size
-  require 0 <= laid <= game.wall.rounds[index].course.bricks.size
-  require was_blue_ahead(game.wall.rounds[index], laid)
-  claim game.wall.rounds[index].winner() != some(:red)
-  claim if is_full(game.wall.rounds[index].course) { has_won(game.wall.rounds[index], :blue) }
-}
 
-proof fn lead_is_kept(before: Round, after: Round, brick: Brick) {
-  require after.starter == before.starter and after.course.bed == before.course.bed
-  require after.course.bricks == before.course.bricks + [brick]
-  require can_lay(before.course.bed, before.course.bricks, brick)
-  require blue_keeps_its_lead(before)
-  require if before.turn() is :blue and can_win(before.course.bed, before.course.bricks) {
-    not can_win(after.course.bed, after.course.bricks)
-  }
+  spec round = game.wall.rounds[index]
 
-  claim blue_keeps_its_lead(after)
+  require 0 <= laid <= round.course.bricks.size, was_ahead(round, :blue, laid)
+
+  claim round.winner() != some(:red)
+  claim if is_full(round.course) { has_won(round, :blue) }
+
+  lead_lasts(round, :blue, laid, round.course.bricks.size)
 }
 
 pub fn Game.new(settings: Settings, seed: u64) -> Game {
@@ -87,7 +69,6 @@ pub fn Game.lay(edit self, brick: Brick) {
   claim @computer == old @computer
 
   @wall.lay(brick)
-  proof if @computer == some(:master) { lead_is_kept(before, @wall.top(), brick) }
 }
 
 pub fn Game.let_computer_lay(edit self) {
@@ -110,7 +91,6 @@ pub fn Game.let_computer_lay(edit self) {
   strength = @computer else panic("it's the computer's turn, but two people are playing")
   brick = choose_brick(strength, @wall.top().course, edit @rng)
   @wall.lay(brick) catch _ { panic("the computer chose a brick that doesn't fit") }
-  proof if strength is :master { lead_is_kept(before, @wall.top(), brick) }
 }
 
 pub fn Game.raise(edit self) {

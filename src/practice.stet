@@ -1,12 +1,14 @@
 // A course from the review, taken up at one of its bricks and played out against the Master. It
 // has its own copy of the course, and its own random numbers, so the match never sees it.
+part proofs/practice
+
 import random
 import ./analysis { Analysis, Cut, can_win, is_winning_move }
 import ./course { Brick, Position, can_lay, is_full }
 import ./hand { Move, is_ready, is_skipped }
+import ./lead { is_slip, lead_lasts, never_slipped, was_ahead }
 import ./opponent { choose_untried, is_next_reply }
 import ./replay { Replay }
-import ./review { is_slip }
 import ./wall { Player, Round, has_won }
 
 // How many bricks would win, out of those that fit.
@@ -31,9 +33,12 @@ pub type Practice {
   claim @origin.at <= @round.course.bricks.size
     and @round.course.bricks[..@origin.at] == @origin.review.round.course.bricks[..@origin.at]
   // The Master never slips.
-  claim every at in @origin.at..@round.course.bricks.size {
-    if is_slip(@round.course, at) { @round.layer_of(at) == @round.layer_of(@origin.at) }
-  }
+  claim never_slipped(
+    @round,
+    @round.layer_of(@origin.at).other(),
+    @origin.at,
+    @round.course.bricks.size,
+  )
   // Nothing but laying a reply changes what the Master remembers.
   claim every method except [let_master_lay] { identical(@tried, old @tried) }
 
@@ -49,58 +54,6 @@ pub spec fn is_fresh(practice: Practice) -> Bool {
     and practice.held == practice.origin.review.round.course.bricks[practice.origin.at]
     and not practice.shows_values
     and practice.hint is none
-}
-
-// Whether this player could force a win once this many bricks had been laid, whoever's turn it was.
-spec fn was_ahead(round: Round, player: Player, laid: Int) -> Bool {
-  require 0 <= laid <= round.course.bricks.size
-
-  can_win(round.course.bed, round.course.bricks[..laid]) == (round.layer_of(laid) == player)
-}
-
-// A player who's ahead stays ahead until they slip.
-proof fn lead_lasts(round: Round, player: Player, from: Int, end: Int) {
-  require 0 <= from <= end <= round.course.bricks.size, was_ahead(round, player, from)
-  require every at in from..end {
-    not (is_slip(round.course, at) and round.layer_of(at) == player)
-  }
-
-  decreases end - from
-  claim was_ahead(round, player, end)
-
-  spec row = round.course
-  if end > from {
-    lead_lasts(round, player, from, end - 1)
-    prove row.bricks[..end] == row.bricks[..end - 1] + [row.bricks[end - 1]]
-  }
-}
-
-// If the Master could have forced a win at any point in a practice, it lays the last brick.
-pub proof fn master_wins_whenever_it_can(practice: Practice, laid: Int) {
-  require practice.origin.at <= laid <= practice.round.course.bricks.size
-  require was_ahead(practice.round, practice.person().other(), laid), is_full(practice.round.course)
-  claim has_won(practice.round, practice.person().other())
-
-  lead_lasts(practice.round, practice.person().other(), laid, practice.round.course.bricks.size)
-}
-
-// A person who lays a winning brick on each turn lays the last brick.
-pub proof fn winning_bricks_win(practice: Practice) {
-  require practice.origin.at < practice.round.course.bricks.size, is_full(practice.round.course)
-  require every at in practice.origin.at..practice.round.course.bricks.size {
-    if practice.round.layer_of(at) == practice.person() {
-      is_winning_move(practice.round.course.rewound(at), practice.round.course.bricks[at])
-    }
-  }
-
-  claim has_won(practice.round, practice.person())
-
-  lead_lasts(
-    practice.round,
-    practice.person(),
-    practice.origin.at,
-    practice.round.course.bricks.size,
-  )
 }
 
 pub fn Practice.new(origin: Replay, seed: u64) -> Practice {
@@ -274,12 +227,7 @@ pub fn Practice.slip(self) -> Size? {
 
   for at in @origin.at..@round.course.bricks.size {
     if @was_winnable(at) and @was_winnable(at + 1) {
-      prove every later in at + 1..@round.course.bricks.size {
-        not is_slip(@round.course, later)
-      } by {
-        lead_lasts(@round, @person().other(), at + 1, later)
-      }
-
+      proof a_slip_is_the_last(self, at)
       return at
     }
   }

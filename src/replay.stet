@@ -1,6 +1,7 @@
 // A place in the review of a finished course.
 import ./course { is_full }
-import ./review { Review, is_slip }
+import ./lead { is_slip }
+import ./review { Review }
 import ./step { Step }
 import ./wall { Player, Wall, has_won }
 

@@ -1,6 +1,7 @@
 // Judges each brick of a course, once it's over.
 import ./analysis { Analysis, can_win, is_winning_move }
 import ./course { Bed, Brick, Course, can_lay, is_full }
+import ./lead { is_slip, lead_lasts }
 import ./wall { Player, Round, has_won }
 
 pub type Verdict =
@@ -59,13 +60,6 @@ pub fn Review.new(round: Round) -> Review {
   Review { round, analysis, verdicts }
 }
 
-// The course has a brick at this position, and it gave the course away.
-pub spec fn is_slip(row: Course, at: Int) -> Bool {
-  0 <= at < row.bricks.size
-    and can_win(row.bed, row.bricks[..at])
-    and can_win(row.bed, row.bricks[..at] + [row.bricks[at]])
-}
-
 // Returns the positions of the bricks that gave the course away.
 pub fn Review.slips(self) -> List<Int> {
   claim every at: Int { result.has(at) == is_slip(@round.course, at) }
@@ -86,21 +80,6 @@ pub fn Review.slips_by(self, player: Player) -> List<Int> {
 pub type Sequel =
   | handed_back(Player, Size)  // holds who made the next slip, and its position
   | decided_the_course
-
-// After a slip, the other player keeps the win for as long as nobody slips again.
-proof fn win_stays_until_a_slip(round: Round, slip: Int, end: Int) {
-  require is_slip(round.course, slip), slip < end <= round.course.bricks.size
-  require every at in slip + 1..end { not is_slip(round.course, at) }
-  decreases end - slip
-  claim every laid in slip + 1..end + 1 {
-    can_win(round.course.bed, round.course.bricks[..laid])
-      == (round.layer_of(laid) != round.layer_of(slip))
-  }
-
-  spec row = round.course
-  if end > slip + 1 { win_stays_until_a_slip(round, slip, end - 1) }
-  prove row.bricks[..end] == row.bricks[..end - 1] + [row.bricks[end - 1]]
-}
 
 pub fn Review.sequel(self, slip: Int) -> Sequel {
   proved require is_slip(@round.course, slip), is_full(@round.course)
@@ -131,7 +110,7 @@ pub fn Review.sequel(self, slip: Int) -> Sequel {
   }
 
   found = @slips().first_where(at => at > slip)
-  proof win_stays_until_a_slip(@round, slip, found else row.bricks.size)
+  proof lead_lasts(@round, who_slipped.other(), slip + 1, found else row.bricks.size)
   next = found else return :decided_the_course
   :handed_back(@round.layer_of(next), next)
 }
