@@ -118,6 +118,7 @@ pub spec fn gains_brick(before: Wall, after: Wall, brick: Brick) -> Bool {
   after.footing == before.footing
     and after.rounds[..after.rounds.size - 1] == before.rounds[..before.rounds.size - 1]
     and after.top().starter == before.top().starter
+    and after.top().course.bed == before.top().course.bed
     and after.top().course.bricks == before.top().course.bricks + [brick]
 }
 
@@ -126,12 +127,6 @@ pub fn Wall.lay(edit self, brick: Brick) {
   spec before = (old self).top()
   claim succeeds == can_lay(before.course.bed, before.course.bricks, brick)
   claim if fails { self == old self } else { gains_brick(old self, self, brick) }
-  claim @rounds.size == (old @rounds).size and @top().starter == before.starter
-  claim every i in 0..@rounds.size - 1 { @rounds[i] == (old @rounds)[i] }
-  claim if succeeds {
-    @top().course.bed == before.course.bed
-      and @top().course.bricks == before.course.bricks + [brick]
-  }
 
   // The turn passes, and if this was the last brick that fits, the player who laid it has won.
   claim if succeeds { @top().turn() != before.turn() }
