@@ -16,7 +16,7 @@ fn row_of(level: Int) -> Int { footing_row - 2 * (level + 1) }
 // `held` is the brick that someone is holding over this course, which fits.
 fn expected_course(laid: Record, held: (Brick, Player)?) -> Text {
   bed = laid.bed
-  is_finished = laid.winner() is not none
+  is_finished = laid.winner is not none
   sketch(75, column => {
     if column == 0 or column == 72 { return '│' }
     if column > 72 {
@@ -54,7 +54,7 @@ fn expect_wall(page: Page, courses: [Record], held: (Brick, Player)?) {
       if mark == '∴' { expect upper_half[column] == '.' }
     }
 
-    if laid.winner() is some(winner) { expect page.color_at(row, 74) == initial_of(winner) }
+    if laid.winner is some(winner) { expect page.color_at(row, 74) == initial_of(winner) }
   }
 
   expect page.line(row_of(top) - 2) == "├{"─".repeat(71)}┤"
@@ -76,7 +76,7 @@ fn expected_hand(bed: Bed, held: (Brick, Player)?) -> Text {
 }
 
 fn score_of(courses: [Record], player: Player) -> Int {
-  courses.count(laid => laid.winner() == player)
+  courses.count(laid => laid.winner == player)
 }
 
 fn stars(courses: [Record], player: Player) -> Str {
@@ -95,9 +95,11 @@ fn expect_result(page: Page, courses: [Record], winner: Player) {
     }
 
   loser = laid.title_of(winner.other())
-  advice = match laid.slips().last_where(at => laid.layers[at] != winner) {
-    some(at) => "{loser} let the win slip at brick {at + 1}."
-    none => "{loser} never had a winning brick to lay."
+  var advice = "{loser} never had a winning brick to lay."
+  for at in 0..laid.bricks.size {
+    if laid.layers[at] != winner and laid.is_slip(at) {
+      advice = "{loser} let the win slip at brick {at + 1}."
+    }
   }
 
   expect page.line(message_row + 1) == "{advice} Press r to see why."

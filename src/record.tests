@@ -14,6 +14,7 @@ pub data Record {
   bed: Bed,
   bricks: List<Brick>,
   layers: List<Player>,
+  winner: Player? = none,
   plain: PlainGame,
 }
 
@@ -24,6 +25,7 @@ pub fn Record.new(level: Int, bed: Bed, titles: Titles = Titles {}) -> Record {
 pub fn Record.add(edit self, brick: Brick, layer: Player) {
   @bricks.push(brick)
   @layers.push(layer)
+  if @moves().is_empty() { @winner = layer }
 }
 
 pub fn Record.title_of(self, player: Player) -> Text {
@@ -31,10 +33,6 @@ pub fn Record.title_of(self, player: Player) -> Text {
 }
 
 pub fn Record.moves(self) -> List<Brick> { @plain.moves(@bricks) }
-
-pub fn Record.winner(self) -> Player? {
-  if @moves().is_empty() { @layers.last() } else { none }
-}
 
 pub fn Record.is_slip(edit self, at: Int) -> Bool {
   @plain.mover_wins(@bricks[..at]) and @plain.mover_wins(@bricks[..at + 1])
