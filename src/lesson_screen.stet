@@ -1,6 +1,8 @@
 // Explains the numbers in the review.
 import extra/term_ui as ui
 import ./app { App }
+import ./keyboard
+import ./styles
 import ./widgets
 
 const sections: List<(Str, Str)> = [
@@ -34,7 +36,7 @@ const sections: List<(Str, Str)> = [
 ]
 
 pub fn navigate(edit app: App) {
-  if ui.is_pressed(:escape) or ui.is_pressed(:char('?')) or widgets.is_confirmed() {
+  if ui.is_pressed(:escape) or ui.is_pressed(:char('?')) or keyboard.is_confirmed() {
     app.close_lesson()
   }
 }
@@ -45,7 +47,7 @@ pub fn show() {
     gap: 1,
     () => for (title, body) in sections {
       ui.column(() => {
-        ui.label(title, style: widgets.bold)
+        ui.label(title, style: styles.bold)
         ui.text(body)
       })
     },

@@ -1,8 +1,9 @@
 // Draws courses and the wall. A place is one column, where mortar goes, and a brick fills the
 // columns between its two ends.
-import extra/tui { Color, Frame, Style }
+import extra/tui { Frame, Style }
 import ./analysis { Analysis }
 import ./course { Bed, Brick, Course, Gap, Place, Width }
+import ./styles { bold, color_of, faint, warning }
 import ./wall { Player, Round, Wall, max_courses }
 
 const wall_columns = 72
@@ -11,21 +12,9 @@ const wall_columns = 72
 // one.
 pub const wall_rows = 2 * (max_courses + 1) + 3
 
-pub const faint = Style { color: :numbered(245) }
-pub const warning = Style { color: :numbered(214), bold: true }
 const stone = Style { color: :numbered(242) }
 const rubble = Style { color: :numbered(101) }
 const timber = Style { color: :numbered(137) }
-
-pub table color_of(player: Player) -> Color {
-  :red  => :numbered(167)
-  :blue => :numbered(68)
-}
-
-pub table color_name(player: Player) -> Str {
-  :red  => "Red"
-  :blue => "Blue"
-}
 
 // Where one course goes on a frame.
 pub data Strip { width: Width, row: Int }
@@ -58,7 +47,7 @@ fn Strip.bracket(self, edit frame: Frame, gap: Gap, label: Str) {
   @fill(edit frame, gap.start, gap.end, "─", faint)
   frame.put(@column(gap.start) + 1, @row, "╰", faint)
   frame.put(@column(gap.end) - 1, @row, "╯", faint)
-  @label(edit frame, gap.start, gap.end, label, Style { bold: true })
+  @label(edit frame, gap.start, gap.end, label, bold)
 }
 
 // Brackets each gap that's long enough for a brick, with its value.

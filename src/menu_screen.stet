@@ -2,8 +2,10 @@
 import extra/term_ui as ui
 import extra/tui { Run, Style }
 import ./app { App }
+import ./keyboard
 import ./masonry
 import ./menu { Line, Menu, Rival, WallSize }
+import ./styles
 import ./widgets
 
 const rules = """
@@ -14,19 +16,19 @@ const rules = """
   """
 
 pub fn navigate(edit app: App) {
-  if widgets.is_confirmed() { app.request(:new_match) }
+  if keyboard.is_confirmed() { app.request(:new_match) }
   if app.play() is not none and ui.is_pressed(:escape) { app.resume() }
 }
 
 pub fn show(edit choices: Menu, has_match: Bool) {
-  if widgets.vertical_step() is some(step) { choices.change_line(-step) }
-  if widgets.horizontal_step() is some(step) { choices.change_choice(step) }
+  if keyboard.vertical_step() is some(step) { choices.change_line(-step) }
+  if keyboard.horizontal_step() is some(step) { choices.change_choice(step) }
 
   ui.column(height: :fill, gap: 1, () => {
     ui.canvas(height: :fixed(masonry.banner_rows), (edit frame) => masonry.draw_banner(edit frame))
     ui.text(rules)
     ui.column(() => for line in Line.all { show_line(choices, line) })
-    ui.label(about(choices), style: masonry.faint)
+    ui.label(about(choices), style: styles.faint)
   })
 
   var keys: List<(Str, Str)> = [("↑↓←→", "choose"), ("Enter", "start")]
@@ -57,7 +59,7 @@ fn show_options(choices: Menu, line: Line, titles: [Str], chosen: Int) {
       if at == chosen {
         Run { text: "[{title}]", style: Style { bold: true, reverse: is_current } }
       } else {
-        Run { text: " {title} ", style: masonry.faint }
+        Run { text: " {title} ", style: styles.faint }
       }
     )
 

@@ -2,11 +2,15 @@
 import extra/term_ui as ui
 import ./app { App }
 import ./game { Game }
+import ./keyboard
 import ./masonry
+import ./names { name_of }
 import ./play { Play }
 import ./review { Review }
+import ./styles { style_of }
+import ./turn_panel
 import ./wall { Player, courses_to_win }
-import ./widgets { name_of, style_of }
+import ./widgets
 
 pub fn navigate(edit app: App) {
   if ui.is_pressed(:char('n')) { app.open_menu() }
@@ -32,19 +36,19 @@ pub fn show(edit current: Play) {
 
 fn handle_events(edit current: Play) {
   if current.game.is_persons_turn() {
-    if widgets.pressed_move(current.held) is some(move) { current.move(move) }
-    if widgets.is_confirmed() { current.lay() }
+    if keyboard.pressed_move(current.held) is some(move) { current.move(move) }
+    if keyboard.is_confirmed() { current.lay() }
   } else if current.game.is_computers_turn() {
-    if ui.after("thinking", widgets.thinking_time) { current.let_computer_lay() }
+    if ui.after("thinking", turn_panel.thinking_time) { current.let_computer_lay() }
   } else if current.game.wall.can_raise() {
-    if widgets.is_confirmed() { current.raise() }
+    if keyboard.is_confirmed() { current.raise() }
   }
 }
 
 fn show_keys(played: Game) {
   var keys = List<(Str, Str)>()
   if played.is_persons_turn() {
-    keys = widgets.laying_keys
+    keys = turn_panel.laying_keys
   } else if played.wall.can_raise() {
     keys = [("Enter", "raise the string")]
   }
@@ -56,7 +60,7 @@ fn show_keys(played: Game) {
 
 fn show_score(played: Game) {
   ui.row(gap: 3, () => {
-    ui.label("Last Brick on the Course", style: widgets.bold)
+    ui.label("Last Brick on the Course", style: styles.bold)
     ui.spacer()
     for player in Player.all {
       score = played.wall.score(player)
@@ -78,9 +82,9 @@ fn show_turn(current: Play) {
   )
 
   if played.is_computers_turn() {
-    widgets.show_thinking(name)
+    turn_panel.show_thinking(name)
   } else {
-    widgets.show_fit(round.course, current.held)
+    turn_panel.show_fit(round.course, current.held)
   }
 }
 

@@ -1,11 +1,15 @@
 // The screen where a course from the review is played out.
 import extra/term_ui as ui
 import ./app { App }
+import ./keyboard
 import ./masonry { Strip }
+import ./names
 import ./opponent { Strength }
 import ./practice { Hint, Practice }
+import ./styles { style_of }
+import ./turn_panel
 import ./wall { Player }
-import ./widgets { style_of }
+import ./widgets
 
 pub fn navigate(edit app: App) {
   // Esc asks first, since Alt or a slow arrow key can send one.
@@ -46,13 +50,13 @@ fn handle_events(edit current: Practice) {
   if ui.is_pressed(:char('u')) { current.take_back() }
   if ui.is_pressed(:char('v')) { current.toggle_values() }
   if current.is_persons_turn() {
-    if widgets.pressed_move(current.held) is some(move) { current.move(move) }
+    if keyboard.pressed_move(current.held) is some(move) { current.move(move) }
     if ui.is_pressed(:char('w')) { current.give_hint() }
-    if widgets.is_confirmed() { current.lay() }
+    if keyboard.is_confirmed() { current.lay() }
   } else if current.is_masters_turn() {
-    if ui.after("reply", widgets.thinking_time) { current.let_master_lay() }
+    if ui.after("reply", turn_panel.thinking_time) { current.let_master_lay() }
   } else {
-    if widgets.is_confirmed() { current.restart() }
+    if keyboard.is_confirmed() { current.restart() }
   }
 }
 
@@ -64,11 +68,11 @@ fn show_heading(current: Practice) {
   ui.row(gap: 3, () => {
     ui.label(
       "Practice of course {current.origin.level + 1}, from brick {current.origin.at + 1}",
-      style: widgets.bold,
+      style: styles.bold,
     )
     ui.spacer()
     for player in Player.all {
-      ui.label("{name_of(current, player)} ({masonry.color_name(player)})", style: style_of(player))
+      ui.label("{name_of(current, player)} ({names.color_name(player)})", style: style_of(player))
     }
   })
 }
@@ -97,11 +101,11 @@ fn show_values(current: Practice) {
 // A position that can't be won has no win to let slip, so this takes one row at most.
 fn show_warning(current: Practice) {
   if current.began_lost() {
-    ui.label("This position can't be won against the Master.", style: masonry.warning)
+    ui.label("This position can't be won against the Master.", style: styles.warning)
   }
 
   if current.slip() is some(at) {
-    ui.label("You let the win slip at brick {at + 1}.", style: masonry.warning)
+    ui.label("You let the win slip at brick {at + 1}.", style: styles.warning)
   }
 }
 
@@ -117,18 +121,18 @@ fn show_turn(current: Practice) {
   )
 
   if current.is_masters_turn() {
-    widgets.show_thinking(name)
+    turn_panel.show_thinking(name)
     return
   }
 
-  widgets.show_fit(row, current.held)
+  turn_panel.show_fit(row, current.held)
   if current.shows_values and current.preview() is some((cut, balance)) {
     ui.label(
       "This brick would cut its gap to {cut.left} ⊕ {cut.right}, and leave a balance of {balance}."
     )
   }
 
-  if current.hint is some(hint) { ui.label(hint_text(hint), style: widgets.bold) }
+  if current.hint is some(hint) { ui.label(hint_text(hint), style: styles.bold) }
 }
 
 fn hint_text(hint: Hint) -> Text {
@@ -142,7 +146,7 @@ fn hint_text(hint: Hint) -> Text {
 
 fn show_keys(current: Practice) {
   if current.is_persons_turn() {
-    widgets.key_bar(widgets.laying_keys + [("w", "winning brick")])
+    widgets.key_bar(turn_panel.laying_keys + [("w", "winning brick")])
   } else if not current.is_masters_turn() {
     widgets.key_bar([("Enter", "start again")])
   }

@@ -2,6 +2,7 @@
 import extra/term_ui as ui
 import extra/tui { Run }
 import ./app { App, Question }
+import ./styles
 import ./widgets
 
 const answers: List<(Str, Str)> = [("y", "yes"), ("Any other key", "no")]
@@ -30,7 +31,7 @@ pub fn show(edit app: App, asked: Question, is_small: Bool) {
     show_wrapped(question)
   } else {
     ui.dialog("question", "", gap: 1, () => {
-      ui.label(question, style: widgets.bold)
+      ui.label(question, style: styles.bold)
       widgets.key_bar(answers)
     })
   }
@@ -39,7 +40,7 @@ pub fn show(edit app: App, asked: Question, is_small: Bool) {
 // The keys are shown only if the question leaves a row for them.
 fn show_wrapped(question: Str) {
   ui.with_size((columns, rows) => {
-    ui.text(question, style: widgets.bold)
+    ui.text(question, style: styles.bold)
     if tui.wrap([Run { text: question }], columns).size < rows { widgets.key_bar(answers) }
   })
 }

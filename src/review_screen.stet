@@ -5,12 +5,13 @@ import ./analysis { Analysis, Cut, is_winning_move }
 import ./app { App }
 import ./course { Brick, Course, can_lay }
 import ./game { Game }
+import ./keyboard
 import ./masonry { Strip }
+import ./names { name_of }
 import ./replay { Replay }
 import ./review { Sequel }
-import ./widgets { name_of, style_of }
-
-const good = Style { color: :numbered(71), bold: true }
+import ./styles { style_of }
+import ./widgets
 
 pub fn navigate(edit app: App) {
   // A key that goes back may be pressed twice, so it mustn't be one that lays a brick on the wall.
@@ -20,8 +21,8 @@ pub fn navigate(edit app: App) {
 }
 
 pub fn show(played: Game, edit place: Replay) {
-  if widgets.horizontal_step() is some(step) { place.step(step) }
-  if widgets.vertical_step() is some(step) { place.change_course(played.wall, step) }
+  if keyboard.horizontal_step() is some(step) { place.step(step) }
+  if keyboard.vertical_step() is some(step) { place.change_course(played.wall, step) }
   if ui.is_pressed(:tab) { place.go_to_next_slip() }
 
   show_heading(played, place)
@@ -41,10 +42,10 @@ fn show_heading(played: Game, place: Replay) {
   round = place.review.round
   ui.label(
     "Review of course {place.level + 1}. {name_of(played, place.winner())} won it.",
-    style: widgets.bold,
+    style: styles.bold,
   )
 
-  var runs: List<Run> = [Run { text: "Bricks ", style: masonry.faint }]
+  var runs: List<Run> = [Run { text: "Bricks ", style: styles.faint }]
   for at, verdict in place.review.verdicts {
     is_here = at == place.at
     mark = if verdict is :slip(_) { "✗" } else { "" }
@@ -70,7 +71,7 @@ fn show_positions(played: Game, place: Replay) {
   show_position(played, place, "Laid at {span(laid)}", after, style_of(round.layer_of(place.at)))
 
   if place.review.verdicts[place.at] is :slip(better) {
-    show_position(played, place, "Better: {span(better)}", before.after(better), good)
+    show_position(played, place, "Better: {span(better)}", before.after(better), styles.good)
   }
 }
 
@@ -88,7 +89,7 @@ fn show_position(played: Game, place: Replay, title: Str, row: Course, latest: S
 
   // With nine gaps to add up, this row has no column to spare.
   ui.row(width: :fixed(73), () => {
-    ui.label(title, style: widgets.bold)
+    ui.label(title, style: styles.bold)
     ui.spacer()
     ui.label(" {widgets.sum_text(values, row)}  ")
     ui.label("{name_of(played, ahead)} {outlook}", style: style_of(ahead))
@@ -116,19 +117,19 @@ fn show_verdict(played: Game, place: Replay) {
 
   match place.review.verdicts[place.at] {
     :slip(better) => {
-      ui.label("✗ {name} let the win slip here. {odds}", style: masonry.warning)
+      ui.label("✗ {name} let the win slip here. {odds}", style: styles.warning)
       ui.text(explain_slip(place.review.analysis, before, round.course.bricks[place.at], better))
-      ui.label(sequel_text(played, place.review.sequel(place.at)), style: widgets.bold)
+      ui.label(sequel_text(played, place.review.sequel(place.at)), style: styles.bold)
     }
     :kept_the_win => {
-      ui.label("✓ {name} kept the win. {odds}", style: good)
+      ui.label("✓ {name} kept the win. {odds}", style: styles.good)
       rival = name_of(played, round.layer_of(place.at).other())
       ui.text("{rival} had no winning reply, since this brick left a balance of 0.")
     }
     :had_no_win => {
       ui.label(
         "{name} had no winning brick here, so this one gave nothing away.",
-        style: widgets.bold,
+        style: styles.bold,
       )
       ui.text("The balance was 0, and every brick upsets that. The only hope was a slip.")
     }
