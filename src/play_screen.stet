@@ -71,21 +71,9 @@ fn show_score(played: Game) {
 }
 
 fn show_turn(current: Play) {
-  played = current.game
-  round = played.wall.top()
-  name = name_of(played, round.turn())
-  ways = round.course.moves().size.with_noun("way", "ways")
-  whose = if played.is_computer(round.turn().other()) { "Your" } else { "{name}'s" }
-  ui.label(
-    "Course {played.wall.rounds.size}: {whose} turn, with {ways} to lay a brick.",
-    style: style_of(round.turn()),
-  )
-
-  if played.is_computers_turn() {
-    turn_panel.show_thinking(name)
-  } else {
-    turn_panel.show_fit(round.course, current.held)
-  }
+  built = current.game.wall
+  mover = names.in_match(current.game, built.top().turn())
+  turn_panel.show("Course {built.rounds.size}", built.top(), mover, current.held)
 }
 
 fn show_result(played: Game, winner: Player) {

@@ -4,7 +4,6 @@ import ./app { App }
 import ./keyboard
 import ./masonry { Strip }
 import ./names
-import ./opponent { Strength }
 import ./practice { Hint, Practice }
 import ./styles { style_of }
 import ./turn_panel
@@ -60,9 +59,7 @@ fn handle_events(edit current: Practice) {
   }
 }
 
-fn name_of(current: Practice, player: Player) -> Str {
-  if player == current.person() { "You" } else { Strength.master.title }
-}
+fn name_of(current: Practice, player: Player) -> Str { names.in_practice(current, player).title() }
 
 fn show_heading(current: Practice) {
   ui.row(gap: 3, () => {
@@ -110,22 +107,13 @@ fn show_warning(current: Practice) {
 }
 
 fn show_turn(current: Practice) {
-  row = current.round.course
-  turn = current.round.turn()
-  name = name_of(current, turn)
-  ways = row.moves().size.with_noun("way", "ways")
-  whose = if current.is_persons_turn() { "Your" } else { "{name}'s" }
-  ui.label(
-    "Brick {row.bricks.size + 1}: {whose} turn, with {ways} to lay a brick.",
-    style: style_of(turn),
-  )
+  round = current.round
+  mover = names.in_practice(current, round.turn())
+  turn_panel.show("Brick {round.course.bricks.size + 1}", round, mover, current.held)
+  if mover is :you { show_help(current) }
+}
 
-  if current.is_masters_turn() {
-    turn_panel.show_thinking(name)
-    return
-  }
-
-  turn_panel.show_fit(row, current.held)
+fn show_help(current: Practice) {
   if current.shows_values and current.preview() is some((cut, balance)) {
     ui.label(
       "This brick would cut its gap to {cut.left} ⊕ {cut.right}, and leave a balance of {balance}."
