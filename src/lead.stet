@@ -1,6 +1,6 @@
 // Who's ahead in a course. Whoever is ahead stays ahead until they slip. The Master's record in a
 // match or a practice, and what the review says came of a slip, all follow from that.
-import ./analysis { can_win }
+import ./analysis { Analysis, can_win }
 import ./course { Course, is_full }
 import ./wall { Player, Round, has_won }
 
@@ -38,4 +38,13 @@ pub proof fn lead_lasts(round: Round, player: Player, from: Int, end: Int) {
     lead_lasts(round, player, from, end - 1)
     prove bricks[..end] == bricks[..end - 1] + [bricks[end - 1]]
   }
+}
+
+// Returns who can force a win from here, or who has won.
+pub fn leader(values: Analysis, round: Round) -> Player {
+  proved require round.course.bed == values.bed
+  claim was_ahead(round, result, round.course.bricks.size)
+  claim if is_full(round.course) { has_won(round, result) }
+
+  if values.is_winnable(round.course) { round.turn() } else { round.turn().other() }
 }

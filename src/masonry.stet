@@ -8,6 +8,9 @@ import ./wall { Player, Round, Wall, max_courses }
 
 const wall_columns = 72
 
+// The posts at the wall's ends are in columns 0 and `wall_columns`.
+pub const columns_with_posts = wall_columns + 1
+
 // Each course takes two rows, as does the footing. The held brick, the string and the ruler take
 // one.
 pub const wall_rows = 2 * (max_courses + 1) + 3

@@ -62,7 +62,7 @@ pub fn Practice.new(origin: Replay, seed: u64) -> Practice {
   real = origin.review.round
   Practice {
     origin,
-    round: Round { course: real.course.rewound(origin.at), starter: real.starter },
+    round: real.rewound(origin.at),
     held: real.course.bricks[origin.at],
     rng: random.new(seed),
   }
@@ -182,14 +182,6 @@ pub fn Practice.clear_hint(edit self) { @hint = none }
 pub fn Practice.toggle_values(edit self) { @shows_values = not @shows_values }
 
 pub fn Practice.values(self) -> read Analysis { @origin.review.analysis }
-
-// Returns who can force a win from here, or who has won.
-pub fn Practice.leader(self) -> Player {
-  claim was_ahead(@round, result, @round.course.bricks.size)
-  claim if is_full(@round.course) { has_won(@round, result) }
-
-  if @values().is_winnable(@round.course) { @round.turn() } else { @round.turn().other() }
-}
 
 // Returns how the held brick would cut its gap and the balance that it would leave, if it fits.
 pub fn Practice.preview(self) -> (Cut, u8)? {

@@ -2,6 +2,7 @@
 import extra/term_ui as ui
 import ./app { App }
 import ./keyboard
+import ./lead
 import ./masonry { Strip }
 import ./names
 import ./practice { Hint, Practice }
@@ -87,7 +88,7 @@ fn show_values(current: Practice) {
     Strip { width: row.bed.width, row: 0 }.values(edit frame, row, current.values())
   })
 
-  leader = current.leader()
+  leader = lead.leader(current.values(), current.round)
   outlook = if row.is_finished() { "won" } else { "can win" }
   ui.row(gap: 2, () => {
     ui.label(widgets.sum_text(current.values(), row))

@@ -6,11 +6,13 @@ import ./app { App }
 import ./course { Brick, Course, can_lay }
 import ./game { Game }
 import ./keyboard
+import ./lead
 import ./masonry { Strip }
 import ./names { name_of }
 import ./replay { Replay }
 import ./review { Sequel }
 import ./styles { style_of }
+import ./wall { Round }
 import ./widgets
 
 pub fn navigate(edit app: App) {
@@ -59,36 +61,37 @@ fn show_heading(played: Game, place: Replay) {
 // Shows the course before the brick and after it, and then as it could have been.
 fn show_positions(played: Game, place: Replay) {
   round = place.review.round
-  before = round.course.rewound(place.at)
+  before = round.rewound(place.at)
   ui.canvas(
     height: :fixed(1),
-    (edit frame) => Strip { width: before.bed.width, row: 0 }.ruler(edit frame),
+    (edit frame) => Strip { width: round.course.bed.width, row: 0 }.ruler(edit frame),
   )
   show_position(played, place, "Before brick {place.at + 1}", before, none)
 
   laid = round.course.bricks[place.at]
-  after = round.course.rewound(place.at + 1)
+  after = round.rewound(place.at + 1)
   show_position(played, place, "Laid at {span(laid)}", after, style_of(round.layer_of(place.at)))
 
   if place.review.verdicts[place.at] is :slip(better) {
-    show_position(played, place, "Better: {span(better)}", before.after(better), styles.good)
+    instead = Round { ..before, course: before.course.after(better) }
+    show_position(played, place, "Better: {span(better)}", instead, styles.good)
   }
 }
 
 fn span(brick: Brick) -> Text { "{brick.start}–{brick.end}" }
 
 // `latest` is the style that picks out the last brick, if any should.
-fn show_position(played: Game, place: Replay, title: Str, row: Course, latest: Style?) {
-  proved require row.bed == place.review.analysis.bed
+fn show_position(played: Game, place: Replay, title: Str, round: Round, latest: Style?) {
+  proved require round.course.bed == place.review.analysis.bed
 
   values = place.review.analysis
-  mover = place.review.round.layer_of(row.bricks.size)
-  ahead = if values.is_winnable(row) { mover } else { mover.other() }
+  row = round.course
+  ahead = lead.leader(values, round)
   ending = if row == place.review.round.course { "won" } else { "would have won" }
   outlook = if row.is_finished() { ending } else { "can win" }
 
-  // With nine gaps to add up, this row has no column to spare.
-  ui.row(width: :fixed(73), () => {
+  // This lines up with the diagram. With nine gaps to add up, it has no column to spare.
+  ui.row(width: :fixed(masonry.columns_with_posts), () => {
     ui.label(title, style: styles.bold)
     ui.spacer()
     ui.label(" {widgets.sum_text(values, row)}  ")

@@ -25,6 +25,13 @@ pub fn Round.layer_of(self, index: Int) -> Player {
 
 pub fn Round.turn(self) -> Player { @layer_of(@course.bricks.size) }
 
+// Returns this round as it was when it had `count` bricks.
+pub fn Round.rewound(self, count: Size) -> Round {
+  require count <= @course.bricks.size
+
+  Round { course: @course.rewound(count), starter: @starter }
+}
+
 // No more bricks fit, and this player laid the last. The starter lays the 1st, the 3rd and so on.
 pub spec fn has_won(round: Round, player: Player) -> Bool {
   is_full(round.course) and (player == round.starter) == (round.course.bricks.size % 2 == 1)
