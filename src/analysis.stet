@@ -6,8 +6,8 @@
 part proofs/analysis
 
 import ./course {
-  Bed, Brick, Course, Gap, are_in_order, can_lay, every_brick_uses_up_cells, free_cells, lies_in,
-  max_width, suits_bed,
+  Bed, Brick, Course, Gap, are_gaps, are_in_order, can_lay, every_brick_uses_up_cells, free_cells,
+  laying_splits_a_gap, lies_in, max_width, precedes, split, suits_bed,
 }
 
 // What it means for the player to move to be able to force a win: some brick leaves the other
@@ -22,8 +22,8 @@ pub spec fn can_win(bed: Bed, bricks: [Brick]) -> Bool {
   }
 }
 
-pub spec fn is_winning_move(row: Course, brick: Brick) -> Bool {
-  can_lay(row.bed, row.bricks, brick) and not can_win(row.bed, row.bricks + [brick])
+pub spec fn is_winning_move(course: Course, brick: Brick) -> Bool {
+  can_lay(course.bed, course.bricks, brick) and not can_win(course.bed, course.bricks + [brick])
 }
 
 // `values[start][end]` is the value of the gap between those places.
@@ -79,12 +79,12 @@ pub fn Analysis.new(bed: Bed) -> Analysis {
 
 pub fn Analysis.value(self, gap: Gap) -> u8 { @values[gap.start][gap.end] }
 
-pub fn Analysis.balance(self, row: Course) -> u8 {
-  proved require row.bed == @bed
-  claim (result != 0) == can_win(row.bed, row.bricks)
-  claim result == balance_of(@values, row.gaps())
+pub fn Analysis.balance(self, course: Course) -> u8 {
+  proved require course.bed == @bed
+  claim (result != 0) == can_win(course.bed, course.bricks)
+  claim result == balance_of(@values, course.gaps())
 
-  gaps = row.gaps()
+  gaps = course.gaps()
   var balance: u8 = 0
   for at, gap in gaps {
     invariant balance == balance_of(@values, gaps[..at])
@@ -92,42 +92,42 @@ pub fn Analysis.balance(self, row: Course) -> u8 {
     balance ^= @value(gap)
   }
 
-  proof balance_decides_the_winner(@bed, @values, row.bricks, gaps)
+  proof balance_decides_the_winner(@bed, @values, course.bricks, gaps)
   balance
 }
 
 // Returns whether the player to move can make sure of laying the last brick.
-pub fn Analysis.is_winnable(self, row: Course) -> Bool {
-  proved require row.bed == @bed
-  claim result == can_win(row.bed, row.bricks)
+pub fn Analysis.is_winnable(self, course: Course) -> Bool {
+  proved require course.bed == @bed
+  claim result == can_win(course.bed, course.bricks)
 
-  @balance(row) != 0
+  @balance(course) != 0
 }
 
 // Returns the bricks after which the other player can't force a win.
-pub fn Analysis.winning_moves(self, row: Course) -> List<Brick> {
-  proved require row.bed == @bed
-  claim every brick in result { is_winning_move(row, brick) }
+pub fn Analysis.winning_moves(self, course: Course) -> List<Brick> {
+  proved require course.bed == @bed
+  claim every brick in result { is_winning_move(course, brick) }
   claim every brick: Brick {
-    if is_winning_move(row, brick) { result.has(brick) }
+    if is_winning_move(course, brick) { result.has(brick) }
   }
 
-  claim result.is_empty() == not can_win(row.bed, row.bricks)
+  claim result.is_empty() == not can_win(course.bed, course.bricks)
   claim are_in_order(result)
 
-  moves = row.moves()
+  moves = course.moves()
   var winning = List<Brick>()
   for at, brick in moves {
     // Each brick that's found comes before all that are left, so the result is in order.
     invariant every found in winning {
-      every later in moves[at..] { course.precedes(found, later) }
+      every later in moves[at..] { precedes(found, later) }
     }
 
     invariant every tried in moves[..at] {
-      winning.has(tried) or can_win(row.bed, row.bricks + [tried])
+      winning.has(tried) or can_win(course.bed, course.bricks + [tried])
     }
 
-    if not @is_winnable((copy row).after(brick)) { winning.push(brick) }
+    if not @is_winnable((copy course).after(brick)) { winning.push(brick) }
   }
 
   winning
@@ -137,9 +137,9 @@ pub fn Analysis.winning_moves(self, row: Course) -> List<Brick> {
 // `rest` is the balance of all the other gaps.
 pub data Cut { gap: Gap, whole: u8, left: u8, right: u8, rest: u8 }
 
-pub fn Analysis.explain(self, row: Course, brick: Brick) -> Cut {
-  proved require row.bed == @bed, can_lay(row.bed, row.bricks, brick)
-  spec gaps = row.gaps()
+pub fn Analysis.explain(self, course: Course, brick: Brick) -> Cut {
+  proved require course.bed == @bed, can_lay(course.bed, course.bricks, brick)
+  spec gaps = course.gaps()
   claim never panics
   claim terminates
   claim lies_in(brick, result.gap) and result.whole == value_of(@values, result.gap)
@@ -150,18 +150,18 @@ pub fn Analysis.explain(self, row: Course, brick: Brick) -> Cut {
   }
 
   // The review tells the player that a winning brick's pieces match the rest.
-  claim (result.left ^ result.right == result.rest) == is_winning_move(row, brick)
+  claim (result.left ^ result.right == result.rest) == is_winning_move(course, brick)
 
-  all_gaps = row.gaps()
+  all_gaps = course.gaps()
   at = all_gaps.find_where(gap => gap.holds(brick)) else panic("the brick isn't in a gap")
   gap = all_gaps[at]
   proof balance_without(@values, gaps, at)
-  proof brick_wins_by_leaving_zero(@bed, @values, row.bricks, gaps, at, brick)
+  proof brick_wins_by_leaving_zero(@bed, @values, course.bricks, gaps, at, brick)
   Cut {
     gap,
     whole: @value(gap),
     left: @value(Gap { start: gap.start, end: brick.start }),
     right: @value(Gap { start: brick.end, end: gap.end }),
-    rest: @balance(row) ^ @value(gap),
+    rest: @balance(course) ^ @value(gap),
   }
 }

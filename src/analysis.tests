@@ -18,25 +18,25 @@ test "joints change a gap's value" {
 }
 
 test "two equal gaps lose for the player to move" {
-  row = course_of(10, [], [brick(4, 6)])
-  analysis = Analysis.new(row.bed)
-  expect not analysis.is_winnable(row) and analysis.winning_moves(row).is_empty()
+  course = course_of(10, [], [brick(4, 6)])
+  analysis = Analysis.new(course.bed)
+  expect not analysis.is_winnable(course) and analysis.winning_moves(course).is_empty()
   expect analysis.winning_moves(course_of(10, [])).has(brick(4, 6))
 }
 
 test "a winning brick cuts its gap to match the rest of the course" {
   // These gaps are worth 3 and 2. The balance is 1, which is less than either.
-  row = course_of(12, [], [brick(6, 8)])
-  expect Analysis.new(row.bed).explain(row, brick(0, 2))
+  course = course_of(12, [], [brick(6, 8)])
+  expect Analysis.new(course.bed).explain(course, brick(0, 2))
     == Cut { gap: Gap { start: 0, end: 6 }, whole: 3, left: 0, right: 2, rest: 2 }
 }
 
-fn expect_same_as_search(row: Course) {
-  analysis = Analysis.new(row.bed)
-  var plain = PlainGame.new(row.bed)
-  expect row.moves() == plain.moves(row.bricks)
-  expect analysis.winning_moves(row) == plain.winning_moves(row.bricks)
-  expect analysis.is_winnable(row) == plain.mover_wins(row.bricks)
+fn expect_same_as_search(course: Course) {
+  analysis = Analysis.new(course.bed)
+  var plain = PlainGame.new(course.bed)
+  expect course.moves() == plain.moves(course.bricks)
+  expect analysis.winning_moves(course) == plain.winning_moves(course.bricks)
+  expect analysis.is_winnable(course) == plain.mover_wins(course.bricks)
 }
 
 test "it agrees with trying every way to finish" (
@@ -46,17 +46,17 @@ test "it agrees with trying every way to finish" (
 ) {
   var lower = course_of(width, [])
   lay_choices(edit lower, below)
-  var row = lower.above()
-  expect_same_as_search(row)
+  var course = lower.above()
+  expect_same_as_search(course)
   for choice in laid.first_items(width / 2) {
-    lay_choices(edit row, [choice])
-    expect_same_as_search(row)
+    lay_choices(edit course, [choice])
+    expect_same_as_search(course)
   }
 }
 
 test "it agrees with that on the widest wall" {
   var rng = random.new(each(0..10))
-  var row = random_footing(max_width, edit rng).above()
-  lay_choices(edit row, rng.bytes(2))
-  expect_same_as_search(row)
+  var course = random_footing(max_width, edit rng).above()
+  lay_choices(edit course, rng.bytes(2))
+  expect_same_as_search(course)
 }

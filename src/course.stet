@@ -1,4 +1,4 @@
-// One row of the wall, and the rules for laying a brick in it.
+// One course of the wall, and the rules for laying a brick in it.
 part proofs/course
 
 pub const max_width = 36
@@ -174,8 +174,8 @@ pub fn Course.moves(self) -> List<Brick> {
   bricks_between(0, @bed.width).filter(brick => @refusal(brick) is none)
 }
 
-pub spec fn is_full(row: Course) -> Bool {
-  every brick: Brick { not can_lay(row.bed, row.bricks, brick) }
+pub spec fn is_full(course: Course) -> Bool {
+  every brick: Brick { not can_lay(course.bed, course.bricks, brick) }
 }
 
 pub fn Course.is_finished(self) -> Bool {
@@ -240,7 +240,7 @@ pub fn Course.above(self) -> Course {
 
   next = Course.new(Bed { width: @bed.width, below: @bricks })
 
-  // Three joints in a row would need a brick of length 1, so one of these fits.
+  // Joints at 2, 3 and 4 would need a brick of length 1, so one of these fits.
   prove can_lay(next.bed, next.bricks, Brick { start: 0, end: 2 })
     or can_lay(next.bed, next.bricks, Brick { start: 0, end: 3 })
     or can_lay(next.bed, next.bricks, Brick { start: 0, end: 4 })

@@ -15,12 +15,12 @@ test "a brick may end at the wall's ends, but not pass them" {
 }
 
 test "bricks may touch, but not overlap" {
-  var row = sample()
-  row.lay(brick(2, 6))
-  expect row.lay(brick(5, 8)) fails :overlap
-  expect row.lay(brick(2, 4)) fails :overlap
-  row.lay(brick(6, 8))
-  expect row.bricks == [brick(2, 6), brick(6, 8)]
+  var course = sample()
+  course.lay(brick(2, 6))
+  expect course.lay(brick(5, 8)) fails :overlap
+  expect course.lay(brick(2, 4)) fails :overlap
+  course.lay(brick(6, 8))
+  expect course.bricks == [brick(2, 6), brick(6, 8)]
 }
 
 test "a brick's end is a joint even if it touches rubble" {
@@ -29,10 +29,10 @@ test "a brick's end is a joint even if it touches rubble" {
 }
 
 test "a course is finished when its gaps are too short or end above joints" {
-  var row = course_of(6, [brick(0, 2)], [brick(3, 6)])
-  expect row.moves() == [brick(0, 3), brick(1, 3)] and not row.is_finished()
-  row.lay(brick(1, 3))
-  expect row.is_finished()
+  var course = course_of(6, [brick(0, 2)], [brick(3, 6)])
+  expect course.moves() == [brick(0, 3), brick(1, 3)] and not course.is_finished()
+  course.lay(brick(1, 3))
+  expect course.is_finished()
   expect course_of(6, [brick(0, 2), brick(2, 6)], [brick(0, 4)]).moves() == [brick(4, 6)]
 }
 
@@ -48,7 +48,7 @@ test "no cell is covered twice, and no joint is above another" (
   for cell in 0..width {
     expect upper.bricks.count(laid => laid.start <= cell < laid.end) <= 1
     is_joint_in_both =
-      [lower, upper].all(row => row.bricks.any(b => b.start == cell or b.end == cell))
+      [lower, upper].all(course => course.bricks.any(b => b.start == cell or b.end == cell))
     expect cell == 0 or not is_joint_in_both
   }
 }

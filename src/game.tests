@@ -11,13 +11,13 @@ test "the master wins each course in which it ever had a winning position" (
   loop {
     var plain = PlainGame.new(game.wall.top().course.bed), could_win = false
     while game.wall.top().winner() is none {
-      row = game.wall.top().course
+      course = game.wall.top().course
       expect game.is_computers_turn() == (game.wall.top().turn() == :blue)
       if game.is_computers_turn() {
-        if plain.mover_wins(row.bricks) { could_win = true }
+        if plain.mover_wins(course.bricks) { could_win = true }
         game.let_computer_lay()
       } else {
-        game.lay(rng.choice(row.moves()) else panic("an unfinished course has no moves"))
+        game.lay(rng.choice(course.moves()) else panic("an unfinished course has no moves"))
       }
     }
 
@@ -41,12 +41,12 @@ fn computers_turns(computer: Strength, width: Width, seed: u64) -> List<Turn> {
   var game = Game.new(Settings { computer, width, starter: :blue }, seed)
   var rng = random.new(seed), turns = List<Turn>()
   while game.wall.winner() is none {
-    row = copy game.wall.top().course
-    moves = row.moves()
+    course = copy game.wall.top().course
+    moves = course.moves()
     if game.is_computers_turn() {
       game.let_computer_lay()
-      laid = game.wall.top().course.bricks[row.bricks.size]
-      winning = Analysis.new(row.bed).winning_moves(row)
+      laid = game.wall.top().course.bricks[course.bricks.size]
+      winning = Analysis.new(course.bed).winning_moves(course)
       choice = moves.find(laid) else panic("the computer's brick didn't fit")
       is_slip = not winning.is_empty() and not winning.has(laid)
       turns.push(Turn { ways: moves.size, choice, is_slip })
@@ -89,8 +89,8 @@ test "the footing is drawn without regard to who starts, and the starter can usu
     red = Game.new(Settings { computer: :master, width, starter: :red }, u64(seed))
     blue = Game.new(Settings { computer: :master, width, starter: :blue }, u64(seed))
     expect red.wall.footing == blue.wall.footing
-    row = red.wall.top().course
-    if Analysis.new(row.bed).is_winnable(row) { winnable += 1 }
+    course = red.wall.top().course
+    if Analysis.new(course.bed).is_winnable(course) { winnable += 1 }
   }
 
   // README.md says about six in seven, which would be 300.

@@ -6,12 +6,12 @@ import ./step { Step }
 pub type Move = slide(Step) | resize(Length) | next_fit | previous_fit
 
 // The held brick fits, unless none does.
-pub spec fn is_ready(row: Course, held: Brick) -> Bool {
-  is_full(row) or can_lay(row.bed, row.bricks, held)
+pub spec fn is_ready(course: Course, held: Brick) -> Bool {
+  is_full(course) or can_lay(course.bed, course.bricks, held)
 }
 
-pub fn moved(row: Course, held: Brick, move: Move) -> Brick {
-  spec width = row.bed.width
+pub fn moved(course: Course, held: Brick, move: Move) -> Brick {
+  spec width = course.bed.width
   claim if move is :slide(step) {
     result.length() == held.length()
       and result.end <= width
@@ -24,19 +24,19 @@ pub fn moved(row: Course, held: Brick, move: Move) -> Brick {
     result.length() == length and result.start == min(held.start, width - length)
   }
 
-  claim if move is :next_fit | :previous_fit { is_ready(row, result) }
+  claim if move is :next_fit | :previous_fit { is_ready(course, result) }
 
   match move {
-    :slide(step) => within_wall(row, held.start + step, held.length())
-    :resize(length) => within_wall(row, held.start, length)
-    :next_fit => next_among(row.moves(), held) else held
-    :previous_fit => previous_among(row.moves(), held) else held
+    :slide(step) => within_wall(course, held.start + step, held.length())
+    :resize(length) => within_wall(course, held.start, length)
+    :next_fit => next_among(course.moves(), held) else held
+    :previous_fit => previous_among(course.moves(), held) else held
   }
 }
 
 // Returns a brick as near to `start` as the wall's ends allow.
-fn within_wall(row: Course, start: Int, length: Length) -> Brick {
-  left = start.clamp(0, row.bed.width - length)
+fn within_wall(course: Course, start: Int, length: Length) -> Brick {
+  left = start.clamp(0, course.bed.width - length)
   Brick { start: left, end: left + length }
 }
 
@@ -63,8 +63,8 @@ fn previous_among(bricks: [Brick], held: Brick) -> Brick? {
   bricks.last_where(brick => (brick.start, brick.end) < (held.start, held.end)) else bricks.last()
 }
 
-pub fn nearest_fit(row: Course, held: Brick) -> Brick {
-  claim is_ready(row, result)
+pub fn nearest_fit(course: Course, held: Brick) -> Brick {
+  claim is_ready(course, result)
 
-  row.moves().min_by(brick => brick.distance(held)) else held
+  course.moves().min_by(brick => brick.distance(held)) else held
 }

@@ -12,10 +12,10 @@ pub spec fn was_ahead(round: Round, player: Player, laid: Int) -> Bool {
 }
 
 // The course has a brick at this index, and it gave the course away.
-pub spec fn is_slip(row: Course, at: Int) -> Bool {
-  0 <= at < row.bricks.size
-    and can_win(row.bed, row.bricks[..at])
-    and can_win(row.bed, row.bricks[..at] + [row.bricks[at]])
+pub spec fn is_slip(course: Course, at: Int) -> Bool {
+  0 <= at < course.bricks.size
+    and can_win(course.bed, course.bricks[..at])
+    and can_win(course.bed, course.bricks[..at] + [course.bricks[at]])
 }
 
 // None of the bricks from index `from` up to `end` was a slip of this player's.

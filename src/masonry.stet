@@ -2,7 +2,7 @@
 // columns between its two ends.
 import extra/tui { Frame, Style }
 import ./analysis { Analysis }
-import ./course { Bed, Brick, Course, Gap, Place, Width }
+import ./course { Bed, Brick, Course, Gap, Place, Width, min_length }
 import ./styles { bold, color_of, faint, warning }
 import ./wall { Player, Round, Wall, max_courses }
 
@@ -54,8 +54,8 @@ fn Strip.bracket(self, edit frame: Frame, gap: Gap, label: Str) {
 }
 
 // Brackets each gap that's long enough for a brick, with its value.
-pub fn Strip.values(self, edit frame: Frame, row: Course, values: Analysis) {
-  for gap in row.gaps().filter(gap => gap.end - gap.start >= course.min_length) {
+pub fn Strip.values(self, edit frame: Frame, course: Course, values: Analysis) {
+  for gap in course.gaps().filter(gap => gap.end - gap.start >= min_length) {
     @bracket(edit frame, gap, "{values.value(gap)}")
   }
 }
@@ -83,10 +83,10 @@ fn Strip.tall_brick(self, edit frame: Frame, brick: Brick, style: Style, label: 
   @brick(edit frame, brick, style, label)
 }
 
-fn Strip.rubble(self, edit frame: Frame, row: Course) {
+fn Strip.rubble(self, edit frame: Frame, course: Course) {
   require @row >= 1
 
-  for gap in row.gaps() {
+  for gap in course.gaps() {
     @above().fill(edit frame, gap.start, gap.end, ".", rubble)
     @fill(edit frame, gap.start, gap.end, "∴", rubble)
   }
@@ -181,12 +181,12 @@ pub fn draw_practice(edit frame: Frame, round: Round, held: Brick?) {
 }
 
 // Draws a course in one row. If `latest` is given, the last brick is picked out in that style.
-pub fn draw_diagram(edit frame: Frame, row: Course, latest: Style?) {
-  strip = Strip { width: row.bed.width, row: 0 }
+pub fn draw_diagram(edit frame: Frame, course: Course, latest: Style?) {
+  strip = Strip { width: course.bed.width, row: 0 }
   for column in [0, wall_columns] { frame.put(column, 0, "│", timber) }
-  strip.joints(edit frame, row.bed)
-  for brick in row.bricks { strip.brick(edit frame, brick, stone) }
-  if latest is some(style) and row.bricks.last() is some(brick) {
+  strip.joints(edit frame, course.bed)
+  for brick in course.bricks { strip.brick(edit frame, brick, stone) }
+  if latest is some(style) and course.bricks.last() is some(brick) {
     strip.brick(edit frame, brick, style, "•")
   }
 }

@@ -7,7 +7,7 @@ import ./plain_picture { column_of }
 import ./wall { Round }
 
 // `real` has the course as it was played, and the practice began after `first` of its bricks.
-// `mine` has the position of each brick that I've laid and not taken back. `tried` has each reply
+// `mine` has the index of each brick that I've laid and not taken back. `tried` has each reply
 // that the Master remembers, after the bricks that it answered.
 pub data PlainPractice {
   plain: PlainGame,

@@ -27,10 +27,10 @@ pub fn Play.move(edit self, move: Move) {
 
 pub fn Play.lay(edit self) {
   require @game.is_persons_turn()
-  spec row = (old self).game.wall.top().course
+  spec course = (old self).game.wall.top().course
   claim never panics
   claim terminates
-  claim if can_lay(row.bed, row.bricks, old @held) {
+  claim if can_lay(course.bed, course.bricks, old @held) {
     gains_brick(old @game.wall, @game.wall, old @held) and is_ready(self)
   } else {
     @game.wall == old @game.wall and @held == old @held

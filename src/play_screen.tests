@@ -234,9 +234,9 @@ test "at each turn, the held brick moves to the nearest that fits" {
   while screen.play().game.wall.winner() is none {
     before = screen.play().held
     _ = screen.press("\r")
-    row = screen.play().game.wall.top().course
+    course = screen.play().game.wall.top().course
     held = screen.play().held
-    for other in PlainGame.new(row.bed).moves(row.bricks) {
+    for other in PlainGame.new(course.bed).moves(course.bricks) {
       expect (held.start - before.start).abs() + (held.end - before.end).abs()
         <= (other.start - before.start).abs() + (other.end - before.end).abs()
     }

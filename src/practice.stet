@@ -92,11 +92,11 @@ pub fn Practice.move(edit self, move: Move) { @held = hand.moved(@round.course, 
 
 pub fn Practice.lay(edit self) {
   require @is_persons_turn()
-  spec row = (old self).round.course
+  spec course = (old self).round.course
   claim never panics
   claim terminates
-  claim if can_lay(row.bed, row.bricks, old @held) {
-    @round.course.bricks == row.bricks + [old @held] and is_ready(@round.course, @held)
+  claim if can_lay(course.bed, course.bricks, old @held) {
+    @round.course.bricks == course.bricks + [old @held] and is_ready(@round.course, @held)
   } else {
     @round == old @round and @held == old @held
   }
@@ -108,28 +108,28 @@ pub fn Practice.lay(edit self) {
 
 pub fn Practice.let_master_lay(edit self) {
   require @is_masters_turn()
-  spec row = (old self).round.course
-  spec tried_before = tried_in(old self, row.position())
+  spec course = (old self).round.course
+  spec tried_before = tried_in(old self, course.position())
   claim never panics
   claim terminates
   claim is_ready(@round.course, @held)
   claim @round.course.bricks.size == (old @round).course.bricks.size + 1
   claim @round.course.bricks[..@round.course.bricks.size - 1] == (old @round).course.bricks
   claim is_next_reply(
-    row,
+    course,
     tried_before,
-    @round.course.bricks[row.bricks.size],
-    tried_in(self, row.position()),
+    @round.course.bricks[course.bricks.size],
+    tried_in(self, course.position()),
   )
   claim every other: Position {
-    other == row.position() or tried_in(self, other) == tried_in(old self, other)
+    other == course.position() or tried_in(self, other) == tried_in(old self, other)
   }
 
   // A person who's winning meets every reply that fits before any comes twice.
-  claim if not can_win(row.bed, row.bricks)
-      and tried_before.has(@round.course.bricks[row.bricks.size]) {
+  claim if not can_win(course.bed, course.bricks)
+      and tried_before.has(@round.course.bricks[course.bricks.size]) {
     every other: Brick {
-      if can_lay(row.bed, row.bricks, other) { tried_before.has(other) }
+      if can_lay(course.bed, course.bricks, other) { tried_before.has(other) }
     }
   }
 
@@ -162,14 +162,19 @@ pub fn Practice.take_back(edit self) {
 // Holds the next winning brick in Tab's order, if there is one.
 pub fn Practice.give_hint(edit self) {
   require @is_persons_turn()
-  spec row = (old self).round.course
+  spec course = (old self).round.course
   claim never panics
   claim terminates
   claim @round == old @round
-  claim @hint is some(told) and (told.winning > 0) == can_win(row.bed, row.bricks)
-  claim if can_win(row.bed, row.bricks) { is_winning_move(row, @held) } else { @held == old @held }
+  claim @hint is some(told) and (told.winning > 0) == can_win(course.bed, course.bricks)
+  claim if can_win(course.bed, course.bricks) {
+    is_winning_move(course, @held)
+  } else {
+    @held == old @held
+  }
+
   claim every other: Brick {
-    if is_winning_move(row, other) { not is_skipped(other, old @held, @held) }
+    if is_winning_move(course, other) { not is_skipped(other, old @held, @held) }
   }
 
   winning = @values().winning_moves(@round.course)
@@ -188,9 +193,9 @@ pub fn Practice.preview(self) -> (Cut, u8)? {
   claim (result is not none) == can_lay(@round.course.bed, @round.course.bricks, @held)
   claim if result is some((_, balance)) { (balance == 0) == is_winning_move(@round.course, @held) }
 
-  row = @round.course
-  if row.refusal(@held) is not none { return none }
-  (@values().explain(row, @held), @values().balance((copy row).after(@held)))
+  course = @round.course
+  if course.refusal(@held) is not none { return none }
+  (@values().explain(course, @held), @values().balance((copy course).after(@held)))
 }
 
 // Returns whether the player to move could force a win once this many bricks had been laid.
@@ -206,7 +211,7 @@ pub fn Practice.began_lost(self) -> Bool {
   not @was_winnable(@origin.at)
 }
 
-// Returns the position of the person's slip. The Master never hands a win back, so there's only
+// Returns the index of the person's slip. The Master never hands a win back, so there's only
 // one.
 pub fn Practice.slip(self) -> Size? {
   claim if result is some(at) {

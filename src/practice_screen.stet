@@ -83,15 +83,15 @@ fn show_course(current: Practice) {
 }
 
 fn show_values(current: Practice) {
-  row = current.round.course
+  course = current.round.course
   ui.canvas(height: :fixed(1), (edit frame) => {
-    Strip { width: row.bed.width, row: 0 }.values(edit frame, row, current.values())
+    Strip { width: course.bed.width, row: 0 }.values(edit frame, course, current.values())
   })
 
   leader = lead.leader(current.values(), current.round)
-  outlook = if row.is_finished() { "won" } else { "can win" }
+  outlook = if course.is_finished() { "won" } else { "can win" }
   ui.row(gap: 2, () => {
-    ui.label(widgets.sum_text(current.values(), row))
+    ui.label(widgets.sum_text(current.values(), course))
     ui.label("{name_of(current, leader)} {outlook}", style: style_of(leader))
   })
 }

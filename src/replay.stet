@@ -20,10 +20,10 @@ pub spec fn is_of_wall(place: Replay, built: Wall) -> Bool {
 // Opens at the slip that settled the course, if there was one.
 pub fn Replay.new(built: Wall, level: Int) -> Replay {
   require 0 <= level < built.finished_count()
-  spec row = built.rounds[level].course
+  spec course = built.rounds[level].course
   claim result.level == level and is_of_wall(result, built)
   claim every at: Int {
-    if is_slip(row, at) { at <= result.at and is_slip(row, result.at) }
+    if is_slip(course, at) { at <= result.at and is_slip(course, result.at) }
   }
 
   proof wall.wall_has_at_most_five_courses(built)

@@ -52,15 +52,15 @@ pub fn Review.new(round: Round) -> Review {
   claim terminates
   claim result.round == round
 
-  row = round.course
-  analysis = Analysis.new(row.bed)
+  course = round.course
+  analysis = Analysis.new(course.bed)
   var verdicts = List<Verdict>()
-  for at, laid in row.bricks { verdicts.push(judge(analysis, row.rewound(at), laid)) }
+  for at, laid in course.bricks { verdicts.push(judge(analysis, course.rewound(at), laid)) }
 
   Review { round, analysis, verdicts }
 }
 
-// Returns the positions of the bricks that gave the course away.
+// Returns the indexes of the bricks that gave the course away.
 pub fn Review.slips(self) -> List<Int> {
   claim every at: Int { result.has(at) == is_slip(@round.course, at) }
   claim result.is_sorted()
@@ -78,27 +78,27 @@ pub fn Review.slips_by(self, player: Player) -> List<Int> {
 
 // What came of a slip.
 pub type Sequel =
-  | handed_back(Player, Size)  // holds who made the next slip, and its position
+  | handed_back(Player, Size)  // holds who made the next slip, and its index
   | decided_the_course
 
 pub fn Review.sequel(self, slip: Int) -> Sequel {
   proved require is_slip(@round.course, slip), is_full(@round.course)
-  spec row = @round.course
+  spec course = @round.course
   spec who_slipped = @round.layer_of(slip)
   claim never panics
   claim terminates
   claim match result {
     :handed_back(player, next) => slip < next
-      and is_slip(row, next)
+      and is_slip(course, next)
       and player == @round.layer_of(next)
-      and every at in slip + 1..next { not is_slip(row, at) }
-    :decided_the_course => every at in slip + 1..row.bricks.size { not is_slip(row, at) }
+      and every at in slip + 1..next { not is_slip(course, at) }
+    :decided_the_course => every at in slip + 1..course.bricks.size { not is_slip(course, at) }
   }
 
   // Nobody is blamed for a course that they won, or had another chance to win.
   claim if result is :decided_the_course {
-    has_won(@round, who_slipped.other()) and every at in slip + 1..row.bricks.size {
-      if @round.layer_of(at) == who_slipped { not can_win(row.bed, row.bricks[..at]) }
+    has_won(@round, who_slipped.other()) and every at in slip + 1..course.bricks.size {
+      if @round.layer_of(at) == who_slipped { not can_win(course.bed, course.bricks[..at]) }
     }
   }
 
@@ -106,11 +106,11 @@ pub fn Review.sequel(self, slip: Int) -> Sequel {
   claim if result is :handed_back(player, next) {
     player != who_slipped
       and @round.layer_of(next + 1) == who_slipped
-      and can_win(row.bed, row.bricks[..next + 1])
+      and can_win(course.bed, course.bricks[..next + 1])
   }
 
   found = @slips().first_where(at => at > slip)
-  proof lead_lasts(@round, who_slipped.other(), slip + 1, found else row.bricks.size)
+  proof lead_lasts(@round, who_slipped.other(), slip + 1, found else course.bricks.size)
   next = found else return :decided_the_course
   :handed_back(@round.layer_of(next), next)
 }

@@ -1,8 +1,9 @@
 import random
+import ./course { Width }
 import ./plain_game { PlainGame }
 import ./samples { SmallWidth, brick, course_of, lay_choices }
 
-fn review_of(width: course.Width, bricks: List<Brick>) -> Review {
+fn review_of(width: Width, bricks: List<Brick>) -> Review {
   Review.new(Round { course: course_of(width, [], bricks), starter: :red })
 }
 
@@ -30,17 +31,17 @@ test "the marks agree with trying every way to finish" (
   starter: Player,
 ) {
   var rng = random.new(seed)
-  var row = wall.random_footing(width, edit rng).above()
-  lay_choices(edit row, rng.bytes(width))
-  reviewed = Review.new(Round { course: row, starter })
+  var course = wall.random_footing(width, edit rng).above()
+  lay_choices(edit course, rng.bytes(width))
+  reviewed = Review.new(Round { course: course, starter })
   winner = reviewed.round.winner() else panic("the course isn't finished")
 
-  var plain = PlainGame.new(row.bed), could_loser_win = false
-  for at in 0..row.bricks.size {
-    could_win = plain.mover_wins(row.bricks[..at])
-    expect reviewed.slips().has(at) == (could_win and plain.mover_wins(row.bricks[..at + 1]))
+  var plain = PlainGame.new(course.bed), could_loser_win = false
+  for at in 0..course.bricks.size {
+    could_win = plain.mover_wins(course.bricks[..at])
+    expect reviewed.slips().has(at) == (could_win and plain.mover_wins(course.bricks[..at + 1]))
     if reviewed.verdicts[at] is :slip(better) {
-      expect not plain.mover_wins(row.bricks[..at] + [better])
+      expect not plain.mover_wins(course.bricks[..at] + [better])
     }
 
     if could_win and reviewed.round.layer_of(at) != winner { could_loser_win = true }

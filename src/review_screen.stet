@@ -85,22 +85,22 @@ fn show_position(played: Game, place: Replay, title: Str, round: Round, latest: 
   proved require round.course.bed == place.review.analysis.bed
 
   values = place.review.analysis
-  row = round.course
+  course = round.course
   ahead = lead.leader(values, round)
-  ending = if row == place.review.round.course { "won" } else { "would have won" }
-  outlook = if row.is_finished() { ending } else { "can win" }
+  ending = if course == place.review.round.course { "won" } else { "would have won" }
+  outlook = if course.is_finished() { ending } else { "can win" }
 
   // This lines up with the diagram. With nine gaps to add up, it has no column to spare.
   ui.row(width: :fixed(masonry.columns_with_posts), () => {
     ui.label(title, style: styles.bold)
     ui.spacer()
-    ui.label(" {widgets.sum_text(values, row)}  ")
+    ui.label(" {widgets.sum_text(values, course)}  ")
     ui.label("{name_of(played, ahead)} {outlook}", style: style_of(ahead))
   })
 
   ui.canvas(height: :fixed(3), (edit frame) => {
-    masonry.draw_diagram(edit frame, row, latest)
-    Strip { width: row.bed.width, row: 1 }.values(edit frame, row, values)
+    masonry.draw_diagram(edit frame, course, latest)
+    Strip { width: course.bed.width, row: 1 }.values(edit frame, course, values)
   })
 }
 

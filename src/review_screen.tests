@@ -272,12 +272,12 @@ test "the review marks just the real slips, and its text always fits" (seed: u8,
   var screen = Driver.start(Menu { rival: :journeyman, size }, seed)
   _ = screen.finish_course("\t".repeat(seed % 7) + "\r")
 
-  row = screen.play().game.wall.top().course
-  values = Analysis.new(row.bed)
-  _ = screen.press("r" + left.repeat(row.bricks.size))
-  for at in 0..row.bricks.size {
+  course = screen.play().game.wall.top().course
+  values = Analysis.new(course.bed)
+  _ = screen.press("r" + left.repeat(course.bricks.size))
+  for at in 0..course.bricks.size {
     shown = screen.press(if at == 0 { "" } else { right })
-    is_slip = values.is_winnable(row.rewound(at)) and values.is_winnable(row.rewound(at + 1))
+    is_slip = values.is_winnable(course.rewound(at)) and values.is_winnable(course.rewound(at + 1))
     expect shown.contains("Before brick {at + 1} ") and not shown.contains("…")
     for mark in ["[{at + 1}✗]", "let the win slip", "Better:"] {
       expect shown.contains(mark) == is_slip

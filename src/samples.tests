@@ -8,20 +8,20 @@ pub fn brick(start: Place, end: Place) -> Brick { Brick { start, end } }
 
 // Returns a course that has these bricks, on top of those.
 pub fn course_of(width: Width, take below: List<Brick>, bricks: List<Brick> = []) -> Course {
-  var row = Course.new(Bed { width, below })
+  var course = Course.new(Bed { width, below })
   for each_brick in bricks {
-    row.lay(each_brick) catch _ { panic("the sample's brick doesn't fit") }
+    course.lay(each_brick) catch _ { panic("the sample's brick doesn't fit") }
   }
 
-  row
+  course
 }
 
 // Lays a brick for each choice, for as long as one fits.
-pub fn lay_choices(edit row: Course, choices: [u8]) {
+pub fn lay_choices(edit course: Course, choices: [u8]) {
   for choice in choices {
-    moves = row.moves()
+    moves = course.moves()
     if moves.is_empty() { return }
-    row.lay(moves[choice % moves.size]) catch _ { panic("a listed move was refused") }
+    course.lay(moves[choice % moves.size]) catch _ { panic("a listed move was refused") }
   }
 }
 

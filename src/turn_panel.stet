@@ -32,8 +32,8 @@ pub fn show(heading: Str, round: Round, mover: Bricklayer, held: Brick) {
 }
 
 // Says that the held brick fits, or why it doesn't.
-fn show_fit(row: Course, held: Brick) {
-  match row.refusal(held) {
+fn show_fit(course: Course, held: Brick) {
+  match course.refusal(held) {
     none => ui.label("This brick fits, from {held.start} to {held.end}.")
     some(:past_the_end) => ui.label("This brick would stick out.", style: styles.warning)
     some(:overlap) => ui.label("This brick would overlap another.", style: styles.warning)

@@ -17,11 +17,11 @@ pub fn key_bar(keys: [(Str, Str)]) {
 }
 
 // Returns how the gaps' values make the balance, as in "3 ⊕ 1 = 2".
-pub fn sum_text(values: Analysis, row: Course) -> Text {
-  proved require row.bed == values.bed
+pub fn sum_text(values: Analysis, course: Course) -> Text {
+  proved require course.bed == values.bed
 
-  terms = row.gaps().map(gap => values.value(gap)).filter(value => value != 0)
-  balance = "{values.balance(row)}"
+  terms = course.gaps().map(gap => values.value(gap)).filter(value => value != 0)
+  balance = "{values.balance(course)}"
   if terms.size < 2 {
     "balance {balance}"
   } else {

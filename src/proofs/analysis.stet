@@ -104,7 +104,7 @@ proof fn balances_join(values: Values, left: [Gap], right: [Gap]) {
 
 proof fn balance_after_split(values: Values, gaps: [Gap], at: Int, brick: Brick) {
   require 0 <= at < gaps.size, lies_in(brick, gaps[at])
-  claim balance_of(values, course.split(gaps, at, brick))
+  claim balance_of(values, split(gaps, at, brick))
     == balance_of(values, gaps) ^ value_of(values, gaps[at]) ^ halves(values, gaps[at], brick)
 
   spec left = Gap { start: gaps[at].start, end: brick.start }
@@ -131,7 +131,7 @@ proof fn some_gap_can_shrink(values: Values, gaps: [Gap], change: u8) {
 
 // Every brick upsets a balance of 0, and some brick brings any other balance to 0.
 proof fn balance_decides_the_winner(bed: Bed, values: Values, bricks: [Brick], gaps: [Gap]) {
-  require are_right(bed, values), course.are_gaps(bed.width, bricks, gaps)
+  require are_right(bed, values), are_gaps(bed.width, bricks, gaps)
   decreases free_cells(bricks, max_width)
   claim can_win(bed, bricks) == (balance_of(values, gaps) != 0)
 
@@ -147,9 +147,9 @@ proof fn balance_decides_the_winner(bed: Bed, values: Values, bricks: [Brick], g
     }
   } by {
     // The brick leaves a smaller game with gaps of its own, so the theorem already holds for that.
-    course.laying_splits_a_gap(bed.width, bricks, gaps, at, brick)
+    laying_splits_a_gap(bed.width, bricks, gaps, at, brick)
     balance_after_split(values, gaps, at, brick)
-    balance_decides_the_winner(bed, values, bricks + [brick], course.split(gaps, at, brick))
+    balance_decides_the_winner(bed, values, bricks + [brick], split(gaps, at, brick))
   }
 
   if balance == 0 {
@@ -187,13 +187,13 @@ proof fn brick_wins_by_leaving_zero(
   at: Int,
   brick: Brick,
 ) {
-  require are_right(bed, values), course.are_gaps(bed.width, bricks, gaps)
+  require are_right(bed, values), are_gaps(bed.width, bricks, gaps)
   require 0 <= at < gaps.size, lies_in(brick, gaps[at])
   claim can_win(bed, bricks + [brick])
     == (halves(values, gaps[at], brick) != balance_of(values, gaps) ^ value_of(values, gaps[at]))
 
   // The other player can win unless the gaps that the brick leaves have a balance of 0.
-  course.laying_splits_a_gap(bed.width, bricks, gaps, at, brick)
+  laying_splits_a_gap(bed.width, bricks, gaps, at, brick)
   balance_after_split(values, gaps, at, brick)
-  balance_decides_the_winner(bed, values, bricks + [brick], course.split(gaps, at, brick))
+  balance_decides_the_winner(bed, values, bricks + [brick], split(gaps, at, brick))
 }
