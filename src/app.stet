@@ -3,15 +3,15 @@ import ./game { Game }
 import ./menu { Menu }
 import ./play { Play }
 import ./practice { Practice, has_tried_nothing, is_fresh }
-import ./replay { Replay, is_of_wall }
+import ./review_page { ReviewPage, is_of_wall }
 
 // What's showing. Each screen holds the match, and whatever else it shows or goes back to. A
 // practice goes back to the page of the review that it began from.
 pub type Screen =
   | menu(Play?)  // holds none until the first match starts
   | play(Play)
-  | review(Play, Replay)
-  | review_lesson(Play, Replay)
+  | review(Play, ReviewPage)
+  | review_lesson(Play, ReviewPage)
   | practice(Play, Practice)
   | practice_lesson(Play, Practice)
 
@@ -180,7 +180,7 @@ pub fn App.open_review(edit self) {
   current = @play() else return
   built = current.game.wall
   if built.finished_count() == 0 { return }
-  @screen = :review(current, Replay.new(built, built.finished_count() - 1))
+  @screen = :review(current, ReviewPage.new(built, built.finished_count() - 1))
 }
 
 // Takes up the course at the page that the review is on.

@@ -106,7 +106,7 @@ fn Driver.frame_after(edit self, keys: Str) -> Frame {
 pub fn Driver.press(edit self, keys: Str) -> Text { @frame_after(keys).text() }
 
 // The same, with its colors.
-pub fn Driver.look(edit self, keys: Str = "") -> Page { Page.new(@frame_after(keys)) }
+pub fn Driver.look(edit self, keys: Str = "") -> Snapshot { Snapshot.new(@frame_after(keys)) }
 
 // Lets some time pass, and returns what's then on the screen.
 pub fn Driver.wait(edit self, time: Duration) -> Text {
@@ -169,14 +169,15 @@ pub fn Driver.finish_wall(edit self) -> Text {
 
 data Cell { mark: Char, style: Style }
 
-pub type Page { rows: List<List<Cell>> }
+// What was on the screen at one moment, with its colors.
+pub type Snapshot { rows: List<List<Cell>> }
 
-pub fn Page.new(frame: Frame) -> Page {
+pub fn Snapshot.new(frame: Frame) -> Snapshot {
   rows = frame.runs().map(runs => {
     runs.flat_map(run => run.text.char_list().map(mark => Cell { mark, style: run.style }))
   })
 
-  Page { rows }
+  Snapshot { rows }
 }
 
 table initial_of_color(color: Color) -> Char {
@@ -194,7 +195,7 @@ pub table initial_of(player: Player) -> Char {
 
 // Returns a row's text, in which each part of a brick is the initial of its color. A shadow's is in
 // lower case.
-pub fn Page.line(self, row: Int) -> Text {
+pub fn Snapshot.line(self, row: Int) -> Text {
   sketch(@rows[row].size, column => {
     cell = @rows[row][column]
     match cell.mark {
@@ -206,14 +207,14 @@ pub fn Page.line(self, row: Int) -> Text {
 }
 
 // Returns a row's text, with single spaces between its words.
-pub fn Page.words(self, row: Int) -> Text { @line(row).words().list().join(" ") }
+pub fn Snapshot.words(self, row: Int) -> Text { @line(row).words().list().join(" ") }
 
-pub fn Page.color_at(self, row: Int, column: Int) -> Char {
+pub fn Snapshot.color_at(self, row: Int, column: Int) -> Char {
   initial_of_color(@rows[row][column].style.color)
 }
 
 // Returns the initial of the color in which these words start.
-pub fn Page.color_of(self, row: Int, words: Str) -> Char {
+pub fn Snapshot.color_of(self, row: Int, words: Str) -> Char {
   (before, some(_)) = @line(row).cut_text(words) else panic("row {row} doesn't say {words}")
   @color_at(row, before.char_count())
 }

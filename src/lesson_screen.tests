@@ -34,7 +34,7 @@ test "Enter, Space, ? and Esc each go back from the lesson" {
   expect screen.press("?") != before and screen.press(each("\r", " ", "?", escape)) == before
 }
 
-test "the lesson fits on the screen, and goes back to the same place in the review" {
+test "the lesson fits on the screen, and goes back to the same page of the review" {
   var screen = Driver.after_first_course()
   before = screen.press("r" + left)
   expect before.contains("? what the numbers mean  Esc back")

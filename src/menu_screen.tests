@@ -30,12 +30,12 @@ test "the pointer is on the line that the arrows change, and that line's choice 
 
   (keys, line, choice, about) = cases[each(0..cases.size)]
   var screen = Driver.new()
-  page = screen.look(keys)
+  shot = screen.look(keys)
   for at in 0..3 {
-    expect page.line(first_choice_row + at).starts_with("▸") == (at == line)
+    expect shot.line(first_choice_row + at).starts_with("▸") == (at == line)
   }
 
-  expect page.line(first_choice_row + line).contains(choice) and page.line(about_row) == about
+  expect shot.line(first_choice_row + line).contains(choice) and shot.line(about_row) == about
 }
 
 // Returns the columns at which a brick ends, in a row that has just the bricks' upper halves.

@@ -1,7 +1,7 @@
 // A slow version of a practice, written from the rules in README.md and NOTES.md for tests to
 // compare with. It shares nothing with practice.stet.
 import ./course { Brick }
-import ./driver { Page, initial_of, shift_tab }
+import ./driver { Snapshot, initial_of, shift_tab }
 import ./plain_game { PlainGame }
 import ./plain_picture { column_of }
 import ./wall { Round }
@@ -122,19 +122,19 @@ fn PlainPractice.warning(edit self) -> Text {
   said
 }
 
-fn PlainPractice.expect_values(edit self, page: Page) {
+fn PlainPractice.expect_values(edit self, shot: Snapshot) {
   var numbers = List<Text>()
   for gap in @plain.gaps(@bricks).filter(gap => gap.end - gap.start >= 2) {
     numbers.push("{@plain.value(gap.start, gap.end)}")
   }
 
-  expect page.line(7).replace("─", "").replace("╰", " ").replace("╯", " ").words().list().join(" ")
+  expect shot.line(7).replace("─", "").replace("╰", " ").replace("╯", " ").words().list().join(" ")
     == numbers.join(" ")
   terms = numbers.filter(number => number != "0")
   lead_in = if terms.size < 2 { "balance" } else { "{terms.join(" ⊕ ")} =" }
   leader = if @plain.mover_wins(@bricks) == @laid_the_latest() { "Master" } else { "You" }
   outlook = if @is_over() { "won" } else { "can win" }
-  expect page.words(8) == "{lead_in} {@plain.balance(@bricks)} {leader} {outlook}"
+  expect shot.words(8) == "{lead_in} {@plain.balance(@bricks)} {leader} {outlook}"
 }
 
 // Returns the lines that follow the one about whether the held brick fits.
@@ -154,24 +154,24 @@ fn PlainPractice.help(edit self) -> List<Text> {
   lines
 }
 
-pub fn PlainPractice.expect_page(edit self, page: Page) {
+pub fn PlainPractice.expect_screen(edit self, shot: Snapshot) {
   for at, brick in @bricks {
     layer = if at % 2 == 0 { @real.starter } else { @real.starter.other() }
-    expect page.color_at(5, column_of(@real.course.bed, brick.start) + 1) == initial_of(layer)
+    expect shot.color_at(5, column_of(@real.course.bed, brick.start) + 1) == initial_of(layer)
   }
 
-  if @shows_values { @expect_values(page) } else { expect page.line(7) + page.line(8) == "" }
-  expect page.line(10) == @warning()
+  if @shows_values { @expect_values(shot) } else { expect shot.line(7) + shot.line(8) == "" }
+  expect shot.line(10) == @warning()
   mover = if @laid_the_latest() { "Master's" } else { "Your" }
   ways = @plain.moves(@bricks).size.with_noun("way", "ways")
-  expect page.line(12)
+  expect shot.line(12)
     == if @is_over() {
       "{if @laid_the_latest() { "You" } else { "Master" }} laid the last brick."
     } else {
       "Brick {@bricks.size + 1}: {mover} turn, with {ways} to lay a brick."
     }
 
-  expect page.line(13).starts_with("This brick fits")
+  expect shot.line(13).starts_with("This brick fits")
     == (@is_my_turn() and @plain.moves(@bricks).has(@held))
-  expect [14, 15].map(row => page.line(row)).filter(line => not line.is_empty()) == @help()
+  expect [14, 15].map(row => shot.line(row)).filter(line => not line.is_empty()) == @help()
 }

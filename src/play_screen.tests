@@ -2,7 +2,7 @@
 // of who laid what, and compares the screen with that after every brick.
 import random
 import ./course { Bed, Brick }
-import ./driver { Driver, Page, down, initial_of, left, right, shift_tab, sketch, up }
+import ./driver { Driver, Snapshot, down, initial_of, left, right, shift_tab, sketch, up }
 import ./menu { Menu, WallSize }
 import ./plain_game { PlainGame }
 import ./plain_picture { column_of, covers, is_an_end, middle_of }
@@ -40,27 +40,27 @@ fn expected_course(laid: Record, held: (Brick, Player)?) -> Text {
   })
 }
 
-fn expect_wall(page: Page, courses: [Record], held: (Brick, Player)?) {
+fn expect_wall(shot: Snapshot, courses: [Record], held: (Brick, Player)?) {
   top = courses.size - 1
   for level, laid in courses {
     row = row_of(level)
-    expect page.line(row) == expected_course(laid, if level == top { held } else { none })
-    upper_half = page.line(row - 1).char_list()
+    expect shot.line(row) == expected_course(laid, if level == top { held } else { none })
+    upper_half = shot.line(row - 1).char_list()
     for at, brick in laid.bricks {
       expect upper_half[column_of(laid.bed, brick.start) + 1] == initial_of(laid.layers[at])
     }
 
-    for column, mark in page.line(row).char_list() {
+    for column, mark in shot.line(row).char_list() {
       if mark == '∴' { expect upper_half[column] == '.' }
     }
 
-    if laid.winner is some(winner) { expect page.color_at(row, 74) == initial_of(winner) }
+    if laid.winner is some(winner) { expect shot.color_at(row, 74) == initial_of(winner) }
   }
 
-  expect page.line(row_of(top) - 2) == "├{"─".repeat(71)}┤"
-  expect page.line(row_of(top) - 3) == expected_hand(courses[top].bed, held)
-  expect page.words(0).ends_with("Red {stars(courses, :red)} Blue {stars(courses, :blue)}")
-  expect page.color_of(0, "Red") == 'R' and page.color_of(0, "Blue") == 'B'
+  expect shot.line(row_of(top) - 2) == "├{"─".repeat(71)}┤"
+  expect shot.line(row_of(top) - 3) == expected_hand(courses[top].bed, held)
+  expect shot.words(0).ends_with("Red {stars(courses, :red)} Blue {stars(courses, :blue)}")
+  expect shot.color_of(0, "Red") == 'R' and shot.color_of(0, "Blue") == 'B'
 }
 
 // The held brick hangs above the string, with its length on it.
@@ -83,11 +83,11 @@ fn stars(courses: [Record], player: Player) -> Str {
   ["···", "★··", "★★·", "★★★"][score_of(courses, player)]
 }
 
-fn expect_result(page: Page, courses: [Record], winner: Player) {
+fn expect_result(shot: Snapshot, courses: [Record], winner: Player) {
   var laid = copy courses[courses.size - 1]
   name = laid.title_of(winner)
-  expect page.color_of(message_row, name) == initial_of(winner)
-  expect page.line(message_row)
+  expect shot.color_of(message_row, name) == initial_of(winner)
+  expect shot.line(message_row)
     == if score_of(courses, winner) == 3 {
       "{name} won the wall, by 3 courses to {courses.size - 3}!"
     } else {
@@ -102,7 +102,7 @@ fn expect_result(page: Page, courses: [Record], winner: Player) {
     }
   }
 
-  expect page.line(message_row + 1) == "{advice} Press r to see why."
+  expect shot.line(message_row + 1) == "{advice} Press r to see why."
 }
 
 test "the wall shows each brick where it was laid, in the color of whoever laid it" {
@@ -114,13 +114,13 @@ test "the wall shows each brick where it was laid, in the color of whoever laid 
     top = courses.size
     courses.push(Record.new(top, Bed { width: size.width, below }))
     while rng.choice(courses[top].moves()) is some(brick) {
-      page = screen.look(screen.keys_to_hold(brick))
-      expect_wall(page, courses, (brick, turn))
+      shot = screen.look(screen.keys_to_hold(brick))
+      expect_wall(shot, courses, (brick, turn))
       ways = courses[top].moves().size.with_noun("way", "ways")
-      expect page.line(message_row)
+      expect shot.line(message_row)
         == "Course {top + 1}: {courses[top].title_of(turn)}'s turn, with {ways} to lay a brick."
-      expect page.color_of(message_row, "Course") == initial_of(turn)
-      expect page.line(message_row + 1) == "This brick fits, from {brick.start} to {brick.end}."
+      expect shot.color_of(message_row, "Course") == initial_of(turn)
+      expect shot.line(message_row + 1) == "This brick fits, from {brick.start} to {brick.end}."
 
       _ = screen.press("\r")
       courses[top].add(brick, turn)
@@ -138,30 +138,30 @@ test "the wall shows each brick where it was laid, in the color of whoever laid 
 test "the footing and the ruler line up with the wall" {
   size = each(WallSize.all)
   var screen = Driver.start(Menu { size })
-  page = screen.look()
+  shot = screen.look()
   footing = screen.play().game.wall.footing
-  expect page.line(footing_row) == sketch(73, column => {
+  expect shot.line(footing_row) == sketch(73, column => {
     if column == 0 or column == 72 { return '│' }
     if footing.bricks.any(brick => covers(footing.bed, brick, column)) { return 'S' }
     if is_an_end(footing.bed, footing.bricks, column) { ' ' } else { '∴' }
   })
 
-  expect page.line(footing_row + 1) == plain_picture.ruler(footing.bed)
+  expect shot.line(footing_row + 1) == plain_picture.ruler(footing.bed)
 }
 
 test "no brick is held while the computer thinks" {
   var screen = Driver.start(Menu { starter: :blue })
   bed = screen.play().game.wall.top().course.bed
-  page = screen.look()
-  expect page.line(row_of(0)) == expected_course(Record.new(0, bed), none)
-  expect page.line(row_of(0) - 3) == expected_hand(bed, none)
+  shot = screen.look()
+  expect shot.line(row_of(0)) == expected_course(Record.new(0, bed), none)
+  expect shot.line(row_of(0) - 3) == expected_hand(bed, none)
 }
 
 test "a refused brick casts no shadow, and the joint in its way is drawn up to it" {
   var screen = Driver.against_friend()
-  page = screen.look("3")
-  expect page.line(9).starts_with("│▒▒▒×▒▒▒▒╎ ") and page.line(12).starts_with("│     ╎  ╎ ")
-  expect page.line(10).starts_with("├────────╎─") and page.line(11).starts_with("│        ╎ ")
+  shot = screen.look("3")
+  expect shot.line(9).starts_with("│▒▒▒×▒▒▒▒╎ ") and shot.line(12).starts_with("│     ╎  ╎ ")
+  expect shot.line(10).starts_with("├────────╎─") and shot.line(11).starts_with("│        ╎ ")
 }
 
 test "a finished course gets rubble, and the string rises" {

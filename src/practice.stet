@@ -8,7 +8,7 @@ import ./course { Brick, Position, can_lay, is_full }
 import ./hand { Move, is_ready, is_skipped }
 import ./lead { is_slip, lead_lasts, never_slipped, was_ahead }
 import ./opponent { choose_untried, is_next_reply }
-import ./replay { Replay }
+import ./review_page { ReviewPage }
 import ./wall { Player, Round, has_won }
 
 // How many bricks would win, out of those that fit.
@@ -17,7 +17,7 @@ pub data Hint { winning: Size, ways: Size }
 // `origin` is the page that it began from. `held` may not fit where it is. `tried` has the replies
 // that the Master has laid in each position, since it last ran out of them there.
 pub type Practice {
-  pub readonly origin: Replay,
+  pub readonly origin: ReviewPage,
   pub readonly round: Round,
   pub readonly held: Brick,
   pub readonly shows_values: Bool = false,
@@ -56,7 +56,7 @@ pub spec fn is_fresh(practice: Practice) -> Bool {
     and practice.hint is none
 }
 
-pub fn Practice.new(origin: Replay, seed: u64) -> Practice {
+pub fn Practice.new(origin: ReviewPage, seed: u64) -> Practice {
   claim result.origin == origin and is_fresh(result) and has_tried_nothing(result)
 
   real = origin.review.round

@@ -14,16 +14,16 @@ fn review_of_first_course(choices: Menu, seed: u64) -> Driver {
 fn practice_at_random(edit screen: Driver, first: Int, edit rng: random.Rng) {
   keys = ["\r", "\r", "\r", "w", "w", "u", "v", "\t", shift_tab, "h", "2", "n", "p"]
   var model = PlainPractice.new(screen.play().game.wall.top(), first)
-  model.expect_page(screen.look("p"))
+  model.expect_screen(screen.look("p"))
   for _ in 0..60 {
     if model.laid_the_latest() and not model.is_over() and rng.chance(0.6) {
       _ = screen.wait(1s)
       model.expect_reply(screen.practice().round.course.bricks[model.bricks.size])
-      model.expect_page(screen.look())
+      model.expect_screen(screen.look())
     } else {
       key = keys[rng.below(keys.size)]
       model.press(key)
-      model.expect_page(screen.look(key))
+      model.expect_screen(screen.look(key))
     }
 
     expect screen.practice().round.course.bricks == model.bricks

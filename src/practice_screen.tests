@@ -13,10 +13,10 @@ test "a practice begins before that page's brick, which I hold in its player's c
   expect screen.look().words(21)
     == "←→ brick Tab slip ↑↓ course p practice ? what the numbers mean Esc back"
 
-  page = screen.look("p")
+  shot = screen.look("p")
   expect screen.practice_bricks() == first_three and screen.practice().held == brick(4, 8)
-  expect page.words(0) == "Practice of course 1, from brick 4 Master (Red) You (Blue)"
-  expect [2, 3, 4, 5].map(row => page.line(row)) == [
+  expect shot.words(0) == "Practice of course 1, from brick 4 Master (Red) You (Blue)"
+  expect [2, 3, 4, 5].map(row => shot.line(row)) == [
     "│                BBBBBBB4BBBBBBB                                        │",
     "├───────────────────────────────────────────────────────────────────────┤",
     "│BBB2BBB                             RRRRRRR3RRRRRRR RRRRRRR1RRRRRRR    │",
@@ -193,9 +193,9 @@ test "v shows the gaps' values, and what the held brick would do to them" {
     and not hidden.contains("╰")
     and not hidden.contains("can win")
 
-  page = screen.look("v")
-  expect page.line(7) == "         ╰────────────3────────────╯"
-  expect page.line(8) == "balance 3  You can win" and page.color_of(8, "You") == 'B'
+  shot = screen.look("v")
+  expect shot.line(7) == "         ╰────────────3────────────╯"
+  expect shot.line(8) == "balance 3  You can win" and shot.color_of(8, "You") == 'B'
   expect screen.press("")
     .contains("This brick would cut its gap to 1 ⊕ 0, and leave a balance of 1.")
   expect screen.hold(4, 7)

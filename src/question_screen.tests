@@ -4,7 +4,7 @@ import random
 import ./app { Screen }
 import ./driver { Driver, down, escape, every_key, keys_to_finish_wall, left, right }
 import ./menu { Menu, Rival }
-import ./replay { Replay }
+import ./review_page { ReviewPage }
 import ./samples { brick, two_slips }
 import ./wall { Player }
 
@@ -33,7 +33,7 @@ const other_keys = [
 
 // Returns which screen this is, and the review's page if that's open. Whole screens can't be
 // compared, since they hold random number generators.
-fn outline(screen: Screen) -> (Text, Replay?) {
+fn outline(screen: Screen) -> (Text, ReviewPage?) {
   match screen {
     :menu(_) => ("menu", none)
     :play(_) => ("play", none)

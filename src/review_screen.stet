@@ -9,8 +9,8 @@ import ./keyboard
 import ./lead
 import ./masonry { Strip }
 import ./names { name_of }
-import ./replay { Replay }
 import ./review { Sequel }
+import ./review_page { ReviewPage }
 import ./styles { style_of }
 import ./wall { Round }
 import ./widgets
@@ -22,14 +22,14 @@ pub fn navigate(edit app: App) {
   if ui.is_pressed(:char('p')) { app.start_practice() }
 }
 
-pub fn show(played: Game, edit place: Replay) {
-  if keyboard.horizontal_step() is some(step) { place.step(step) }
-  if keyboard.vertical_step() is some(step) { place.change_course(played.wall, step) }
-  if ui.is_pressed(:tab) { place.go_to_next_slip() }
+pub fn show(played: Game, edit page: ReviewPage) {
+  if keyboard.horizontal_step() is some(step) { page.step(step) }
+  if keyboard.vertical_step() is some(step) { page.change_course(played.wall, step) }
+  if ui.is_pressed(:tab) { page.go_to_next_slip() }
 
-  show_heading(played, place)
-  show_positions(played, place)
-  ui.column(height: :fill, () => show_verdict(played, place))
+  show_heading(played, page)
+  show_positions(played, page)
+  ui.column(height: :fill, () => show_verdict(played, page))
   widgets.key_bar([
     ("←→", "brick"),
     ("Tab", "slip"),
@@ -40,16 +40,16 @@ pub fn show(played: Game, edit place: Replay) {
   ])
 }
 
-fn show_heading(played: Game, place: Replay) {
-  round = place.review.round
+fn show_heading(played: Game, page: ReviewPage) {
+  round = page.review.round
   ui.label(
-    "Review of course {place.level + 1}. {name_of(played, place.winner())} won it.",
+    "Review of course {page.level + 1}. {name_of(played, page.winner())} won it.",
     style: styles.bold,
   )
 
   var runs: List<Run> = [Run { text: "Bricks ", style: styles.faint }]
-  for at, verdict in place.review.verdicts {
-    is_here = at == place.at
+  for at, verdict in page.review.verdicts {
+    is_here = at == page.at
     mark = if verdict is :slip(_) { "✗" } else { "" }
     text = if is_here { "[{at + 1}{mark}]" } else { " {at + 1}{mark}" }
     runs.push(Run { text, style: Style { ..style_of(round.layer_of(at)), reverse: is_here } })
@@ -59,35 +59,35 @@ fn show_heading(played: Game, place: Replay) {
 }
 
 // Shows the course before the brick and after it, and then as it could have been.
-fn show_positions(played: Game, place: Replay) {
-  round = place.review.round
-  before = round.rewound(place.at)
+fn show_positions(played: Game, page: ReviewPage) {
+  round = page.review.round
+  before = round.rewound(page.at)
   ui.canvas(
     height: :fixed(1),
     (edit frame) => Strip { width: round.course.bed.width, row: 0 }.ruler(edit frame),
   )
-  show_position(played, place, "Before brick {place.at + 1}", before, none)
+  show_position(played, page, "Before brick {page.at + 1}", before, none)
 
-  laid = round.course.bricks[place.at]
-  after = round.rewound(place.at + 1)
-  show_position(played, place, "Laid at {span(laid)}", after, style_of(round.layer_of(place.at)))
+  laid = round.course.bricks[page.at]
+  after = round.rewound(page.at + 1)
+  show_position(played, page, "Laid at {span(laid)}", after, style_of(round.layer_of(page.at)))
 
-  if place.review.verdicts[place.at] is :slip(better) {
+  if page.review.verdicts[page.at] is :slip(better) {
     instead = Round { ..before, course: before.course.after(better) }
-    show_position(played, place, "Better: {span(better)}", instead, styles.good)
+    show_position(played, page, "Better: {span(better)}", instead, styles.good)
   }
 }
 
 fn span(brick: Brick) -> Text { "{brick.start}–{brick.end}" }
 
 // `latest` is the style that picks out the last brick, if any should.
-fn show_position(played: Game, place: Replay, title: Str, round: Round, latest: Style?) {
-  proved require round.course.bed == place.review.analysis.bed
+fn show_position(played: Game, page: ReviewPage, title: Str, round: Round, latest: Style?) {
+  proved require round.course.bed == page.review.analysis.bed
 
-  values = place.review.analysis
+  values = page.review.analysis
   course = round.course
   ahead = lead.leader(values, round)
-  ending = if course == place.review.round.course { "won" } else { "would have won" }
+  ending = if course == page.review.round.course { "won" } else { "would have won" }
   outlook = if course.is_finished() { ending } else { "can win" }
 
   // This lines up with the diagram. With nine gaps to add up, it has no column to spare.
@@ -104,12 +104,12 @@ fn show_position(played: Game, place: Replay, title: Str, round: Round, latest: 
   })
 }
 
-fn show_verdict(played: Game, place: Replay) {
-  round = place.review.round
-  name = name_of(played, round.layer_of(place.at))
-  before = round.course.rewound(place.at)
+fn show_verdict(played: Game, page: ReviewPage) {
+  round = page.review.round
+  name = name_of(played, round.layer_of(page.at))
+  before = round.course.rewound(page.at)
   ways = before.moves().size
-  winning = place.review.analysis.winning_moves(before).size
+  winning = page.review.analysis.winning_moves(before).size
   odds = if ways == 1 {
     "No other brick fit."
   } else if winning == ways {
@@ -118,15 +118,15 @@ fn show_verdict(played: Game, place: Replay) {
     "{winning} of {ways} bricks would have won."
   }
 
-  match place.review.verdicts[place.at] {
+  match page.review.verdicts[page.at] {
     :slip(better) => {
       ui.label("✗ {name} let the win slip here. {odds}", style: styles.warning)
-      ui.text(explain_slip(place.review.analysis, before, round.course.bricks[place.at], better))
-      ui.label(sequel_text(played, place.review.sequel(place.at)), style: styles.bold)
+      ui.text(explain_slip(page.review.analysis, before, round.course.bricks[page.at], better))
+      ui.label(sequel_text(played, page.review.sequel(page.at)), style: styles.bold)
     }
     :kept_the_win => {
       ui.label("✓ {name} kept the win. {odds}", style: styles.good)
-      rival = name_of(played, round.layer_of(place.at).other())
+      rival = name_of(played, round.layer_of(page.at).other())
       ui.text("{rival} had no winning reply, since this brick left a balance of 0.")
     }
     :had_no_win => {

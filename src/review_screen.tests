@@ -4,7 +4,7 @@
 import random
 import ./course { Bed }
 import ./driver {
-  Driver, Page, down, escape, every_key, initial_of, left, right, shift_tab, sketch, up,
+  Driver, Snapshot, down, escape, every_key, initial_of, left, right, shift_tab, sketch, up,
 }
 import ./menu { Menu, Rival, WallSize }
 import ./plain_picture { column_of, covers, is_an_end, middle_of }
@@ -35,19 +35,19 @@ fn play_match(edit screen: Driver, titles: Titles, edit rng: random.Rng) -> List
   courses
 }
 
-fn expect_heading(page: Page, edit laid: Record, here: Int) {
+fn expect_heading(shot: Snapshot, edit laid: Record, here: Int) {
   winner = laid.layers[laid.layers.size - 1]
-  expect page.line(0) == "Review of course {laid.level + 1}. {laid.title_of(winner)} won it."
+  expect shot.line(0) == "Review of course {laid.level + 1}. {laid.title_of(winner)} won it."
 
   var list = "Bricks "
   for at in 0..laid.bricks.size {
-    expect page.color_at(1, list.char_count() + 1) == initial_of(laid.layers[at])
+    expect shot.color_at(1, list.char_count() + 1) == initial_of(laid.layers[at])
     number = if laid.is_slip(at) { "{at + 1}✗" } else { "{at + 1}" }
     list += if at == here { "[{number}]" } else { " {number}" }
   }
 
-  expect page.line(1) == list
-  expect page.line(2) == plain_picture.ruler(laid.bed)
+  expect shot.line(1) == list
+  expect shot.line(2) == plain_picture.ruler(laid.bed)
 }
 
 // `latest` is the color that should pick out the last brick, if any should.
@@ -78,7 +78,7 @@ fn expected_brackets(edit laid: Record, bricks: [Brick]) -> Text {
 
 // A position takes a row for its title, one for its diagram and one for its gaps' values.
 fn expect_position(
-  page: Page,
+  shot: Snapshot,
   row: Int,
   title: Str,
   edit laid: Record,
@@ -96,17 +96,17 @@ fn expect_position(
   ahead = if laid.plain.mover_wins(bricks) { mover } else { mover.other() }
 
   // Whoever is said to have won really did lay the course's last brick.
-  if page.words(row).ends_with("{laid.title_of(ahead)} won") {
+  if shot.words(row).ends_with("{laid.title_of(ahead)} won") {
     expect ahead == laid.layers[laid.layers.size - 1]
   }
 
   ending = if bricks == laid.bricks { "won" } else { "would have won" }
   outlook = if laid.plain.moves(bricks).is_empty() { ending } else { "can win" }
-  expect page.words(row)
+  expect shot.words(row)
     == "{title} {lead_in} {laid.plain.balance(bricks)} {laid.title_of(ahead)} {outlook}"
-  expect page.color_of(row, laid.title_of(ahead)) == initial_of(ahead)
-  expect page.line(row + 1) == expected_diagram(laid.bed, bricks, latest)
-  expect page.line(row + 2) == expected_brackets(edit laid, bricks)
+  expect shot.color_of(row, laid.title_of(ahead)) == initial_of(ahead)
+  expect shot.line(row + 1) == expected_diagram(laid.bed, bricks, latest)
+  expect shot.line(row + 2) == expected_brackets(edit laid, bricks)
 }
 
 fn expected_odds(winning: Int, ways: Int) -> Text {
@@ -139,9 +139,9 @@ fn expected_explanation(edit laid: Record, at: Int, better: Brick) -> List<Text>
 }
 
 // Returns each line that says what came of a slip.
-fn sequels_on(page: Page) -> List<Text> {
+fn sequels_on(shot: Snapshot) -> List<Text> {
   List
-    .filled_by(22, row => page.line(row))
+    .filled_by(22, row => shot.line(row))
     .filter(line => line.contains("handed") or line.contains("decided"))
 }
 
@@ -163,14 +163,14 @@ fn expected_sequel(edit laid: Record, slip: Int) -> Text {
   "This slip decided the course."
 }
 
-fn expect_page(page: Page, edit laid: Record, at: Int) {
+fn expect_page(shot: Snapshot, edit laid: Record, at: Int) {
   before = copy laid.bricks[..at]
   brick = laid.bricks[at]
   layer = laid.layers[at]
-  expect_heading(page, edit laid, at)
-  expect_position(page, 3, "Before brick {at + 1}", edit laid, before, none)
+  expect_heading(shot, edit laid, at)
+  expect_position(shot, 3, "Before brick {at + 1}", edit laid, before, none)
   expect_position(
-    page,
+    shot,
     7,
     "Laid at {brick.start}–{brick.end}",
     edit laid,
@@ -178,8 +178,8 @@ fn expect_page(page: Page, edit laid: Record, at: Int) {
     initial_of(layer),
   )
 
-  expect sequels_on(page).size == if laid.is_slip(at) { 1 } else { 0 }
-  expect page.words(21).ends_with("Esc back")
+  expect sequels_on(shot).size == if laid.is_slip(at) { 1 } else { 0 }
+  expect shot.words(21).ends_with("Esc back")
 
   name = laid.title_of(layer)
   winning = laid.plain.winning_moves(before)
@@ -187,34 +187,34 @@ fn expect_page(page: Page, edit laid: Record, at: Int) {
   nearest =
     winning.min_by(other => (other.start - brick.start).abs() + (other.end - brick.end).abs())
   better = nearest else {
-    expect page.line(11) == "{name} had no winning brick here, so this one gave nothing away."
-    expect page.line(12).starts_with("The balance was 0, and every brick upsets that.")
+    expect shot.line(11) == "{name} had no winning brick here, so this one gave nothing away."
+    expect shot.line(12).starts_with("The balance was 0, and every brick upsets that.")
     return
   }
 
   if winning.has(brick) {
-    expect page.line(11) == "✓ {name} kept the win. {odds}"
+    expect shot.line(11) == "✓ {name} kept the win. {odds}"
 
     // The page names the one player who can't win from here.
     after = before + [brick]
     loser = if laid.plain.mover_wins(after) { layer } else { layer.other() }
     balance = laid.plain.balance(after)
-    expect page.line(12)
+    expect shot.line(12)
       == "{laid.title_of(loser)} had no winning reply, since this brick left a balance of {balance}."
     return
   }
 
   expect_position(
-    page,
+    shot,
     11,
     "Better: {better.start}–{better.end}",
     edit laid,
     before + [better],
     'G',
   )
-  expect page.line(15) == "✗ {name} let the win slip here. {odds}"
-  expect [16, 17, 18].map(row => page.line(row)) == expected_explanation(edit laid, at, better)
-  expect page.line(19) == expected_sequel(edit laid, at)
+  expect shot.line(15) == "✗ {name} let the win slip here. {odds}"
+  expect [16, 17, 18].map(row => shot.line(row)) == expected_explanation(edit laid, at, better)
+  expect shot.line(19) == expected_sequel(edit laid, at)
 }
 
 // Plays a match, and goes through every page of its review.
@@ -318,33 +318,32 @@ test "a position's title is whole even with nine gaps to add up, and the longest
 
   while built.top().course.moves().first() is some(next) { built.lay(next) }
 
-  var place = Replay.new(built, 0), session = ui.Session.new((78, 22))
-  while place.at > 9 { place.step(-1) }
+  var page = ReviewPage.new(built, 0), session = ui.Session.new((78, 22))
+  while page.at > 9 { page.step(-1) }
 
-  while place.at < 9 { place.step(1) }
+  while page.at < 9 { page.step(1) }
 
   played = Game.new(game.Settings { computer: :journeyman, width: 36, starter: :red }, 0)
-  frame = session.render((edit provider) => with ui.View = edit provider {
-    show_positions(played, place)
-  })
+  frame =
+    session.render((edit provider) => with ui.View = edit provider { show_positions(played, page) })
 
-  expect Page.new(frame).words(1)
+  expect Snapshot.new(frame).words(1)
     == "Before brick 10 1 ⊕ 1 ⊕ 1 ⊕ 1 ⊕ 1 ⊕ 1 ⊕ 1 ⊕ 1 ⊕ 1 = 1 Journeyman can win"
 }
 
 test "a better brick that would have ended the course doesn't make its player the winner" {
   var screen = Driver.start(Menu { rival: :friend }, 2)
   _ = screen.finish_course()
-  page = screen.look("r")
-  expect page.words(0) == "Review of course 1. Red won it."
-  expect page.words(11) == "Better: 13–17 balance 0 Blue would have won"
+  shot = screen.look("r")
+  expect shot.words(0) == "Review of course 1. Red won it."
+  expect shot.words(11) == "Better: 13–17 balance 0 Blue would have won"
 }
 
 test "a page that says who can win doesn't also say that nobody can" {
   var screen = Driver.after_first_course()
-  page = screen.look("r" + right)
-  expect page.words(7) == "Laid at 16–19 balance 0 Red can win"
-  expect page.line(12) == "Blue had no winning reply, since this brick left a balance of 0."
+  shot = screen.look("r" + right)
+  expect shot.words(7) == "Laid at 16–19 balance 0 Red can win"
+  expect shot.line(12) == "Blue had no winning reply, since this brick left a balance of 0."
 }
 
 // Goes through the review, and returns what each page says came of its brick.

@@ -6,11 +6,11 @@ import ./menu_screen
 import ./play_screen
 import ./practice_screen
 import ./question_screen
-import ./replay { Replay }
+import ./review_page { ReviewPage }
 import ./review_screen
 
-const page_columns = 78
-const page_rows = 22
+const screen_columns = 78
+const screen_rows = 22
 
 // This runs again after every key or timer, so change the state only inside a handler, such as
 // `if ui.is_pressed(…)` or `if ui.after(…)`.
@@ -19,7 +19,7 @@ pub fn show(edit app: App) {
   claim (ui.quit called) == app.has_quit
 
   ui.with_size((columns, rows) => {
-    is_small = columns < page_columns or rows < page_rows
+    is_small = columns < screen_columns or rows < screen_rows
 
     // A question takes the screen's place, so that the screen's keys and the computer's timer stop.
     if app.question is some(asked) {
@@ -30,20 +30,20 @@ pub fn show(edit app: App) {
     if ui.is_pressed(:char('q')) { app.request(:quit) }
     if is_small {
       ui.text(
-        "The wall needs {page_columns} columns and {page_rows} rows. Enlarge the window, or press q to quit."
+        "The wall needs {screen_columns} columns and {screen_rows} rows. Enlarge the window, or press q to quit."
       )
       return
     }
 
-    margins = ((columns - page_columns) / 2, (rows - page_rows) / 2)
-    ui.column(height: :fill, padding: margins, () => show_page(edit app))
+    margins = ((columns - screen_columns) / 2, (rows - screen_rows) / 2)
+    ui.column(height: :fill, padding: margins, () => show_screen(edit app))
   })
 
   if app.has_quit { ui.quit() }
 }
 
 // The review's page that's showing, or that a practice or the lesson goes back to.
-spec fn open_page(screen: Screen) -> Replay? {
+spec fn open_page(screen: Screen) -> ReviewPage? {
   match screen {
     :review(_, page) | :review_lesson(_, page) => page
     :practice(_, begun) | :practice_lesson(_, begun) => begun.origin
@@ -53,7 +53,7 @@ spec fn open_page(screen: Screen) -> Replay? {
 
 // A screen's `show` is given just the state that it may change, and its `navigate` has the keys
 // that lead to other screens.
-fn show_page(edit app: App) {
+fn show_screen(edit app: App) {
   // Nothing that's done in a practice changes the match or its review.
   claim if old app.screen is :practice(_, _) {
     identical(app.play(), (old app).play()) and open_page(app.screen) == open_page(old app.screen)
