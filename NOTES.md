@@ -32,7 +32,7 @@ The review:
 - The very next slip in the course is the one that handed the win back, and the page says who made it. The last slip is the one that decided the course.
 
 A practice:
-- I begin holding the brick that was really laid. Bricks keep their colors and numbers, so I may be blue.
+- It begins with the real course's joints and the bricks before that page's, and I hold the brick that was really laid. Bricks keep their colors and numbers, so I may be blue.
 - When no brick fits, it says who laid the last one, and the string doesn't rise.
 - u works at any time, back to where the practice began, and I then hold the brick that I took back.
 - v works at any time, and shows each gap's value, the balance and who can win. While I hold a brick that fits, it also shows that brick's two pieces, left first, and the balance that it leaves. The values are hidden whenever a practice starts, even afresh.

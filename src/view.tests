@@ -83,3 +83,21 @@ test "no way through the screens shows a match or a review before there is one" 
     expect reviewed == screen.play().game.wall.rounds[0]
   }
 }
+
+test "the first game in README.md can be followed on any footing" (seed: u64) {
+  var screen = Driver.new(seed)
+  expect screen.press(left).contains("[A friend]")
+  _ = screen.press("\r")
+  expect screen.finish_course("\t\r").contains("laid the last brick")
+  _ = screen.press("r")
+  expect screen.press(left.repeat(screen.bricks_laid())).contains("Before brick 1 ")
+  expect screen.press("pvw").contains("leave a balance")
+  expect screen.press("\r").contains("Master is sizing up")
+  expect screen.wait(1s).contains("Brick 3: Your turn")
+  expect screen.press("u").contains("Brick 1: Your turn")
+  expect screen.press("r").contains("Review of course 1.")
+  expect screen.press("r").contains("laid the last brick")
+  expect screen.press("q").contains("Quit and lose this match?")
+  _ = screen.press("y")
+  expect screen.session.has_quit()
+}
